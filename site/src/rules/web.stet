@@ -1,0 +1,95 @@
+// A web, with the route that the spider took to build it. Other files can only change one by having
+// her walk, fasten and tie, so whatever they ask of her, the claims on Web hold.
+import ./geometry { Line, Point }
+
+pub type Material = wood | frame | spoke | hub | sticky
+
+// A piece of wood, or a thread. `begun` and `tied` are the stops on her route at which she fixed a
+// thread's two ends. Wood is there from the start.
+pub data Strand { line: Line, material: Material, begun: Size = 0, tied: Size = 0 }
+
+pub fn Strand.silk(self) -> Int {
+  if @material == :wood { 0 } else { @line.length() }
+}
+
+pub type Refusal = no_foothold | out_of_silk
+
+pub type Web {
+  pub readonly strands: List<Strand>,
+  pub readonly route: List<Point>,
+  pub readonly supply: Size,
+  pub readonly used: Int,
+
+  // The stop at which the thread that she's trailing is fixed.
+  fastened: Size,
+} where fastened < route.size
+  // Both ends of every thread are on wood, or on a thread that was laid before it.
+  claim every i, strand in @strands {
+    strand.material == :wood
+      or (is_held(strand.line.from, @strands, i) and is_held(strand.line.to, @strands, i))
+  }
+  // Each leg of her route runs along one strand, which was there before she set out on that leg.
+  claim every stop in 1..@route.size {
+    any strand in @strands {
+      strand.tied < stop
+        and strand.line.touches(@route[stop - 1])
+        and strand.line.touches(@route[stop])
+    }
+  }
+  // She went to both ends of every thread.
+  claim every strand in @strands {
+    strand.begun <= strand.tied < @route.size
+      and (strand.material == :wood
+        or (strand.line.from == @route[strand.begun] and strand.line.to == @route[strand.tied]))
+  }
+  // She never stands on thin air.
+  claim every point in @route { is_held(point, @strands, @strands.size) }
+  // All her threads together are no longer than her supply of silk.
+  claim @used == @strands.sum(strand => strand.silk()) and @used <= @supply
+
+// Whether the point is on one of the first `count` strands.
+spec fn is_held(point: Point, strands: [Strand], count: Int) -> Bool {
+  any i, strand in strands { i < count and strand.line.touches(point) }
+}
+
+// She starts at the far end of the last piece of wood.
+pub fn Web.new(wood: [Line], supply: Size) -> Web {
+  require not wood.is_empty()
+  claim result.supply == supply and result.used == 0
+
+  strands = wood.map(line => Strand { line, material: :wood })
+  Web { strands, route: [wood[wood.size - 1].to], supply, used: 0, fastened: 0 }
+}
+
+pub fn Web.position(self) -> Point { @route[@route.size - 1] }
+
+// Walks to a point, along the strand that has this index.
+pub fn Web.walk(edit self, along: Size, to: Point) {
+  require along < @strands.size
+  spec line = (old @strands)[along].line
+  claim succeeds == (line.touches(old @position()) and line.touches(to))
+  claim if fails { identical(self, old self) } else { @route == old @route + [to] }
+  claim identical(self, Web { ..old self, route: @route })
+
+  foothold = @strands[along].line
+  if not (foothold.touches(@position()) and foothold.touches(to)) { fail Refusal.no_foothold }
+  @route.push(to)
+}
+
+// Starts a new thread where she stands. It trails behind her until she ties it.
+pub fn Web.fasten(edit self) { @fastened = @route.size - 1 }
+
+// Pulls the trailing thread taut, and ties it where she stands.
+pub fn Web.tie(edit self, material: Material) {
+  require material != :wood
+  spec length = geometry.distance((old @route)[old @fastened], old @position())
+  claim succeeds == (old @used + length <= @supply)
+  claim if fails { identical(self, old self) } else { @used == old @used + length }
+  claim @supply == old @supply
+
+  line = Line { from: @route[@fastened], to: @position() }
+  if @used + line.length() > @supply { fail Refusal.out_of_silk }
+  @strands.push(Strand { line, material, begun: @fastened, tied: @route.size - 1 })
+  @used += line.length()
+  @fastened = @route.size - 1
+}
