@@ -1,0 +1,69 @@
+// The web that she'd like to build. It's worked out from her memory, and from nothing else.
+import ./memory { Lesson, Memory }
+import ./sector { Sector }
+
+// How far the spiral reaches from the hub, the gap between its turns, and how many spokes carry it.
+pub data Design { reach: Int, gap: Int, spokes: Int }
+
+// This is the design of each sector while she remembers nothing.
+pub const plain = Design { reach: 1650, gap: 90, spokes: 3 }
+
+const least_silk = 210_000
+
+pub fn design_of(memory: Memory, sector: Sector) -> Design {
+  claim if memory.lessons.is_empty() { result == plain }
+
+  // Escapes tighten the mesh and damage adds spokes, just where they happened.
+  claim if memory.felt(:escaped, sector) > 0 {
+    result.gap < plain.gap
+  } else {
+    result.gap == plain.gap
+  }
+
+  claim if memory.felt(:tore, sector) > 0 {
+    result.spokes > plain.spokes
+  } else {
+    result.spokes == plain.spokes
+  }
+
+  // A sector that has fed her grows, and one that hasn't doesn't.
+  claim (result.reach > plain.reach) == (memory.felt(:caught, sector) > 0)
+
+  // However she's fed, she never gives up a sector, or weaves it into a solid sheet.
+  claim result.reach >= 1000 and result.gap >= 35 and result.spokes <= 6
+
+  catches = memory.felt(:caught, sector)
+
+  // While meals come from elsewhere, a barren sector draws in, so the web shifts toward the food.
+  growth = if catches > 0 { ease(catches, 1400, 45) } else { -ease(memory.meals(), 600, 90) }
+
+  Design {
+    reach: plain.reach + growth,
+    gap: plain.gap - ease(memory.felt(:escaped, sector), 54, 12),
+    spokes: plain.spokes + min(memory.felt(:tore, sector).ceil_div(5), 3),
+  }
+}
+
+// Her silk for one night. She makes more of it when she has eaten well.
+pub fn silk_supply(memory: Memory) -> Size {
+  claim least_silk <= result <= 370_000
+
+  least_silk + ease(memory.meals(), 160_000, 200)
+}
+
+// Rises from 0 toward `most` as a feeling grows, and is halfway there at `halfway`.
+fn ease(feeling: Int, most: Int, halfway: Int) -> Int {
+  require feeling >= 0 and most >= 0 and halfway > 0
+  claim 0 <= result <= most
+
+  most * feeling / (feeling + halfway)
+}
+
+// One more lesson never pushes its sector the wrong way.
+pub proof fn lessons_add_up(before: Memory, after: Memory, lesson: Lesson) {
+  require after.lessons == before.lessons + [lesson]
+
+  spec was = design_of(before, lesson.sector)
+  spec now = design_of(after, lesson.sector)
+  claim now.reach >= was.reach and now.gap <= was.gap and now.spokes >= was.spokes
+}

@@ -1,0 +1,43 @@
+import ./geometry { Point }
+import ./insects { Insect, Outcome, Strike }
+import ./memory { Night, recall }
+import ./twigs { Twigs, first_twigs }
+
+fn night_with(insect: Insect, outcome: Outcome) -> Night {
+  strike = Strike { insect, point: Point { x: 3000, y: 1500 }, sector: :top, outcome }
+  Night { twigs: first_twigs, strikes: [strike] }
+}
+
+test "a fly enlarges its sector, draws the others in and gives her more silk" {
+  fed = recall([night_with(:fly, :caught)])
+  expect design_of(fed, :top) == Design { reach: 1650 + 294, gap: 90, spokes: 3 }
+  expect design_of(fed, :left) == Design { reach: 1650 - 70, gap: 90, spokes: 3 }
+  expect silk_supply(fed) == 210_000 + 9056
+}
+
+test "an escape tightens its own sector, and a tear gives it spokes" {
+  expect design_of(recall([night_with(:gnat, :escaped)]), :top) == Design { ..plain, gap: 72 }
+  expect design_of(recall([night_with(:gnat, :escaped)]), :upper_left) == plain
+  expect design_of(recall([night_with(:beetle, :tore)]), :top) == Design { ..plain, spokes: 5 }
+}
+
+test "a meal fades each night, and is forgotten after six" {
+  var nights: List<Night> = [night_with(:moth, :caught)]
+  for strength in [18, 15, 12, 9, 6, 3, 0] {
+    expect recall(nights).felt(:caught, :top) == strength
+    nights.push(Night { twigs: first_twigs })
+  }
+}
+
+test "twigs, misses and the exact spots leave no trace in her memory" (
+  nights: List<Night>,
+  other: Twigs,
+  point: Point,
+) {
+  altered = nights.map(night => Night {
+    twigs: other,
+    strikes: night.strikes.filter(it => it.outcome != :missed).map(it => Strike { ..it, point }),
+  })
+
+  expect recall(altered) == recall(nights)
+}

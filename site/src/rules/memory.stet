@@ -1,0 +1,77 @@
+// What she remembers of the nights that have gone by.
+import ./insects { Insect, Outcome, Strike }
+import ./sector { Sector }
+import ./twigs { Twigs }
+
+pub const insects_a_night = 5
+pub const nights_remembered = 6
+
+pub data Night { twigs: Twigs, strikes: List<Strike> = [] } where strikes.size <= insects_a_night
+
+// How many nights have ended since something happened. It's 0 for last night.
+pub type Age = Int where 0 <= it < nights_remembered
+
+// A catch, an escape or a tear. She never knows about an insect that missed the web.
+pub data Lesson { insect: Insect, sector: Sector, outcome: Outcome, age: Age }
+  where outcome != :missed
+
+// A lesson fades with each night, and a large meal counts for more than a small one.
+pub fn Lesson.strength(self) -> Int {
+  claim result > 0
+
+  (nights_remembered - @age) * (if @outcome == :caught { @insect.meal } else { 1 })
+}
+
+pub data Memory { lessons: List<Lesson> = [] }
+
+// The nights are given oldest first.
+pub fn recall(nights: [Night]) -> Memory {
+  // All that she remembers really happened, on the night that she thinks it did.
+  claim every lesson in result.lessons {
+    lesson.age < nights.size
+      and any strike in nights[nights.size - 1 - lesson.age].strikes { is_about(lesson, strike) }
+  }
+
+  // She remembers each catch, escape and tear of the last six nights.
+  claim every age in 0..min(nights.size, 6) {
+    every strike in nights[nights.size - 1 - age].strikes {
+      strike.outcome == :missed
+        or any lesson in result.lessons { lesson.age == age and is_about(lesson, strike) }
+    }
+  }
+
+  var lessons = List<Lesson>()
+  for age in 0..min(nights.size, nights_remembered) {
+    for strike in nights[nights.size - 1 - age].strikes {
+      if strike.outcome == :missed { continue }
+      lessons.push(Lesson {
+        insect: strike.insect,
+        sector: strike.sector,
+        outcome: strike.outcome,
+        age,
+      })
+    }
+  }
+
+  Memory { lessons }
+}
+
+spec fn is_about(lesson: Lesson, strike: Strike) -> Bool {
+  lesson.insect == strike.insect
+    and lesson.sector == strike.sector
+    and lesson.outcome == strike.outcome
+}
+
+// How strongly she remembers this outcome in this sector.
+pub fn Memory.felt(self, outcome: Outcome, sector: Sector) -> Int {
+  claim result >= 0
+
+  @lessons.sum(it => if it.outcome == outcome and it.sector == sector { it.strength() } else { 0 })
+}
+
+// How well fed she feels, from her catches in all sectors.
+pub fn Memory.meals(self) -> Int {
+  claim result >= 0
+
+  @lessons.sum(it => if it.outcome == :caught { it.strength() } else { 0 })
+}
