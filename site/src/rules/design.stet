@@ -8,7 +8,7 @@ pub data Design { reach: Int, gap: Int, spokes: Int }
 // This is the design of each sector while she remembers nothing.
 pub const plain = Design { reach: 1650, gap: 90, spokes: 3 }
 
-const least_silk = 210_000
+const least_silk = 180_000
 
 pub fn design_of(memory: Memory, sector: Sector) -> Design {
   claim if memory.lessons.is_empty() { result == plain }
@@ -46,7 +46,7 @@ pub fn design_of(memory: Memory, sector: Sector) -> Design {
 
 // Her silk for one night. She makes more of it when she has eaten well.
 pub fn silk_supply(memory: Memory) -> Size {
-  claim least_silk <= result <= 370_000
+  claim least_silk <= result <= 340_000
 
   least_silk + ease(memory.meals(), 160_000, 200)
 }

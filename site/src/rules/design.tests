@@ -12,7 +12,7 @@ test "a fly enlarges its sector, draws the others in and gives her more silk" {
   fed = recall([night_with(:fly, :caught)])
   expect design_of(fed, :top) == Design { reach: 1650 + 294, gap: 90, spokes: 3 }
   expect design_of(fed, :left) == Design { reach: 1650 - 70, gap: 90, spokes: 3 }
-  expect silk_supply(fed) == 210_000 + 9056
+  expect silk_supply(fed) == 180_000 + 9056
 }
 
 test "an escape tightens its own sector, and a tear gives it spokes" {

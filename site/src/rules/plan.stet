@@ -1,0 +1,133 @@
+// Fits her design between the twigs, as a list of threads to lay. It's only a proposal, since a Web
+// decides whether each thread can be laid.
+import ./design { Design, design_of, silk_supply }
+import ./geometry { Line, Point }
+import ./memory { Memory }
+import ./sector { Sector, sector_angle }
+import ./spiral { Band }
+import ./twigs { Twigs, sides }
+import ./vector { Vector, along, scatter }
+import ./web { Material, Strand }
+
+// She leaves the silk dry within this distance of the hub, where she sits.
+pub const free_zone = 340.0
+
+// The spiral stops short of the frame, at this share of a spoke's length.
+const usable_share = 0.95
+
+pub data Plan {
+  hub: Point,
+  threads: List<Strand>,
+  supply: Size,
+
+  // The spiral's size, as a percentage. It's under 100 if she can't afford the whole design.
+  scale: Int,
+
+  // The sectors that she'd make larger if the frame weren't in the way.
+  cramped: List<Sector>,
+}
+
+// It's none if the twigs leave too little room.
+pub fn plan_web(twigs: Twigs, memory: Memory) -> Plan? {
+  hub = try twigs.hub()
+  designs = Sector.all.map(sector => design_of(memory, sector))
+  supply = silk_supply(memory)
+
+  frame = sides(twigs.outline())
+  braces = corner_braces(frame)
+  rim = sides(braces.flat_map(brace => [brace.from, brace.to]))
+  spokes = spoke_angles(designs).map(angle => spoke_to(rim, hub, angle))
+  dry = made_of(:frame, frame + braces)
+    + made_of(:spoke, laying_order(spokes, designs[..4].sum(design => design.spokes)))
+    + made_of(:hub, spiral.wind(spokes.map(spoke => Band {
+      spoke,
+      outer: 200.0,
+      inner: 70.0,
+      turns: 3,
+    })))
+
+  (scale, sticky) = affordable_spiral(spokes, designs, supply - dry.sum(thread => thread.silk()))
+  cramped = Sector.all.filter(sector => {
+    F64(designs[Int(sector)].reach) > room_on(spoke_to(rim, hub, sector.middle_angle()))
+  })
+
+  Plan { hub, threads: dry + made_of(:sticky, sticky), supply, scale, cramped }
+}
+
+fn made_of(material: Material, lines: [Line]) -> List<Strand> {
+  lines.map(line => Strand { line, material })
+}
+
+// A short thread across each corner of the frame.
+fn corner_braces(frame: [Line]) -> List<Line> {
+  List.filled_by(frame.size, i => Line {
+    from: along(frame[i], 0.82).point(),
+    to: along(frame[(i + 1) % frame.size], 0.18).point(),
+  })
+}
+
+// Each sector's first spoke is exactly on its edge, and the others stray a little.
+fn spoke_angles(designs: [Design]) -> List<F64> {
+  Sector.all.flat_map(sector => {
+    count = designs[Int(sector)].spokes
+    List.filled_by(count, i => {
+      stray = if i == 0 { 0.0 } else { 0.3 * (scatter(Int(sector), i) - 0.5) }
+      sector.first_angle() + sector_angle * (F64(i) + stray) / F64(count)
+    })
+  })
+}
+
+// The rim is convex and clockwise, so the spoke ends on the nearest side that it's heading out of.
+fn spoke_to(rim: [Line], hub: Point, angle: F64) -> Line {
+  heading = Vector.toward(angle)
+  var length = F64.infinity()
+  for side in rim {
+    outward = heading.cross(Vector.of(side.to) - Vector.of(side.from))
+    if outward > 0.0 { length = min(length, F64(side.side_of(hub)) / outward) }
+  }
+
+  Line { from: hub, to: (Vector.of(hub) + heading * length).point() }
+}
+
+// There's no hub until a thread crosses the whole frame, so the first spoke and the one `opposite`
+// it are laid as one. She then works on the two halves in turn, which keeps the pull even.
+fn laying_order(spokes: [Line], opposite: Int) -> List<Line> {
+  var order: List<Line> = [Line { from: spokes[0].to, to: spokes[opposite].to }]
+  for i in 1..spokes.size {
+    if i < opposite { order.push(spokes[i]) }
+    if opposite + i < spokes.size { order.push(spokes[opposite + i]) }
+  }
+
+  order
+}
+
+fn room_on(spoke: Line) -> F64 { F64(spoke.length()) * usable_share }
+
+// If silk is short she keeps the mesh, and makes the whole spiral smaller.
+fn affordable_spiral(spokes: [Line], designs: [Design], silk: Int) -> (Int, List<Line>) {
+  for shrunk in 0..100 by 2 {
+    scale = 100 - shrunk
+    threads = spiral.wind(spokes.map(spoke => sticky_band(spoke, designs, scale)))
+    if threads.sum(thread => thread.length()) <= silk { return (scale, threads) }
+  }
+
+  (0, [])
+}
+
+fn sticky_band(spoke: Line, designs: [Design], scale: Int) -> Band {
+  angle = (Vector.of(spoke.to) - Vector.of(spoke.from)).angle()
+  reach = min(blend(designs, angle, design => design.reach), room_on(spoke))
+  depth = (reach - free_zone) * F64(scale) / 100.0
+  turns = (depth / blend(designs, angle, design => design.gap)).round().to_int_clamped(low: 1)
+  Band { spoke, outer: free_zone + depth, inner: free_zone, turns }
+}
+
+// A measure has its sector's own value in the middle of it, and eases into its neighbors'.
+fn blend(designs: [Design], angle: F64, measure: fn(Design) -> Int) -> F64 {
+  place = angle / sector_angle
+  before = place.floor().to_int_clamped()
+  share = place - place.floor()
+  eased = share * share * (3.0 - 2.0 * share)
+  F64(measure(designs[before.floor_mod(8)])) * (1.0 - eased)
+    + F64(measure(designs[(before + 1).floor_mod(8)])) * eased
+}

@@ -1,0 +1,70 @@
+import ./geometry { distance }
+import ./insects { Insect, Outcome }
+import ./memory { Lesson }
+import ./twigs { first_twigs }
+
+pub fn taught(count: Size, insect: Insect, outcome: Outcome, sector: Sector) -> Memory {
+  Memory { lessons: List.filled(count, Lesson { insect, outcome, sector, age: 0 }) }
+}
+
+pub fn first_plan(memory: Memory) -> Plan {
+  plan_web(first_twigs, memory) else panic("the first twigs leave room for a web")
+}
+
+// Where a sector's threads of one material end. A wedge may share a knot, which is listed once.
+fn knots_in(plan: Plan, sector: Sector, material: Material) -> List<Point> {
+  var knots = List<Point>()
+  for thread in plan.threads {
+    if thread.material == material and not knots.has(thread.line.to) { knots.push(thread.line.to) }
+  }
+
+  knots.sorted_by(point => (point.x, point.y)).filter(point => {
+    // The small turn keeps a spoke that's on an edge from being rounded into the sector before.
+    Sector.at((Vector.of(point) - Vector.of(plan.hub)).angle() + 0.01) == sector
+  })
+}
+
+fn reach_in(plan: Plan, sector: Sector) -> Int {
+  knots_in(plan, sector, :sticky).map(point => distance(plan.hub, point)).max() else 0
+}
+
+test "her first web is whole, and has room" {
+  plan = first_plan(Memory {})
+  expect plan.scale == 100 and plan.cramped.is_empty()
+  expect Sector.all.all(sector => 1540 <= reach_in(plan, sector) <= 1652)
+}
+
+test "a catch enlarges the sector where it struck, and the far side draws in" {
+  sector = each(Sector.all)
+  far_side = Sector.all[(Int(sector) + 4) % 8]
+  (before, after) = (first_plan(Memory {}), first_plan(taught(1, :fly, :caught, sector)))
+  expect reach_in(after, sector) > reach_in(before, sector) + 100
+  expect reach_in(after, far_side) < reach_in(before, far_side)
+}
+
+test "an escape puts more turns in the same space, and leaves the far side alone" {
+  sector = each(Sector.all)
+  far_side = Sector.all[(Int(sector) + 4) % 8]
+  (before, after) = (first_plan(Memory {}), first_plan(taught(1, :gnat, :escaped, sector)))
+  expect knots_in(after, sector, :sticky).size >= knots_in(before, sector, :sticky).size + 6
+  expect (reach_in(after, sector) - reach_in(before, sector)).abs() < 25
+  expect knots_in(after, far_side, :sticky) == knots_in(before, far_side, :sticky)
+}
+
+test "a tear adds spokes to its sector" {
+  plan = first_plan(taught(1, :beetle, :tore, :top))
+  expect knots_in(plan, :top, :spoke).size == 5 and knots_in(plan, :bottom, :spoke).size == 3
+}
+
+test "a sector that outgrows the frame is cramped" {
+  expect first_plan(taught(5, :moth, :caught, :top)).cramped == [Sector.top]
+}
+
+test "a fine mesh on an empty stomach makes a smaller web" {
+  plan = first_plan(Memory {
+    lessons: Sector.all.flat_map(it => taught(2, :gnat, :escaped, it).lessons),
+  })
+
+  expect plan.scale < 100
+  expect plan.supply - 10_000 < plan.threads.sum(thread => thread.silk()) <= plan.supply
+}
