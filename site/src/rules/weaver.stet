@@ -1,0 +1,36 @@
+// Carries out a plan. For each thread she walks to one end, fastens it, carries it round to the
+// other over what's already there, and ties it.
+import ./geometry { Line, Point }
+import ./plan { Plan }
+import ./trails { Trails }
+import ./web { Refusal, Strand, Web }
+
+// If a thread can't be laid she stops there, and what she has built so far is still a sound web.
+pub fn weave(wood: [Line], plan: Plan) -> Web {
+  require not wood.is_empty()
+  claim result.supply == plan.supply
+
+  var web = Web(wood, plan.supply), trails = Trails()
+  for thread in plan.threads {
+    lay(edit web, edit trails, thread) catch _ { break }
+  }
+
+  web
+}
+
+fn lay(edit web: Web, edit trails: Trails, thread: Strand) {
+  claim web.supply == old web.supply
+
+  trails.learn(web.strands)
+  go(edit web, edit trails, thread.line.from)
+  web.fasten()
+  go(edit web, edit trails, thread.line.to)
+  web.tie(thread.material)
+}
+
+fn go(edit web: Web, edit trails: Trails, to: Point) {
+  claim web.supply == old web.supply
+
+  way = trails.way(web.position(), to, web.strands) else fail Refusal.no_foothold
+  for leg in way { web.walk(leg.along, leg.to) }
+}

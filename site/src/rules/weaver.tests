@@ -1,0 +1,38 @@
+import ./memory { Memory }
+import ./plan { plan_web }
+import ./twigs { Twigs, first_twigs }
+
+// The claims on Web would be true of a spider who built nothing, so this checks that she finishes.
+fn expect_whole_web(twigs: Twigs, memory: Memory) {
+  wanted = plan_web(twigs, memory) else return
+  built = weave(twigs.wood(), wanted)
+  laid = built.strands.filter(it => it.material != :wood)
+  expect laid.size == wanted.threads.size
+  expect laid.map(it => (it.line, it.material)) == wanted.threads.map(it => (it.line, it.material))
+  expect laid.count(it => it.material == :sticky) > 50
+}
+
+test "she lays the whole of her first web" {
+  expect plan_web(first_twigs, Memory {}) is not none
+  expect_whole_web(first_twigs, Memory {})
+}
+
+test "she lays every thread that she plans, for any twigs and memory" (
+  kept: u8,
+  added: List<Point>,
+  memory: Memory,
+) {
+  set_time_limit(120s)
+  var twigs = Twigs { tips: first_twigs.tips[..kept % 6] }
+  for point in added { twigs.add(point) }
+  expect_whole_web(twigs, memory)
+}
+
+test "she carries her first thread down one twig, along the window frame and up the next" {
+  wanted = plan_web(first_twigs, Memory {}) else panic("there's room")
+  wood = first_twigs.wood()
+  built = weave(wood, wanted)
+  bridge = built.strands[wood.size]
+  expect built.route[bridge.begun..=bridge.tied]
+    == [wood[4].to, wood[4].from, wood[5].from, wood[5].to]
+}
