@@ -4,16 +4,15 @@ import ./paint/garden { paint_garden }
 import ./paint/silk { paint_threads }
 import ./paint/wood { paint_twig }
 import ./rules/memory { Memory }
-import ./rules/plan { plan_web }
 import ./rules/twigs { first_twigs }
-import ./rules/weaver { weave }
+import ./rules/weaver { spin }
 
 fn paint_first_web(canvas: HTMLCanvasElement) {
   brush = Brush.on(canvas) else return
-  plan = plan_web(first_twigs, Memory {}) else return
+  orb = spin(first_twigs, Memory {}) else return
   paint_garden(brush, :moon)
   for tip in first_twigs.tips { paint_twig(brush, tip) }
-  paint_threads(brush, weave(first_twigs.wood(), plan).strands)
+  paint_threads(brush, orb.web.strands)
 }
 
 view Page() {

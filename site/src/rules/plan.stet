@@ -81,11 +81,7 @@ fn spoke_angles(designs: [Design]) -> List<F64> {
 fn spoke_to(rim: [Line], hub: Point, angle: F64) -> Line {
   heading = Vector.toward(angle)
   var length = F64.infinity()
-  for side in rim {
-    outward = heading.cross(Vector.of(side.to) - Vector.of(side.from))
-    if outward > 0.0 { length = min(length, F64(side.side_of(hub)) / outward) }
-  }
-
+  for side in rim { length = min(length, vector.distance_to(side, hub, heading)) }
   Line { from: hub, to: (Vector.of(hub) + heading * length).point() }
 }
 

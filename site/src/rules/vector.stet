@@ -26,6 +26,13 @@ pub fn along(line: Line, share: F64) -> Vector {
   Vector.of(line.from).mix(Vector.of(line.to), share)
 }
 
+// How far it is from `start`, along a heading of length 1, to where the line would be crossed from
+// its right to its left if it went on forever. It's infinite for a heading that goes the other way.
+pub fn distance_to(line: Line, start: Point, heading: Vector) -> F64 {
+  closing = heading.cross(Vector.of(line.to) - Vector.of(line.from))
+  if closing > 0.0 { F64(line.side_of(start)) / closing } else { F64.infinity() }
+}
+
 // A number from 0 to 1 that looks random, but is always the same for the same arguments.
 pub fn scatter(a: Int, b: Int) -> F64 {
   wave = (F64(a) * 12.9898 + F64(b) * 78.233 + 1.0).sin() * 43758.5453

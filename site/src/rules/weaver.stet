@@ -1,12 +1,26 @@
 // Carries out a plan. For each thread she walks to one end, fastens it, carries it round to the
 // other over what's already there, and ties it.
+import ./design
 import ./geometry { Line, Point }
-import ./plan { Plan }
+import ./memory { Memory }
+import ./plan { Plan, plan_web }
 import ./trails { Trails }
+import ./twigs { Twigs }
 import ./web { Refusal, Strand, Web }
 
+// One night's web, with the plan that it was woven from.
+pub data Orb { plan: Plan, web: Web }
+
+// It's none if the twigs leave too little room.
+pub fn spin(twigs: Twigs, memory: Memory) -> Orb? {
+  claim if result is some(orb) { orb.web.used <= design.silk_supply(memory) }
+
+  wanted = try plan_web(twigs, memory)
+  Orb { web: weave(twigs.wood(), wanted), plan: wanted }
+}
+
 // If a thread can't be laid she stops there, and what she has built so far is still a sound web.
-pub fn weave(wood: [Line], plan: Plan) -> Web {
+fn weave(wood: [Line], plan: Plan) -> Web {
   require not wood.is_empty()
   claim result.supply == plan.supply
 

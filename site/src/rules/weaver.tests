@@ -1,6 +1,4 @@
-import ./memory { Memory }
-import ./plan { plan_web }
-import ./twigs { Twigs, first_twigs }
+import ./twigs { first_twigs }
 
 // The claims on Web would be true of a spider who built nothing, so this checks that she finishes.
 fn expect_whole_web(twigs: Twigs, memory: Memory) {

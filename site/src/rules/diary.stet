@@ -1,0 +1,62 @@
+// All that's saved: each night's twigs and strikes. Every web can be spun again from these.
+import json { Json }
+import ./insects { Strike }
+import ./memory { Night, insects_a_night }
+import ./twigs { Twigs, first_twigs }
+
+// Twigs are set at dusk, insects are released at night, and the web is kept at dawn.
+pub type Phase = dusk | night | dawn
+
+pub type Diary {
+  pub readonly past: List<Night>,
+  pub readonly tonight: Night,
+  pub readonly phase: Phase,
+} where phase != :dusk or tonight.strikes.is_empty()
+
+pub Diary is Json
+
+// She has already begun when a visitor first arrives.
+pub fn Diary.new() -> Diary {
+  Diary { past: [], tonight: Night { twigs: first_twigs }, phase: :night }
+}
+
+// The nights that have reached their dawn, oldest first.
+pub fn Diary.kept(self) -> List<Night> {
+  if @phase == :dawn { @past + [@tonight] } else { @past }
+}
+
+// Each of these does nothing at the wrong time of day, so a second press or a second tab is
+// harmless.
+pub fn Diary.set_twigs(edit self, twigs: Twigs) {
+  claim @kept() == old @kept()
+  claim if old @phase == :dusk { @tonight.twigs == twigs } else { identical(self, old self) }
+
+  if @phase == :dusk { @tonight.twigs = twigs }
+}
+
+pub fn Diary.begin_night(edit self) {
+  claim @kept() == old @kept()
+
+  if @phase == :dusk and @tonight.twigs.hub() is not none { @phase = :night }
+}
+
+pub fn Diary.record(edit self, strike: Strike) {
+  claim @kept() == old @kept()
+
+  if @phase == :night and @tonight.strikes.size < insects_a_night { @tonight.strikes.push(strike) }
+}
+
+pub fn Diary.end_night(edit self) {
+  claim @kept() == if old @phase == :night { old @kept() + [old @tonight] } else { old @kept() }
+
+  if @phase == :night { @phase = :dawn }
+}
+
+pub fn Diary.begin_evening(edit self) {
+  claim @kept() == old @kept()
+
+  if @phase != :dawn { return }
+  @past.push(@tonight)
+  @tonight.strikes.clear()
+  @phase = :dusk
+}
