@@ -1,0 +1,28 @@
+// The window. It's a stack of canvases, so that the garden needn't be painted again for each frame.
+import browser
+import ../paint/brush { Brush }
+import ../paint/garden { Light, paint_garden }
+import ./scene
+
+pub view Stage() {
+  <div class="stage">
+    <Garden light={:moon}/>
+    <canvas
+      id="window"
+      width="1300"
+      height="1200"
+      role="img"
+      aria-label="The window"
+      on.mount={await scene.animate(element)}
+    ></canvas>
+  </div>
+}
+
+view Garden(light: Light) {
+  <canvas
+    width="1300"
+    height="1200"
+    aria-hidden="true"
+    on.mount={paint_garden(Brush.on(element) else return, light)}
+  ></canvas>
+}
