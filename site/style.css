@@ -10,7 +10,7 @@
   --hairline: #ffffff1c;
 }
 
-body, .room { background: #0b0e16; }
+html, body, .room { background: #0b0e16; }
 
 h1, h2 { font-family: var(--font-heading); font-weight: 400; letter-spacing: 0; }
 h1 { font-size: 2rem; color: #f5ead3; }
@@ -50,6 +50,34 @@ h2 { font-size: 1.375rem; }
 }
 
 .lead { min-height: 2lh; color: #c3c9d8; }
+
+.lead strong { color: var(--gold); font-weight: 600; white-space: nowrap; }
+
+#window { cursor: crosshair; outline-offset: -3px; -webkit-tap-highlight-color: transparent; }
+
+.jar { display: grid; grid-template-columns: repeat(4, 1fr); gap: 0.5rem; }
+.jar canvas { width: 2.75rem; }
+
+.jar button {
+  display: grid;
+  justify-items: center;
+  gap: 0;
+  padding: 0.25rem;
+  border: 1px solid var(--hairline);
+  border-radius: 8px;
+}
+
+.jar button[aria-pressed="true"] { border-color: var(--gold); background: #f0c27418; }
+
+/* Each kind of event has one color, wherever it's shown. */
+.caught { --mark: var(--gold); }
+.escaped { --mark: var(--ice); }
+.tore { --mark: var(--coral); }
+
+.notes { margin: 0; padding: 0 0 0 1.1rem; list-style: disc; }
+.notes:empty { position: absolute; }
+.notes li { margin: 0; }
+.notes li::marker { color: var(--mark, #778); }
 
 .silk {
   display: flex;

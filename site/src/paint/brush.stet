@@ -70,6 +70,18 @@ pub fn Brush.glow(self, center: Vector, radius: F64, color: Str, opacity: F64, c
   @pen.fill_rect(center.x - radius, center.y - radius, 2.0 * radius, 2.0 * radius)
 }
 
+// It's kept clear of the picture's edges.
+pub fn Brush.caption(self, text: Str, center: Vector, opacity: F64) {
+  (x, y) = (center.x.clamp(500.0, pane.x - 500.0), max(center.y, 0.0))
+  @pen.font = "italic 170px Georgia, serif"
+  @pen.text_align = :center
+  @pen.line_width = 50
+  @pen.stroke_style = faded("#050a1a", 0.8 * opacity)
+  @pen.stroke_text(text, x, y)
+  @pen.fill_style = faded("#fff3da", opacity)
+  @pen.fill_text(text, x, y)
+}
+
 // Paints something that's described as if it were at the origin, facing right.
 pub fn Brush.place(self, at: Vector, angle: F64, size: F64, paint: fn()) {
   @pen.save()

@@ -1,5 +1,7 @@
 // The threads of a web.
-import ../rules/vector { Vector, along }
+import ../rules/hunt { is_torn }
+import ../rules/insects { Strike }
+import ../rules/vector { Vector, along, scatter }
 import ../rules/web { Material, Strand }
 import ./brush { Brush, at }
 
@@ -12,17 +14,32 @@ table weight(material: Material) -> (F64, F64) {
   :hub or :sticky => (7.0, 0.66)
 }
 
-pub fn paint_threads(brush: Brush, strands: [Strand]) {
+// `quiver` says how far the slack threads near a place are shaken aside.
+pub fn paint_threads(brush: Brush, strands: [Strand], quiver: fn(Vector) -> Vector) {
   for material in [Material.frame, Material.spoke, Material.hub, Material.sticky] {
     for strand in strands {
       if strand.material != material { continue }
-      pull = along(strand.line, 0.5) + at(0.0, 2.0 * sag(strand))
+      var pull = along(strand.line, 0.5) + at(0.0, 2.0 * sag(strand))
+      if material == :sticky { pull += quiver(pull) }
       brush.curve(Vector.of(strand.line.from), pull, Vector.of(strand.line.to))
     }
 
     (width, opacity) = weight(material)
     brush.stroke(silk_color, width, opacity: opacity)
   }
+}
+
+// Each torn thread leaves a wisp hanging from both its knots.
+pub fn paint_tatters(brush: Brush, strands: [Strand], strikes: [Strike]) {
+  for i, strand in strands {
+    if not is_torn(strand, strikes) { continue }
+    for end, share in [0.15, 0.85] {
+      bend = along(strand.line, share)
+      brush.curve(along(strand.line, F64(end)), bend, bend + at(0.0, 40.0 + 90.0 * scatter(i, end)))
+    }
+  }
+
+  brush.stroke(silk_color, 6.0, opacity: 0.5)
 }
 
 // How far a thread's middle hangs below the straight line. Only the spiral is slack.

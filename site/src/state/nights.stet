@@ -1,8 +1,12 @@
 // The diary, which is saved in the browser, and tonight's web, which follows from it.
 import storage
 import ../rules/diary { Diary }
+import ../rules/hunt { is_torn }
+import ../rules/insects { Strike }
 import ../rules/memory { recall }
 import ../rules/weaver { spin }
+import ./aiming
+import ./feeding
 import ./spinning
 
 live saved = storage.slot("window-spider", Diary(), on.outside_change: interrupt())
@@ -11,10 +15,18 @@ pub live is_first_visit = @saved.found is none
 pub live phase = @saved.value.phase
 pub live number = @saved.value.past.size + 1
 pub live twigs = @saved.value.tonight.twigs
+pub live strikes = @saved.value.tonight.strikes
 
 // What she remembered as this evening began.
 pub live memory = recall(@saved.value.past)
 pub live orb = if @phase == :dusk { none } else { spin(@twigs, @memory) }
+pub live whole_strands = @orb?.web.strands.filter(strand => not is_torn(strand, @strikes)) else []
+
+pub fn record(strike: Strike) { @saved.change(diary => diary.record(strike)) }
 
 // Ends whatever is under way, since it may belong to a night that's no longer this one.
-fn interrupt() { spinning.finish() }
+fn interrupt() {
+  spinning.finish()
+  feeding.stop()
+  aiming.cancel()
+}

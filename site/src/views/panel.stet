@@ -2,11 +2,12 @@
 import ../rules/web { Material }
 import ../state/nights
 import ../state/spinning { Pace }
+import ./jar { Jar }
 import ./words { meters }
 
 pub view Panel() {
   <section class="panel stack" aria-label="Tonight" tabindex="-1">
-    <Spinning/>
+    if spinning.is_under_way { <Spinning/> } else { <Jar/> }
     <Silk/>
   </section>
 }

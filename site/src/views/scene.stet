@@ -1,44 +1,111 @@
 // Moves and paints all that's in front of the garden, once a frame.
 import browser
+import ../motion/flight { Flight }
 import ../motion/playback { Playback }
-import ../motion/pose { Pose }
-import ../paint/brush { Brush }
-import ../paint/silk { paint_threads, silk_color }
+import ../paint/brush { Brush, at }
+import ../paint/prey { paint_bundle, paint_insect }
+import ../paint/silk { paint_tatters, paint_threads, silk_color }
 import ../paint/spider { paint_spider }
 import ../paint/wood { paint_twig }
+import ../rules/geometry { Point }
 import ../rules/vector { Vector }
+import ../rules/weaver { Orb }
+import ../state/aiming
+import ../state/feeding
 import ../state/nights
 import ../state/spinning
+import ./words
+
+const guide_color = "#f0c274"
 
 pub fn animate(canvas: HTMLCanvasElement) {
   var last_frame = await Window.next_frame()
   loop {
-    paint(Brush.on(canvas) else return)
+    paint(
+      Brush.on(canvas) else return,
+      if spinning.prefers_stillness() { 0.0 } else { last_frame / 1000.0 },
+    )
     now = await Window.next_frame()
 
     // A hidden tab gets no frames, so a long gap counts as a short one.
     seconds = min(now - last_frame, 250.0) / 1000.0
     last_frame = now
     spinning.advance(seconds)
+    feeding.advance(seconds)
   }
 }
 
-fn paint(brush: Brush) {
+// `clock` is in seconds, and drives the breeze and the wingbeats.
+fn paint(brush: Brush, clock: F64) {
   for tip in nights.twigs.tips { paint_twig(brush, tip) }
   if spinning.playback is some(playback) {
     paint_spinning(brush, playback)
   } else if nights.orb is some(orb) {
-    paint_threads(brush, orb.web.strands)
-    paint_spider(brush, Pose { place: Vector.of(orb.plan.hub) })
+    paint_feeding(brush, orb, clock)
   }
 }
 
 fn paint_spinning(brush: Brush, playback: Playback) {
-  paint_threads(brush, playback.laid())
+  paint_threads(brush, playback.laid(), _ => Vector {})
   if playback.dragline() is some(fastened) {
     brush.line(fastened, playback.pose.place)
     brush.stroke(silk_color, 10.0)
   }
 
   paint_spider(brush, playback.pose)
+}
+
+fn paint_feeding(brush: Brush, orb: Orb, clock: F64) {
+  struggling = feeding.hunter?.unwrapped else []
+  paint_threads(brush, nights.whole_strands, place => quiver(place, struggling, clock))
+  paint_tatters(brush, orb.web.strands, nights.strikes)
+  for strike in nights.strikes {
+    place = Vector.of(strike.point)
+    if strike.outcome != :caught { continue }
+    if struggling.has(strike.point) {
+      brush.place(
+        place,
+        0.4 * (clock * 17.0).sin() - 1.5,
+        1.0,
+        () => paint_insect(brush, strike.insect, wingbeat(clock)),
+      )
+    } else {
+      paint_bundle(brush, strike.insect, place)
+    }
+  }
+
+  if feeding.hunter is some(hunter) { paint_spider(brush, hunter.pose) }
+  for flight in feeding.flights { paint_flight(brush, flight, clock) }
+  if feeding.can_release and aiming.aim is some(aim) {
+    brush.circle(Vector.of(aim), F64(feeding.chosen.span) / 2.0)
+    brush.stroke(guide_color, 14.0)
+  }
+}
+
+fn wingbeat(clock: F64) -> F64 { (clock * 70.0).sin() }
+
+// A slow breeze crosses the whole web, and each catch shakes the threads round it.
+fn quiver(place: Vector, struggling: [Point], clock: F64) -> Vector {
+  var offset = at(1.0, 0.5) * (12.0 * (clock * 1.4 - place.x / 900.0).sin())
+  for prey in struggling {
+    away = (place - Vector.of(prey)).length()
+    offset += Vector.toward(clock * 34.0 - away / 120.0) * (60.0 * (-away / 600.0).exp())
+  }
+
+  offset
+}
+
+fn paint_flight(brush: Brush, flight: Flight, clock: F64) {
+  if flight.outcome != :caught {
+    brush.place(
+      flight.place(),
+      flight.heading(),
+      1.0 - flight.gone(),
+      () => paint_insect(brush, flight.insect, wingbeat(clock)),
+    )
+  }
+
+  outcome = flight.outcome else return
+  above = Vector.of(flight.target) - at(0.0, 240.0 + 160.0 * flight.gone())
+  brush.caption(words.fate(outcome), above, min(3.0 * (1.0 - flight.gone()), 1.0))
 }

@@ -2,6 +2,7 @@
 import browser
 import ../paint/brush { Brush }
 import ../paint/garden { Light, paint_garden }
+import ../state/aiming
 import ./scene
 
 pub view Stage() {
@@ -11,8 +12,16 @@ pub view Stage() {
       id="window"
       width="1300"
       height="1200"
-      role="img"
-      aria-label="The window"
+      role="application"
+      tabindex="0"
+      aria-label="The window. Aim with the arrow keys, and press Enter."
+      on.pointermove={aiming.point(event)}
+      on.pointerleave={aiming.leave()}
+      on.blur={aiming.cancel()}
+      on.pointerdown={aiming.press(event)}
+      on.pointerup={aiming.lift(event)}
+      on.pointercancel={aiming.cancel()}
+      on.keydown={aiming.press_key(event)}
       on.mount={await scene.animate(element)}
     ></canvas>
   </div>

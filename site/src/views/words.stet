@@ -1,6 +1,18 @@
 // Figures and events, as the page tells them.
+import ../rules/insects { Outcome, Strike }
 
 // Lengths are given in tenths of a millimeter.
 pub fn meters(length: Int) -> Text { "{(F64(length) / 10_000.0).to_fixed(1)} m" }
 
 expect meters(166_736) == "16.7 m"
+
+pub table fate(outcome: Outcome) -> Str {
+  :caught  => "caught"
+  :escaped => "slipped through"
+  :tore    => "tore a hole"
+  :missed  => "missed the mesh"
+}
+
+pub fn tell_strike(strike: Strike) -> Text {
+  "{strike.insect.label} {fate(strike.outcome)} at the {strike.sector.label}"
+}

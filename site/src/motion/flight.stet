@@ -1,0 +1,35 @@
+// An insect's flight from the sill to the web, and away into the garden if it isn't caught.
+import math { pi }
+import ../rules/geometry { Point }
+import ../rules/insects { Insect, Outcome }
+import ../rules/vector { Vector }
+
+const seconds_to_arrive = 1.1
+const seconds_to_leave = 1.8
+
+// `outcome` is none until it strikes.
+pub data Flight { insect: Insect, target: Point, seconds: F64 = 0.0, outcome: Outcome? = none }
+
+pub fn Flight.is_striking(self) -> Bool { @outcome is none and @seconds >= seconds_to_arrive }
+
+// This goes from 0 as it strikes to 1 when the flight is over.
+pub fn Flight.gone(self) -> F64 {
+  ((@seconds - seconds_to_arrive) / seconds_to_leave).clamp(0.0, 1.0)
+}
+
+pub fn Flight.place(self) -> Vector {
+  target = Vector.of(@target)
+  flutter =
+    Vector { x: (@seconds * 9.0 + target.y).sin(), y: 0.4 * (@seconds * 13.0).cos() } * 260.0
+  if @seconds >= seconds_to_arrive {
+    return target + (Vector { x: 500.0, y: -900.0 } + flutter) * @gone()
+  }
+
+  jar = Vector { x: F64(geometry.width) / 2.0, y: F64(geometry.height) + 700.0 }
+  share = max(@seconds / seconds_to_arrive, 0.0)
+  jar.mix(target, share) + flutter * (share * pi).sin()
+}
+
+pub fn Flight.heading(self) -> F64 {
+  (Flight { ..self, seconds: @seconds + 0.02 }.place() - @place()).angle()
+}

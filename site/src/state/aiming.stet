@@ -1,0 +1,64 @@
+// The place in the window that the pointer or the arrow keys have picked out.
+import ../paint/brush { at, border, picture }
+import ../rules/geometry { Point, height, width }
+import ../rules/vector { Vector }
+import ./feeding
+
+const middle = Point { x: width / 2, y: height / 2 }
+const key_step = 150.0
+
+pub var aim: Point? = none
+
+// The id of the pointer that's down. Any other is ignored until that one lifts.
+var pressing: Int? = none
+
+pub fn point(event: PointerEvent) {
+  if @pressing is some(id) and id != event.id { return }
+  @aim = (at(event.x, event.y) * (picture.x / event.width) - at(border, border)).point()
+}
+
+pub fn leave() {
+  if @pressing is none { cancel() }
+}
+
+pub fn cancel() {
+  @aim = none
+  @pressing = none
+}
+
+pub fn press(event: PointerEvent) {
+  if event.button != 0 or @pressing is not none { return }
+  @pressing = event.id
+  point(event)
+}
+
+// Nothing happens until the pointer lifts, so a finger that scrolls the page releases no insect.
+pub fn lift(event: PointerEvent) {
+  if @pressing != event.id { return }
+  point(event)
+  @pressing = none
+  act()
+}
+
+pub fn press_key(event: KeyEvent) {
+  match event.key {
+    "ArrowLeft" => nudge(at(-1.0, 0.0))
+    "ArrowRight" => nudge(at(1.0, 0.0))
+    "ArrowUp" => nudge(at(0.0, -1.0))
+    "ArrowDown" => nudge(at(0.0, 1.0))
+    "Enter" | " " => if not event.repeat { act() }
+    else => return
+  }
+
+  event.prevent_default()
+}
+
+fn nudge(direction: Vector) {
+  @aim = (Vector.of(@aim else middle) + direction * key_step).point()
+}
+
+// The first press only shows the sight, so that nothing is wasted on a place that wasn't chosen.
+fn act() {
+  target = @aim else return nudge(at(0.0, 0.0))
+  feeding.release(target)
+}

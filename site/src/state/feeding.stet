@@ -1,0 +1,50 @@
+// Releasing insects. One is only written in the diary as it strikes, so if its flight is
+// interrupted, it's back in the jar.
+import ../motion/flight { Flight }
+import ../motion/hunter { Hunter }
+import ../motion/pose { Pose }
+import ../rules/geometry { Point }
+import ../rules/hunt
+import ../rules/insects { Insect }
+import ../rules/memory { insects_a_night }
+import ../rules/vector { Vector }
+import ./nights
+import ./spinning
+
+pub var chosen = Insect.fly
+pub var flights: List<Flight> = []
+pub var hunter: Hunter? = none
+
+pub live is_open = nights.phase == :night and not spinning.is_under_way
+pub live on_their_way = @flights.count(flight => flight.outcome is none)
+pub live left_in_jar = insects_a_night - nights.strikes.size - @on_their_way
+pub live can_release = @is_open and @left_in_jar > 0
+
+pub fn choose(insect: Insect) { @chosen = insect }
+
+pub fn release(target: Point) {
+  if @can_release { @flights.push(Flight { insect: @chosen, target }) }
+}
+
+pub fn stop() {
+  @flights = []
+  @hunter = none
+}
+
+pub fn advance(seconds: F64) {
+  if not @is_open { return }
+  orb = nights.orb else return
+  var spider = @hunter else Hunter { pose: Pose { place: Vector.of(orb.web.position()) } }
+  for i in 0..@flights.size {
+    @flights[i].seconds += seconds
+    if not @flights[i].is_striking() { continue }
+    strike = hunt.strike(@flights[i].insect, @flights[i].target, orb.plan.hub, nights.whole_strands)
+    @flights[i].outcome = strike.outcome
+    if strike.outcome == :caught { spider.unwrapped.push(strike.point) }
+    nights.record(strike)
+  }
+
+  @flights.retain(flight => flight.gone() < 1.0)
+  spider.advance(orb.plan.hub, seconds)
+  @hunter = spider
+}

@@ -1,0 +1,60 @@
+// Choosing insects, and what became of them.
+import browser
+import ../paint/brush { Brush, pane }
+import ../paint/prey { paint_insect }
+import ../rules/insects { Insect, Strike }
+import ../state/feeding
+import ../state/nights
+import ./words
+
+table nature_of(insect: Insect) -> Str {
+  :gnat   => "A gnat slips through unless the mesh is fine."
+  :fly    => "A fly is an easy meal for any mesh."
+  :moth   => "A moth is a feast, but may tear free."
+  :beetle => "A beetle smashes all but the finest mesh."
+}
+
+pub view Jar() {
+  <h2>"Night {nights.number}: feed her"</h2>
+  <p class="lead">
+    if feeding.can_release {
+      "Click the web to send an insect there. {nature_of(feeding.chosen)} "
+      <strong>"{feeding.left_in_jar} left tonight."</strong>
+    } else {
+      <strong>"The jar is empty."</strong>
+    }
+  </p>
+  <div class="jar" role="group" aria-label="Insect">
+    for insect in Insect.all {
+      <button
+        class="plain"
+        aria-pressed={insect == feeding.chosen}
+        disabled={not feeding.can_release}
+        on.click={feeding.choose(insect)}
+      >
+        <canvas
+          width="104"
+          height="96"
+          aria-hidden="true"
+          on.mount={paint_icon(element, insect)}
+        ></canvas>
+        {insect.label}
+      </button>
+    }
+  </div>
+  <Strikes strikes={nights.strikes}/>
+}
+
+fn paint_icon(canvas: HTMLCanvasElement, insect: Insect) {
+  brush = Brush.on(canvas) else return
+  size = 290.0 / F64(insect.span).sqrt()
+  brush.place(pane / 2.0, (-90.0).to_radians(), size, () => paint_insect(brush, insect, 0.0))
+}
+
+pub view Strikes(strikes: [Strike]) {
+  <ul class="notes strikes" aria-live="polite">
+    for i, strike in strikes key i {
+      <li class={strike.outcome.name}>{words.tell_strike(strike)}</li>
+    }
+  </ul>
+}

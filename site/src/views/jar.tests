@@ -1,0 +1,58 @@
+import test_tabs { css, wait }
+import ./visitor { click_at, color_at, open_finished_web, open_window, release, threads_across }
+
+with test_tabs
+
+test "each insect's fate is listed, and is still there after a reload" {
+  tab = open_finished_web()
+  release(tab, "Fly", 3800, 1800)
+  release(tab, "Gnat", 2000, 2557)
+  release(tab, "Beetle", 3030, 3600)
+  release(tab, "Moth", 500, 500)
+  tab.reload()
+  expect tab.texts(css(".strikes li")) == [
+    "Fly caught at the upper right",
+    "Gnat slipped through at the left",
+    "Beetle tore a hole at the bottom",
+    "Moth missed the mesh at the upper left",
+  ]
+  expect tab.is_visible("1 left tonight.")
+}
+
+test "a catch is wrapped where it struck, and a tear leaves a gap" {
+  tab = open_finished_web()
+  wait(500ms)
+
+  // This line is below the wisps that will hang from the spoke above.
+  expect threads_across(tab, 4100, 4450, 2640) == 4
+  release(tab, "Beetle", 4275, 2557)
+  release(tab, "Fly", 2000, 2557)
+  wait(4s)
+  expect threads_across(tab, 4100, 4450, 2640) == 0
+  expect color_at(tab, 2000, 2557).a == 255
+}
+
+test "quick clicks release no more than five" {
+  tab = open_finished_web()
+  for _ in 0..7 { click_at(tab, 3800, 1800) }
+  expect tab.is_visible("The jar is empty.") and tab.is_disabled("Gnat")
+  wait(2s)
+  expect tab.count(css(".strikes li")) == 5
+}
+
+test "a click releases nothing while she's spinning" {
+  tab = open_window()
+  click_at(tab, 3800, 1800)
+  tab.click("Skip ahead")
+  wait(2s)
+  expect tab.is_visible("5 left tonight.")
+}
+
+test "an insect can be aimed and released by keys" {
+  tab = open_finished_web()
+  tab.press_in(css("#window"), "enter")
+  for _ in 0..7 { tab.press("left") }
+  tab.press("enter")
+  wait(2s)
+  expect tab.texts(css(".strikes li")) == ["Fly caught at the left"]
+}

@@ -1,0 +1,54 @@
+// Steps that the page tests share. Places are in the window's own units, and the first web's hub is
+// at (3032, 2555).
+import test_tabs { BrowserTab, TestColor, css, open_tab, wait }
+
+pub fn open_window() -> BrowserTab {
+  tab = open_tab("/")
+  tab.set_frame_rate(4)
+  tab
+}
+
+pub fn open_finished_web() -> BrowserTab {
+  tab = open_window()
+  tab.click("Skip ahead")
+  tab
+}
+
+// A picture is 6,500 units wide, of which 250 on each side are the window frame.
+fn pixel(tab: BrowserTab, canvas: Str, units: Int) -> F64 {
+  F64(units + 250) * tab.bounding_box(css(canvas)).width / 6500.0
+}
+
+pub fn aim_at(tab: BrowserTab, x: Int, y: Int) {
+  tab.point_at(css("#window"), pixel(tab, "#window", x), pixel(tab, "#window", y))
+}
+
+pub fn click_at(tab: BrowserTab, x: Int, y: Int) {
+  aim_at(tab, x, y)
+  tab.pointer_down()
+  tab.pointer_up()
+}
+
+pub fn release(tab: BrowserTab, insect: Str, x: Int, y: Int) {
+  tab.click(insect)
+  click_at(tab, x, y)
+  wait(1500ms)
+}
+
+pub fn color_at(tab: BrowserTab, x: Int, y: Int, canvas: Str = "#window") -> TestColor {
+  tab.color_at(css(canvas), pixel(tab, canvas, x), pixel(tab, canvas, y))
+}
+
+// Counts the threads that are painted across a level line.
+pub fn threads_across(tab: BrowserTab, from_x: Int, to_x: Int, y: Int) -> Int {
+  (row, end) = (pixel(tab, "#window", y), pixel(tab, "#window", to_x))
+  var column = pixel(tab, "#window", from_x), count = 0, was_silk = false
+  while column < end {
+    is_silk = tab.color_at(css("#window"), column, row).a > 40
+    if is_silk and not was_silk { count += 1 }
+    was_silk = is_silk
+    column += 0.6
+  }
+
+  count
+}
