@@ -38,7 +38,12 @@ h2 { font-size: 1.375rem; }
   box-shadow: 0 1rem 4rem #000;
 }
 
-.stage > * { grid-area: 1 / 1; width: 100%; }
+.stage > * { grid-area: 1 / 1; position: relative; width: 100%; }
+.stage .dusk { opacity: 0; transition: opacity 4s; }
+.stage.at-dusk .dusk { opacity: 1; transition: none; }
+.stage .portrait { animation: sunrise 2.5s; }
+
+@keyframes sunrise { from { opacity: 0; } }
 
 .panel {
   --gap: 0.75rem;

@@ -42,6 +42,10 @@ pub fn paint_tatters(brush: Brush, strands: [Strand], strikes: [Strike]) {
   brush.stroke(silk_color, 6.0, opacity: 0.5)
 }
 
+pub fn hanging_point(strand: Strand, share: F64) -> Vector {
+  along(strand.line, share) + at(0.0, 4.0 * share * (1.0 - share) * sag(strand))
+}
+
 // How far a thread's middle hangs below the straight line. Only the spiral is slack.
 fn sag(strand: Strand) -> F64 {
   if strand.material != :sticky { return 0.0 }

@@ -1,7 +1,7 @@
 // All that's saved: each night's twigs and strikes. Every web can be spun again from these.
 import json { Json }
 import ./insects { Strike }
-import ./memory { Night, insects_a_night }
+import ./memory { Memory, Night, insects_a_night, recall }
 import ./twigs { Twigs, first_twigs }
 
 // Twigs are set at dusk, insects are released at night, and the web is kept at dawn.
@@ -23,6 +23,17 @@ pub fn Diary.new() -> Diary {
 // The nights that have reached their dawn, oldest first.
 pub fn Diary.kept(self) -> List<Night> {
   if @phase == :dawn { @past + [@tonight] } else { @past }
+}
+
+// A night that's kept, with the memory that its web was spun from.
+pub data Keepsake { key number: Int, night: Night, memory: Memory }
+
+pub fn keepsakes(nights: [Night]) -> List<Keepsake> {
+  List.filled_by(nights.size, i => Keepsake {
+    number: i + 1,
+    night: nights[i],
+    memory: recall(nights[..i]),
+  })
 }
 
 // Each of these does nothing at the wrong time of day, so a second press or a second tab is

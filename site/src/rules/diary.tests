@@ -25,3 +25,13 @@ test "night doesn't fall until there's room for a web" {
   diary.begin_night()
   expect diary.phase == :night
 }
+
+test "a kept web is spun from what she knew before its own night" {
+  var diary = Diary()
+  diary.record(meal)
+  diary.end_night()
+  diary.begin_evening()
+  diary.begin_night()
+  diary.end_night()
+  expect keepsakes(diary.kept()).map(it => (it.number, it.memory.meals())) == [(1, 0), (2, 12)]
+}

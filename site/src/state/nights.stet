@@ -1,6 +1,6 @@
 // The diary, which is saved in the browser, and tonight's web, which follows from it.
 import storage
-import ../rules/diary { Diary }
+import ../rules/diary { Diary, keepsakes }
 import ../rules/hunt { is_torn }
 import ../rules/insects { Strike }
 import ../rules/memory { recall }
@@ -17,12 +17,28 @@ pub live number = @saved.value.past.size + 1
 pub live twigs = @saved.value.tonight.twigs
 pub live strikes = @saved.value.tonight.strikes
 
+live kept = @saved.value.kept()
+pub live collection = keepsakes(@kept)
+
 // What she remembered as this evening began.
 pub live memory = recall(@saved.value.past)
 pub live orb = if @phase == :dusk { none } else { spin(@twigs, @memory) }
 pub live whole_strands = @orb?.web.strands.filter(strand => not is_torn(strand, @strikes)) else []
 
 pub fn record(strike: Strike) { @saved.change(diary => diary.record(strike)) }
+
+pub fn begin_night() {
+  interrupt()
+  @saved.change(diary => diary.begin_night())
+  spinning.start()
+}
+
+pub fn end_night() {
+  interrupt()
+  @saved.change(diary => diary.end_night())
+}
+
+pub fn begin_evening() { @saved.change(diary => diary.begin_evening()) }
 
 // Ends whatever is under way, since it may belong to a night that's no longer this one.
 fn interrupt() {

@@ -42,6 +42,16 @@ pub view Jar() {
       </button>
     }
   </div>
+  <div class="row">
+    <button
+      class="end"
+      class.primary={not nights.strikes.is_empty()}
+      disabled={feeding.on_their_way > 0}
+      on.click={nights.end_night()}
+    >
+      "Wait for dawn"
+    </button>
+  </div>
   <Strikes strikes={nights.strikes}/>
 }
 

@@ -36,6 +36,7 @@ test "quick clicks release no more than five" {
   tab = open_finished_web()
   for _ in 0..7 { click_at(tab, 3800, 1800) }
   expect tab.is_visible("The jar is empty.") and tab.is_disabled("Gnat")
+  expect tab.is_disabled("Wait for dawn")
   wait(2s)
   expect tab.count(css(".strikes li")) == 5
 }

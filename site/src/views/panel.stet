@@ -3,11 +3,15 @@ import ../rules/web { Material }
 import ../state/nights
 import ../state/spinning { Pace }
 import ./jar { Jar }
-import ./words { meters }
+import ./words { meters, tally }
 
 pub view Panel() {
   <section class="panel stack" aria-label="Tonight" tabindex="-1">
-    if spinning.is_under_way { <Spinning/> } else { <Jar/> }
+    match nights.phase {
+      :dusk => <Dusk/>
+      :night => if spinning.is_under_way { <Spinning/> } else { <Jar/> }
+      :dawn => <Dawn/>
+    }
     <Silk/>
   </section>
 }
@@ -33,6 +37,19 @@ view Spinning() {
       }
     </div>
     <button class="end" on.click={spinning.finish()}>"Skip ahead"</button>
+  </div>
+}
+
+view Dusk() {
+  <h2>"Dusk {nights.number}"</h2>
+  <button class="primary" on.click={nights.begin_night()}>"Let her spin"</button>
+}
+
+view Dawn() {
+  <h2>"Dawn {nights.number}"</h2>
+  <p class="lead">"{tally(nights.strikes)}. The dew has settled, and this web is yours to keep."</p>
+  <div class="row">
+    <button class="primary end" on.click={nights.begin_evening()}>"Next evening"</button>
   </div>
 }
 

@@ -21,10 +21,6 @@ const guide_color = "#f0c274"
 pub fn animate(canvas: HTMLCanvasElement) {
   var last_frame = await Window.next_frame()
   loop {
-    paint(
-      Brush.on(canvas) else return,
-      if spinning.prefers_stillness() { 0.0 } else { last_frame / 1000.0 },
-    )
     now = await Window.next_frame()
 
     // A hidden tab gets no frames, so a long gap counts as a short one.
@@ -32,6 +28,11 @@ pub fn animate(canvas: HTMLCanvasElement) {
     last_frame = now
     spinning.advance(seconds)
     feeding.advance(seconds)
+
+    // At dawn, the portrait covers this canvas.
+    if nights.phase == :dawn { continue }
+    clock = if spinning.prefers_stillness() { 0.0 } else { now / 1000.0 }
+    paint(Brush.on(canvas) else return, clock)
   }
 }
 

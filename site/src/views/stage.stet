@@ -3,11 +3,14 @@ import browser
 import ../paint/brush { Brush }
 import ../paint/garden { Light, paint_garden }
 import ../state/aiming
+import ../state/nights
+import ./portrait { Portrait }
 import ./scene
 
 pub view Stage() {
-  <div class="stage">
+  <div class="stage at-{nights.phase.name}">
     <Garden light={:moon}/>
+    <Garden light={:dusk}/>
     <canvas
       id="window"
       width="1300"
@@ -24,11 +27,15 @@ pub view Stage() {
       on.keydown={aiming.press_key(event)}
       on.mount={await scene.animate(element)}
     ></canvas>
+    if nights.phase == :dawn and nights.collection.last() is some(keepsake) {
+      <Portrait key={keepsake.number} keepsake={keepsake} width={1560}/>
+    }
   </div>
 }
 
 view Garden(light: Light) {
   <canvas
+    class={light.name}
     width="1300"
     height="1200"
     aria-hidden="true"

@@ -35,6 +35,17 @@ pub fn release(tab: BrowserTab, insect: Str, x: Int, y: Int) {
   wait(1500ms)
 }
 
+pub fn go_to_dusk(tab: BrowserTab) {
+  tab.click("Wait for dawn")
+  tab.click("Next evening")
+}
+
+pub fn spin_at_once(tab: BrowserTab) {
+  tab.click("Let her spin")
+  tab.click("Skip ahead")
+  wait(500ms)
+}
+
 pub fn color_at(tab: BrowserTab, x: Int, y: Int, canvas: Str = "#window") -> TestColor {
   tab.color_at(css(canvas), pixel(tab, canvas, x), pixel(tab, canvas, y))
 }

@@ -16,3 +16,14 @@ pub table fate(outcome: Outcome) -> Str {
 pub fn tell_strike(strike: Strike) -> Text {
   "{strike.insect.label} {fate(strike.outcome)} at the {strike.sector.label}"
 }
+
+pub fn tally(strikes: [Strike]) -> Text {
+  if strikes.is_empty() { return "No insects" }
+  var parts = List<Text>()
+  for outcome in Outcome.all {
+    count = strikes.count(strike => strike.outcome == outcome)
+    if count > 0 { parts.push("{count} {fate(outcome)}") }
+  }
+
+  parts.join(", ")
+}

@@ -1,0 +1,31 @@
+// A night's web, as it was at dawn.
+import ../motion/pose { Pose }
+import ../rules/diary { Keepsake }
+import ../rules/hunt { is_torn }
+import ../rules/vector { Vector }
+import ../rules/weaver { spin }
+import ./brush { Brush }
+import ./dew { paint_dew }
+import ./garden { dawn_light, paint_garden }
+import ./prey { paint_bundle }
+import ./silk { paint_tatters, paint_threads }
+import ./spider { paint_spider }
+import ./wood { paint_twig }
+
+pub fn paint_portrait(brush: Brush, keepsake: Keepsake) {
+  night = keepsake.night
+  light = dawn_light(keepsake.number)
+  paint_garden(brush, light)
+  for tip in night.twigs.tips { paint_twig(brush, tip) }
+
+  orb = spin(night.twigs, keepsake.memory) else return
+  whole = orb.web.strands.filter(strand => not is_torn(strand, night.strikes))
+  paint_threads(brush, whole, _ => Vector {})
+  paint_tatters(brush, orb.web.strands, night.strikes)
+  paint_dew(brush, whole, light)
+  for strike in night.strikes {
+    if strike.outcome == :caught { paint_bundle(brush, strike.insect, Vector.of(strike.point)) }
+  }
+
+  paint_spider(brush, Pose { place: Vector.of(orb.plan.hub) })
+}
