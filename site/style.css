@@ -60,6 +60,8 @@ h2 { font-size: 1.375rem; }
 
 #window { cursor: crosshair; outline-offset: -3px; -webkit-tap-highlight-color: transparent; }
 
+.at-dusk #window { touch-action: none; }
+
 .jar { display: grid; grid-template-columns: repeat(4, 1fr); gap: 0.5rem; }
 .jar canvas { width: 2.75rem; }
 
@@ -81,6 +83,7 @@ h2 { font-size: 1.375rem; }
 
 .notes { margin: 0; padding: 0 0 0 1.1rem; list-style: disc; }
 .notes:empty { position: absolute; }
+.advice { color: var(--gold); }
 .notes li { margin: 0; }
 .notes li::marker { color: var(--mark, #778); }
 

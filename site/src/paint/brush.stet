@@ -11,6 +11,8 @@ pub const border = 250.0
 pub const sill = 100.0
 pub const picture = Vector { x: pane.x + 2.0 * border, y: pane.y + 2.0 * border + sill }
 
+pub const guide_color = "#f0c274"
+
 // Colors are written as "#rrggbb".
 pub data Brush { pen: CanvasRenderingContext2D }
 
@@ -52,6 +54,12 @@ pub fn Brush.stroke(self, color: Str, width: F64, opacity: F64 = 1.0) {
   @pen.line_width = width
   @pen.stroke()
   @pen.begin_path()
+}
+
+pub fn Brush.dash(self, color: Str) {
+  @pen.set_line_dash([50, 60])
+  @stroke(color, 12.0, opacity: 0.6)
+  @pen.set_line_dash(List<F64>())
 }
 
 pub fn Brush.fill(self, color: Str, opacity: F64 = 1.0) {

@@ -54,6 +54,15 @@ pub fn plan_web(twigs: Twigs, memory: Memory) -> Plan? {
   Plan { hub, threads: dry + made_of(:sticky, sticky), supply, scale, cramped }
 }
 
+// Where the spiral's edge would be, if she had all the room and silk that she wanted.
+pub fn wanted_edge(hub: Point, memory: Memory) -> List<Vector> {
+  designs = Sector.all.map(sector => design_of(memory, sector))
+  List.filled_by(90, step => {
+    angle = F64(4 * step).to_radians()
+    Vector.of(hub) + Vector.toward(angle) * blend(designs, angle, design => design.reach)
+  })
+}
+
 fn made_of(material: Material, lines: [Line]) -> List<Strand> {
   lines.map(line => Strand { line, material })
 }

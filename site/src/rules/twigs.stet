@@ -24,9 +24,9 @@ pub const first_twigs = Twigs {
   ],
 }
 
-// Does nothing if there are no twigs left.
+// Does nothing if there are no twigs left. A new one goes first, since she waits on the last.
 pub fn Twigs.add(edit self, point: Point) {
-  if @tips.size < most_twigs { @tips.push(nearest_tip(point)) }
+  if @tips.size < most_twigs { @tips.insert(0, nearest_tip(point)) }
 }
 
 pub fn Twigs.remove(edit self, tip: Point) {

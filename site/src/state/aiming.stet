@@ -2,6 +2,7 @@
 import ../paint/brush { at, border, picture }
 import ../rules/geometry { Point, height, width }
 import ../rules/vector { Vector }
+import ./arranging
 import ./feeding
 
 const middle = Point { x: width / 2, y: height / 2 }
@@ -14,7 +15,9 @@ var pressing: Int? = none
 
 pub fn point(event: PointerEvent) {
   if @pressing is some(id) and id != event.id { return }
-  @aim = (at(event.x, event.y) * (picture.x / event.width) - at(border, border)).point()
+  target = (at(event.x, event.y) * (picture.x / event.width) - at(border, border)).point()
+  @aim = target
+  arranging.drag(target)
 }
 
 pub fn leave() {
@@ -24,12 +27,14 @@ pub fn leave() {
 pub fn cancel() {
   @aim = none
   @pressing = none
+  arranging.put_back()
 }
 
 pub fn press(event: PointerEvent) {
   if event.button != 0 or @pressing is not none { return }
   @pressing = event.id
   point(event)
+  arranging.grab(@aim else return)
 }
 
 // Nothing happens until the pointer lifts, so a finger that scrolls the page releases no insect.
@@ -37,7 +42,8 @@ pub fn lift(event: PointerEvent) {
   if @pressing != event.id { return }
   point(event)
   @pressing = none
-  act()
+  arranging.let_go()
+  feeding.release(@aim else return)
 }
 
 pub fn press_key(event: KeyEvent) {
@@ -46,7 +52,8 @@ pub fn press_key(event: KeyEvent) {
     "ArrowRight" => nudge(at(1.0, 0.0))
     "ArrowUp" => nudge(at(0.0, -1.0))
     "ArrowDown" => nudge(at(0.0, 1.0))
-    "Enter" | " " => if not event.repeat { act() }
+    "Enter" | " " => if not event.repeat and @pressing is none { click_by_key() }
+    "Escape" => cancel()
     else => return
   }
 
@@ -58,7 +65,9 @@ fn nudge(direction: Vector) {
 }
 
 // The first press only shows the sight, so that nothing is wasted on a place that wasn't chosen.
-fn act() {
+fn click_by_key() {
   target = @aim else return nudge(at(0.0, 0.0))
+  arranging.grab(target)
+  arranging.let_go()
   feeding.release(target)
 }

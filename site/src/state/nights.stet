@@ -4,6 +4,7 @@ import ../rules/diary { Diary, keepsakes }
 import ../rules/hunt { is_torn }
 import ../rules/insects { Strike }
 import ../rules/memory { recall }
+import ../rules/twigs { Twigs }
 import ../rules/weaver { spin }
 import ./aiming
 import ./feeding
@@ -25,6 +26,7 @@ pub live memory = recall(@saved.value.past)
 pub live orb = if @phase == :dusk { none } else { spin(@twigs, @memory) }
 pub live whole_strands = @orb?.web.strands.filter(strand => not is_torn(strand, @strikes)) else []
 
+pub fn set_twigs(arranged: Twigs) { @saved.change(diary => diary.set_twigs(arranged)) }
 pub fn record(strike: Strike) { @saved.change(diary => diary.record(strike)) }
 
 pub fn begin_night() {

@@ -2,6 +2,7 @@
 import ../rules/web { Material }
 import ../state/nights
 import ../state/spinning { Pace }
+import ./dusk { Dusk }
 import ./jar { Jar }
 import ./words { meters, tally }
 
@@ -38,11 +39,6 @@ view Spinning() {
     </div>
     <button class="end" on.click={spinning.finish()}>"Skip ahead"</button>
   </div>
-}
-
-view Dusk() {
-  <h2>"Dusk {nights.number}"</h2>
-  <button class="primary" on.click={nights.begin_night()}>"Let her spin"</button>
 }
 
 view Dawn() {

@@ -2,7 +2,7 @@
 import browser
 import ../motion/flight { Flight }
 import ../motion/playback { Playback }
-import ../paint/brush { Brush, at }
+import ../paint/brush { Brush, at, guide_color }
 import ../paint/prey { paint_bundle, paint_insect }
 import ../paint/silk { paint_tatters, paint_threads, silk_color }
 import ../paint/spider { paint_spider }
@@ -11,12 +11,12 @@ import ../rules/geometry { Point }
 import ../rules/vector { Vector }
 import ../rules/weaver { Orb }
 import ../state/aiming
+import ../state/arranging
 import ../state/feeding
 import ../state/nights
 import ../state/spinning
+import ./dusk { paint_dusk }
 import ./words
-
-const guide_color = "#f0c274"
 
 pub fn animate(canvas: HTMLCanvasElement) {
   var last_frame = await Window.next_frame()
@@ -38,8 +38,10 @@ pub fn animate(canvas: HTMLCanvasElement) {
 
 // `clock` is in seconds, and drives the breeze and the wingbeats.
 fn paint(brush: Brush, clock: F64) {
-  for tip in nights.twigs.tips { paint_twig(brush, tip) }
-  if spinning.playback is some(playback) {
+  for tip in arranging.draft.tips { paint_twig(brush, tip) }
+  if nights.phase == :dusk {
+    paint_dusk(brush)
+  } else if spinning.playback is some(playback) {
     paint_spinning(brush, playback)
   } else if nights.orb is some(orb) {
     paint_feeding(brush, orb, clock)

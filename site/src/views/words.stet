@@ -1,5 +1,6 @@
 // Figures and events, as the page tells them.
 import ../rules/insects { Outcome, Strike }
+import ../rules/sector { Sector }
 
 // Lengths are given in tenths of a millimeter.
 pub fn meters(length: Int) -> Text { "{(F64(length) / 10_000.0).to_fixed(1)} m" }
@@ -27,3 +28,12 @@ pub fn tally(strikes: [Strike]) -> Text {
 
   parts.join(", ")
 }
+
+pub fn list_sectors(sectors: [Sector]) -> Text {
+  labels = sectors.map(sector => sector.label)
+  if labels.size < 2 { return labels.join("") }
+  "{labels[..labels.size - 1].join(", ")} and {labels[labels.size - 1]}"
+}
+
+expect list_sectors([Sector.top]) == "top"
+expect list_sectors([Sector.right, :lower_left, :top]) == "right, lower left and top"

@@ -1,0 +1,75 @@
+import test_tabs { BrowserTab, css, wait }
+import ./visitor {
+  aim_at, click_at, color_at, go_to_dusk, open_finished_web, release, spin_at_once, threads_across,
+}
+
+with test_tabs
+
+fn open_dusk() -> BrowserTab {
+  tab = open_finished_web()
+  go_to_dusk(tab)
+  tab
+}
+
+fn has_tip_at(tab: BrowserTab, x: Int, y: Int) -> Bool {
+  tab.hover(css("h1"))
+  wait(500ms)
+  color_at(tab, x, y).a == 255
+}
+
+test "a click adds a twig, and she ties her frame to it" {
+  tab = open_dusk()
+  click_at(tab, 520, 4800)
+  expect tab.is_visible("6 of 9 twigs")
+  spin_at_once(tab)
+  expect has_tip_at(tab, 520, 4800)
+  expect threads_across(tab, 480, 560, 4200) == 1
+}
+
+test "a dragged twig moves" {
+  tab = open_dusk()
+  aim_at(tab, 1500, 520)
+  tab.pointer_down()
+  aim_at(tab, 600, 900)
+  tab.pointer_up()
+  expect tab.is_visible("5 of 9 twigs")
+  expect has_tip_at(tab, 600, 900) and not has_tip_at(tab, 1500, 520)
+}
+
+test "Escape puts a dragged twig back" {
+  tab = open_dusk()
+  aim_at(tab, 1500, 520)
+  tab.pointer_down()
+  aim_at(tab, 600, 900)
+  tab.press("escape")
+  tab.pointer_up()
+  expect has_tip_at(tab, 1500, 520) and not has_tip_at(tab, 600, 900)
+}
+
+test "an interrupted touch adds no twig, and nor does a second finger" {
+  tab = open_dusk()
+  tab.finger_down(css("#window"), 100.0, 600.0)
+  tab.finger_down(css("#window"), 700.0, 600.0, finger: 2)
+  tab.finger_up(finger: 2)
+  expect tab.is_visible("6 of 9 twigs")
+  tab.cancel_touch()
+  expect tab.is_visible("5 of 9 twigs")
+}
+
+test "she won't spin between two twigs" {
+  tab = open_dusk()
+  for (x, y) in [(1500, 520), (4750, 640), (3100, 4950)] { click_at(tab, x, y) }
+  expect tab.is_visible("2 of 9 twigs") and tab.is_disabled("Let her spin")
+  expect tab.texts(css(".advice li")) == ["She needs at least three twigs, spread well apart."]
+  click_at(tab, 3000, 250)
+  expect tab.is_enabled("Let her spin")
+}
+
+test "a twig in the right place gives a cramped sector its room" {
+  tab = open_finished_web()
+  for _ in 0..2 { release(tab, "Fly", 2300, 3300) }
+  go_to_dusk(tab)
+  expect tab.texts(css(".advice li")) == ["She needs more room at the lower left."]
+  click_at(tab, 600, 4900)
+  expect tab.count(css(".advice li")) == 0
+}
