@@ -96,6 +96,21 @@ h2 { font-size: 1.375rem; }
   font-variant-numeric: tabular-nums;
 }
 
+.lessons { display: grid; grid-template-columns: 9rem 1fr; align-items: center; gap: 0.5rem 1rem; }
+.lessons > * { margin: 0; }
+.lessons :is(h2, small) { grid-column: 1 / -1; }
+.lessons dl { display: grid; grid-template-columns: 1fr; gap: 0.4rem; }
+.lessons dl div { display: block; }
+.lessons dt { color: var(--mark); }
+.lessons dd { margin: 0; color: #c3c9d8; font-size: 0.8125rem; }
+
+.lessons :is(polygon, line) {
+  fill: var(--mark, none);
+  fill-opacity: 0.35;
+  stroke: var(--mark, #59627a);
+  vector-effect: non-scaling-stroke;
+}
+
 @media (max-width: 56rem) {
   .room { grid-template-columns: minmax(0, 40rem); grid-template-rows: none; padding: 0.75rem; }
   .stage { grid-area: auto; }

@@ -1,4 +1,5 @@
 // The Window Spider: feed an orb weaver, and watch your habits turn into her architecture.
+import ./views/lessons { Lessons }
 import ./views/panel { Panel }
 import ./views/stage { Stage }
 
@@ -11,6 +12,7 @@ view Page() {
     <Stage/>
     <div class="beside">
       <Panel/>
+      <Lessons/>
     </div>
   </main>
 }

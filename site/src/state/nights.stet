@@ -21,8 +21,10 @@ pub live strikes = @saved.value.tonight.strikes
 live kept = @saved.value.kept()
 pub live collection = keepsakes(@kept)
 
-// What she remembered as this evening began.
+// What she remembered as this evening began, and what she will as the next one does.
 pub live memory = recall(@saved.value.past)
+pub live next_memory = recall(@saved.value.past + [@saved.value.tonight])
+
 pub live orb = if @phase == :dusk { none } else { spin(@twigs, @memory) }
 pub live whole_strands = @orb?.web.strands.filter(strand => not is_torn(strand, @strikes)) else []
 

@@ -4,6 +4,8 @@ import ../rules/sector { Sector }
 
 // Lengths are given in tenths of a millimeter.
 pub fn meters(length: Int) -> Text { "{(F64(length) / 10_000.0).to_fixed(1)} m" }
+pub fn centimeters(length: Int) -> Text { "{(F64(length) / 100.0).to_fixed(1)} cm" }
+pub fn millimeters(length: Int) -> Text { "{(F64(length) / 10.0).to_fixed(1)} mm" }
 
 expect meters(166_736) == "16.7 m"
 

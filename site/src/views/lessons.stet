@@ -1,0 +1,95 @@
+// Shows how her memory has changed her design, as a diagram and in words.
+import ../rules/design { Design, design_of, plain }
+import ../rules/memory { nights_remembered }
+import ../rules/sector { Sector, sector_angle }
+import ../rules/vector { Vector }
+import ../state/nights
+import ../state/spinning
+import ./words { centimeters, millimeters }
+
+// Once the web is finished, this looks ahead, so that each insect's effect shows as it strikes.
+live looks_ahead = nights.phase != :dusk and not spinning.is_under_way
+
+live designs = Sector.all.map(sector => {
+  design_of(if @looks_ahead { nights.next_memory } else { nights.memory }, sector)
+})
+
+pub view Lessons() {
+  <section class="panel lessons">
+    <h2>
+      if @looks_ahead { "Tomorrow’s design" } else { "Tonight’s design" }
+    </h2>
+    <Diagram/>
+    <dl>
+      <div class="caught">
+        <dt>"Catches enlarge a sector"</dt>
+        <dd>
+          {changes(it => if it.reach > plain.reach {
+            "+{centimeters(it.reach - plain.reach)}"
+          } else {
+            none
+          })}
+        </dd>
+      </div>
+      <div class="escaped">
+        <dt>"Escapes tighten the mesh"</dt>
+        <dd>
+          {changes(it => if it.gap < plain.gap { "to {millimeters(it.gap)}" } else { none })}
+        </dd>
+      </div>
+      <div class="tore">
+        <dt>"Tears add spokes"</dt>
+        <dd>
+          {changes(it => if it.spokes > plain.spokes {
+            "+{it.spokes - plain.spokes}"
+          } else {
+            none
+          })}
+        </dd>
+      </div>
+    </dl>
+    <small class="muted">
+      "The latest night counts most, and each fades away over {nights_remembered} nights."
+    </small>
+  </section>
+}
+
+// Lists the sectors that `describe` has something to say about.
+fn changes(describe: fn(Design) -> Text?) -> Text {
+  parts = Sector.all.filter_map(sector => "{sector.label} {try describe(@designs[Int(sector)])}")
+  if parts.is_empty() { "none remembered" } else { parts.join(", ") }
+}
+
+view Diagram() {
+  live radius = max(2100, @designs.map(design => design.reach + 50).max() else 0)
+
+  <svg viewBox="{-@radius} {-@radius} {2 * @radius} {2 * @radius}" aria-hidden="true">
+    for sector in Sector.all { <Wedge sector={sector} design={@designs[Int(sector)]}/> }
+  </svg>
+}
+
+// Only every third turn of the spiral is drawn, since the diagram is small.
+view Wedge(sector: Sector, design: Design) {
+  edge = Vector.toward(sector_angle)
+  reach = F64(design.reach)
+
+  <g data-sector={sector.name} transform="rotate({sector.first_angle().to_degrees()})">
+    <polygon
+      class.caught={design.reach > plain.reach}
+      points="0,0 {design.reach},0 {edge.x * reach},{edge.y * reach}"
+    />
+    for turn in 1..=design.reach / (3 * design.gap) {
+      radius = F64(3 * turn * design.gap)
+      <line
+        class.escaped={design.gap < plain.gap}
+        x1={radius}
+        x2={edge.x * radius}
+        y2={edge.y * radius}
+      />
+    }
+    for spoke in 1..design.spokes {
+      end = Vector.toward(sector_angle * F64(spoke) / F64(design.spokes)) * reach
+      <line class.tore={design.spokes > plain.spokes} x2={end.x} y2={end.y}/>
+    }
+  </g>
+}
