@@ -111,6 +111,26 @@ h2 { font-size: 1.375rem; }
   vector-effect: non-scaling-stroke;
 }
 
+#collection { grid-column: 1 / -1; padding-block: 1.5rem; outline: none; }
+
+.gallery {
+  display: grid;
+  grid-template-columns: repeat(auto-fill, minmax(min(14rem, 42vw), 1fr));
+  gap: 1.5rem 1rem;
+  padding: 0;
+  list-style: none;
+}
+
+.gallery li { margin: 0; }
+.gallery button { display: block; width: 100%; margin-bottom: 0.4rem; padding: 0; }
+.gallery button:hover { filter: brightness(1.2); }
+.portrait { display: block; width: 100%; height: auto; border-radius: 4px; }
+
+.viewer { width: min(100vw - 1rem, max(22rem, (100dvh - 11rem) * 13 / 12)); max-width: none; padding: 1rem; background: #131826; }
+.viewer[open] { display: grid; gap: 0.5rem; }
+.viewer > * { margin: 0; }
+.viewer input { width: 100%; }
+
 @media (max-width: 56rem) {
   .room { grid-template-columns: minmax(0, 40rem); grid-template-rows: none; padding: 0.75rem; }
   .stage { grid-area: auto; }

@@ -1,4 +1,5 @@
 // The Window Spider: feed an orb weaver, and watch your habits turn into her architecture.
+import ./views/collection { Collection }
 import ./views/lessons { Lessons }
 import ./views/panel { Panel }
 import ./views/stage { Stage }
@@ -14,5 +15,6 @@ view Page() {
       <Panel/>
       <Lessons/>
     </div>
+    <Collection/>
   </main>
 }

@@ -33,7 +33,9 @@ fn with_grip(take arranged: Twigs, held: Grip) -> Twigs {
 pub fn tip_under(point: Point) -> Point? { nights.twigs.tip_near(nearest_tip(point), grab_radius) }
 
 pub fn grab(point: Point) {
-  if nights.phase == :dusk { @grip = Grip { taken: tip_under(point), start: point, now: point } }
+  if nights.phase == :dusk {
+    @grip = Grip { taken: tip_under(point), start: point, now: point }
+  }
 }
 
 pub fn drag(point: Point) {

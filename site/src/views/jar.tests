@@ -12,9 +12,9 @@ test "each insect's fate is listed, and is still there after a reload" {
   tab.reload()
   expect tab.texts(css(".strikes li")) == [
     "Fly caught at the upper right",
-    "Gnat slipped through at the left",
+    "Gnat escaped at the left",
     "Beetle tore a hole at the bottom",
-    "Moth missed the mesh at the upper left",
+    "Moth missed at the upper left",
   ]
   expect tab.is_visible("1 left tonight.")
 }

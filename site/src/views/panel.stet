@@ -45,6 +45,7 @@ view Dawn() {
   <h2>"Dawn {nights.number}"</h2>
   <p class="lead">"{tally(nights.strikes)}. The dew has settled, and this web is yours to keep."</p>
   <div class="row">
+    <a href="#collection">"See the collection"</a>
     <button class="primary end" on.click={nights.begin_evening()}>"Next evening"</button>
   </div>
 }

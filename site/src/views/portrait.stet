@@ -14,3 +14,13 @@ pub view Portrait(keepsake: Keepsake, width: Int) {
     on.mount={paint_portrait(Brush.on(element) else return, keepsake)}
   ></canvas>
 }
+
+pub fn save_picture(keepsake: Keepsake) {
+  canvas = document.create_element("canvas")
+  canvas.width = 2600
+  canvas.height = 2400
+  paint_portrait(Brush.on(canvas) else return, keepsake)
+  name = "window-spider-night-{keepsake.number}.png"
+  picture = await canvas.blob("image/png") else panic("the browser couldn't make the picture")
+  Files.download(File([picture], name, type: "image/png"))
+}

@@ -11,9 +11,9 @@ expect meters(166_736) == "16.7 m"
 
 pub table fate(outcome: Outcome) -> Str {
   :caught  => "caught"
-  :escaped => "slipped through"
+  :escaped => "escaped"
   :tore    => "tore a hole"
-  :missed  => "missed the mesh"
+  :missed  => "missed"
 }
 
 pub fn tell_strike(strike: Strike) -> Text {

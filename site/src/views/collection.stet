@@ -1,0 +1,83 @@
+// Every dawn's web, in a gallery and one at a time.
+import extra/zoomable { Zoomable }
+import widgets/dialog
+import ../state/nights
+import ./portrait { Portrait, save_picture }
+import ./words { tally }
+
+// Each picture is spun afresh, so a long collection is shown a batch at a time.
+const batch = 10
+
+pub view Collection() {
+  var shown = batch
+  var opened: Size? = none
+  live first = max(nights.collection.size - @shown, 0)
+
+  <section id="collection" class="stack" tabindex="-1">
+    <header class="row">
+      <h2>"The collection"</h2>
+      <span class="muted count">{nights.collection.size.with_noun("dawn")}</span>
+      if @first > 0 {
+        <button on.click={@shown += batch}>"Show earlier webs"</button>
+      }
+    </header>
+    if nights.collection.is_empty() {
+      <p class="empty">
+        "Each dawn’s web is kept here. Feed her the same way for a few nights, and watch them change."
+      </p>
+    }
+    <ol class="gallery">
+      for keepsake in nights.collection[@first..] {
+        <li>
+          <button
+            class="plain"
+            aria-label="Open night {keepsake.number}"
+            on.click={@opened = keepsake.number - 1}
+          >
+            <Portrait keepsake={keepsake} width={468}/>
+          </button>
+          <div>"Night {keepsake.number}"</div>
+          <small class="muted">{tally(keepsake.night.strikes)}</small>
+        </li>
+      }
+    </ol>
+    if @opened is some(index) {
+      <Viewer index={index} on.turn={@opened = value} on.close={@opened = none}/>
+    }
+  </section>
+}
+
+view Viewer(index: Size, on.turn: Size, on.close) {
+  // Another tab may start over while this is open.
+  task close_when_gone {
+    run while index >= nights.collection.size
+
+    on.close()
+  }
+
+  keepsake = nights.collection.get(index) else return
+  count = nights.collection.size
+
+  <dialog.Dialog class="viewer" aria-label="Night {keepsake.number}" on.close={on.close()}>
+    <div class="row">
+      <h2>"Night {keepsake.number}"</h2>
+      <button class="end" on.click={await save_picture(keepsake)}>"Save picture"</button>
+      <button on.click={on.close()}>"Close"</button>
+    </div>
+    <Zoomable label="The web" most={3.0} index={index} count={count} on.swipe={on.turn(value)}>
+      <Portrait key={keepsake.number} keepsake={keepsake} width={1950}/>
+    </Zoomable>
+    if count > 1 {
+      <input
+        type="range"
+        aria-label="Leaf through the nights"
+        aria-valuetext="Night {keepsake.number}"
+        min="0"
+        max={count - 1}
+        value={index}
+        on.input={on.turn(value)}
+      />
+    }
+    <p class="muted">{tally(keepsake.night.strikes)}</p>
+  </dialog.Dialog>
+}

@@ -1,0 +1,67 @@
+import json
+import test_tabs { BrowserTab, becomes_true, css, open_blank_tab }
+import ../rules/diary { Diary }
+import ../rules/geometry { Point }
+import ../rules/insects { Strike }
+import ./visitor { color_at, open_finished_web }
+
+with test_tabs
+
+// Each night she catches one fly on the right, 20 mm further out than the night before.
+pub fn open_after(night_count: Int) -> BrowserTab {
+  var diary = Diary()
+  for night in 0..night_count {
+    diary.begin_evening()
+    diary.begin_night()
+    point = Point { x: 3600 + 200 * night, y: 2555 }
+    diary.record(Strike { insect: :fly, point, sector: :right, outcome: :caught })
+    diary.end_night()
+  }
+
+  tab = open_blank_tab()
+  tab.store(:local, "window-spider", json.encode(diary))
+  tab.visit("/")
+  tab.set_frame_rate(4)
+  tab
+}
+
+// Whether the viewer shows silk on the right, beyond the edge of her first spiral.
+fn shows_outer_silk(tab: BrowserTab) -> Bool {
+  20.any_below(i => color_at(tab, 4740 + 6 * i, 2555, canvas: ".viewer canvas").b > 170)
+}
+
+test "the collection is empty until the first dawn, and keeps each night once" {
+  tab = open_finished_web()
+  expect tab.is_visible("0 dawns") and tab.is_visible(css(".empty"))
+  tab.click("Wait for dawn")
+  expect tab.texts(css(".gallery li")) == ["Night 1 No insects"]
+  tab.click("Next evening")
+  expect tab.texts(css(".gallery li")) == ["Night 1 No insects"]
+  expect tab.is_visible("1 dawn") and not tab.is_visible(css(".empty"))
+}
+
+test "the viewer shows each night's own web, and saves it as a picture" {
+  set_time_limit(120s)
+  tab = open_after(2)
+  tab.click("Open night 1")
+  expect not shows_outer_silk(tab)
+  tab.type("Leaf through the nights", "1")
+  expect tab.texts(css(".viewer h2")) == ["Night 2"] and shows_outer_silk(tab)
+  tab.click("Save picture")
+
+  // The browser encodes the picture in the background.
+  expect becomes_true(5m, () => not tab.downloads().is_empty())
+  expect tab.downloads().map(file => file.name) == ["window-spider-night-2.png"]
+  expect tab.downloads()[0].body[1..].starts_with("PNG")
+  tab.press("escape")
+  expect tab.count(css(".viewer")) == 0
+}
+
+test "a long collection shows its latest ten, and the rest when asked" {
+  set_time_limit(120s)
+  tab = open_after(12)
+  expect tab.count(css(".gallery li")) == 10
+    and tab.texts(css(".gallery li"))[0] == "Night 3 1 caught"
+  tab.click("Show earlier webs")
+  expect tab.count(css(".gallery li")) == 12
+}
