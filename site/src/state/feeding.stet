@@ -19,11 +19,20 @@ pub live is_open = nights.phase == :night and not spinning.is_under_way
 pub live on_their_way = @flights.count(flight => flight.outcome is none)
 pub live left_in_jar = insects_a_night - nights.strikes.size - @on_their_way
 pub live can_release = @is_open and @left_in_jar > 0
+pub live can_repeat = @is_open and @left_in_jar == insects_a_night
 
 pub fn choose(insect: Insect) { @chosen = insect }
 
 pub fn release(target: Point) {
   if @can_release { @flights.push(Flight { insect: @chosen, target }) }
+}
+
+// Sends last night's insects to the same places, one after another.
+pub fn repeat_last_night() {
+  if not @can_repeat { return }
+  for i, strike in nights.last_strikes {
+    @flights.push(Flight { insect: strike.insect, target: strike.point, seconds: -0.3 * F64(i) })
+  }
 }
 
 pub fn stop() {

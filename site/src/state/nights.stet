@@ -17,6 +17,7 @@ pub live phase = @saved.value.phase
 pub live number = @saved.value.past.size + 1
 pub live twigs = @saved.value.tonight.twigs
 pub live strikes = @saved.value.tonight.strikes
+pub live last_strikes = @saved.value.past.last()?.strikes else []
 
 live kept = @saved.value.kept()
 pub live collection = keepsakes(@kept)

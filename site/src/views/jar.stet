@@ -43,6 +43,11 @@ pub view Jar() {
     }
   </div>
   <div class="row">
+    if not nights.last_strikes.is_empty() {
+      <button disabled={not feeding.can_repeat} on.click={feeding.repeat_last_night()}>
+        "Same as last night"
+      </button>
+    }
     <button
       class="end"
       class.primary={not nights.strikes.is_empty()}

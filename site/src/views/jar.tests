@@ -1,5 +1,8 @@
 import test_tabs { css, wait }
-import ./visitor { click_at, color_at, open_finished_web, open_window, release, threads_across }
+import ./visitor {
+  click_at, color_at, go_to_dusk, open_finished_web, open_window, release, spin_at_once,
+  threads_across,
+}
 
 with test_tabs
 
@@ -56,4 +59,17 @@ test "an insect can be aimed and released by keys" {
   tab.press("enter")
   wait(2s)
   expect tab.texts(css(".strikes li")) == ["Fly caught at the left"]
+}
+
+test "last night's insects can be sent again, but only once" {
+  tab = open_finished_web()
+  expect not tab.is_visible("Same as last night")
+  release(tab, "Fly", 3800, 1800)
+  release(tab, "Beetle", 3030, 3600)
+  go_to_dusk(tab)
+  spin_at_once(tab)
+  tab.double_click("Same as last night")
+  wait(2s)
+  expect tab.texts(css(".strikes li"))
+    == ["Fly caught at the upper right", "Beetle tore a hole at the bottom"]
 }
