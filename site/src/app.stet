@@ -1,4 +1,6 @@
 // The Window Spider: feed an orb weaver, and watch your habits turn into her architecture.
+import widgets/dialog
+import ./state/nights
 import ./views/collection { Collection }
 import ./views/lessons { Lessons }
 import ./views/panel { Panel }
@@ -12,9 +14,15 @@ view Page() {
     </header>
     <Stage/>
     <div class="beside">
+      if nights.is_unreadable {
+        <p class="alert warning" role="alert">
+          "Your saved nights couldn’t be read, so a new spider has moved in."
+        </p>
+      }
       <Panel/>
       <Lessons/>
     </div>
     <Collection/>
+    <dialog.ConfirmDialog/>
   </main>
 }

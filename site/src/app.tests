@@ -1,6 +1,8 @@
 // These follow her from one night to the next.
-import test_tabs { css, role }
-import ./views/visitor { go_to_dusk, open_finished_web, release, spin_at_once, threads_across }
+import test_tabs { css, open_blank_tab, role, wait }
+import ./views/visitor {
+  click_at, go_to_dusk, open_finished_web, open_window, release, spin_at_once, threads_across,
+}
 
 with test_tabs
 
@@ -36,4 +38,59 @@ test "two gnats that escape make the next mesh finer" {
   spin_at_once(tab)
   expect threads_across(tab, 1600, 2230, 2555) == 10
   expect threads_across(tab, 3800, 4430, 2555) == 7
+}
+
+test "starting over asks first, and then clears her memory and the collection in every tab" {
+  tab = open_finished_web()
+  release(tab, "Fly", 3800, 1800)
+  tab.click("Wait for dawn")
+  other = open_window()
+  other.click("Open night 1")
+  tab.click("Start over")
+  tab.click("Cancel")
+  expect tab.is_visible("1 dawn")
+  tab.click("Start over")
+  tab.click("Clear the window")
+  tab.click("Skip ahead")
+  expect other.is_visible("0 dawns") and tab.count(css("dd", text: "none remembered")) == 3
+  tab.click("Wait for dawn")
+  expect other.is_visible("1 dawn") and other.count(css(".viewer")) == 0
+}
+
+test "two tabs that release insects at once share one jar" {
+  first = open_finished_web()
+  second = open_finished_web()
+  for _ in 0..5 {
+    click_at(first, 3800, 1800)
+    click_at(second, 2000, 2555)
+  }
+
+  wait(2s)
+  expect first.count(css(".strikes li")) == 5
+  expect first.texts(css(".strikes li")) == second.texts(css(".strikes li"))
+}
+
+test "an insect on its way doesn't land in a later night that another tab has begun" {
+  first = open_finished_web()
+  second = open_finished_web()
+  click_at(first, 3800, 1800)
+  go_to_dusk(second)
+  spin_at_once(second)
+  wait(2s)
+  expect first.is_visible("Night 2: feed her") and first.is_visible("5 left tonight.")
+}
+
+test "a damaged save is reported" {
+  tab = open_blank_tab()
+  tab.store(:local, "window-spider", `{"past": 3}`)
+  tab.visit("/")
+  expect tab.is_visible("Your saved nights couldn’t be read, so a new spider has moved in.")
+}
+
+test "the nights go on when the browser has no room to save them" {
+  tab = open_finished_web()
+  tab.set_storage_full(true)
+  release(tab, "Fly", 3800, 1800)
+  tab.click("Wait for dawn")
+  expect tab.texts(css(".gallery li")) == ["Night 1 1 caught"]
 }

@@ -13,6 +13,7 @@ import ./spinning
 live saved = storage.slot("window-spider", Diary(), on.outside_change: interrupt())
 
 pub live is_first_visit = @saved.found is none
+pub live is_unreadable = @saved.is_unreadable
 pub live phase = @saved.value.phase
 pub live number = @saved.value.past.size + 1
 pub live twigs = @saved.value.tonight.twigs
@@ -44,6 +45,12 @@ pub fn end_night() {
 }
 
 pub fn begin_evening() { @saved.change(diary => diary.begin_evening()) }
+
+pub fn start_over() {
+  interrupt()
+  @saved.set(Diary())
+  spinning.start()
+}
 
 // Ends whatever is under way, since it may belong to a night that's no longer this one.
 fn interrupt() {

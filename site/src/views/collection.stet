@@ -20,6 +20,7 @@ pub view Collection() {
       if @first > 0 {
         <button on.click={@shown += batch}>"Show earlier webs"</button>
       }
+      <button class="ghost end" on.click={await ask_to_start_over()}>"Start over"</button>
     </header>
     if nights.collection.is_empty() {
       <p class="empty">
@@ -45,6 +46,17 @@ pub view Collection() {
       <Viewer index={index} on.turn={@opened = value} on.close={@opened = none}/>
     }
   </section>
+}
+
+fn ask_to_start_over() {
+  is_sure = await dialog.confirm(
+    "Start over with a new spider?",
+    detail: "Her memory and the whole collection will be lost.",
+    accept: "Clear the window",
+    is_destructive: true,
+  )
+
+  if is_sure { nights.start_over() }
 }
 
 view Viewer(index: Size, on.turn: Size, on.close) {
