@@ -86,12 +86,17 @@ fn spoke_angles(designs: [Design]) -> List<F64> {
   })
 }
 
-// The rim is convex and clockwise, so the spoke ends on the nearest side that it's heading out of.
+// The rim goes clockwise, so a spoke ends on the side that starts on its left and ends on its
+// right.
 fn spoke_to(rim: [Line], hub: Point, angle: F64) -> Line {
-  heading = Vector.toward(angle)
-  var length = F64.infinity()
-  for side in rim { length = min(length, vector.distance_to(side, hub, heading)) }
-  Line { from: hub, to: (Vector.of(hub) + heading * length).point() }
+  (center, heading) = (Vector.of(hub), Vector.toward(angle))
+  facing = rim.first_where(it => {
+    heading.cross(Vector.of(it.from) - center) < 0.0
+      and heading.cross(Vector.of(it.to) - center) >= 0.0
+  })
+
+  side = facing else panic("the rim surrounds the hub")
+  Line { from: hub, to: (center + heading * vector.distance_to(side, hub, heading)).point() }
 }
 
 // There's no hub until a thread crosses the whole frame, so the first spoke and the one `opposite`

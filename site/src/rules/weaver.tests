@@ -1,3 +1,7 @@
+import random
+import ./hunt
+import ./insects { Insect }
+import ./memory { Night, recall }
 import ./twigs { first_twigs }
 
 // The claims on Web would be true of a spider who built nothing, so this checks that she finishes.
@@ -33,4 +37,32 @@ test "she carries her first thread down one twig, along the window frame and up 
   bridge = built.strands[wood.size]
   expect built.route[bridge.begun..=bridge.tied]
     == [wood[4].to, wood[4].from, wood[5].from, wood[5].to]
+}
+
+test "her spokes reach a frame that has an almost straight corner" {
+  corners = [(302, 562), (730, 636), (4557, 1300), (5285, 2321), (4332, 4307), (2115, 4223)]
+  expect_whole_web(Twigs { tips: corners.map(((x, y)) => Point { x, y }) }, Memory {})
+}
+
+fn any_point(edit rng: random.Rng) -> Point {
+  Point { x: rng.below(geometry.width), y: rng.below(geometry.height) }
+}
+
+// Generated values are mostly small, so this spreads twigs and insects over the whole window.
+test "she finishes every web of a long, changeable summer" {
+  set_time_limit(120s)
+  var rng = random.new(7), nights = List<Night>()
+  while nights.size < 200 {
+    var night = Night { twigs: Twigs { tips: [] } }
+    for _ in 0..3 + rng.below(7) { night.twigs.add(any_point(edit rng)) }
+    wanted = plan_web(night.twigs, recall(nights)) else continue
+    expect_whole_web(night.twigs, recall(nights))
+    while night.strikes.size < 5 {
+      insect = Insect.all[rng.below(4)]
+      strike = hunt.strike(insect, any_point(edit rng), wanted.hub, wanted.threads)
+      if strike.outcome != :missed { night.strikes.push(strike) }
+    }
+
+    nights.push(night)
+  }
 }
