@@ -94,3 +94,24 @@ test "the nights go on when the browser has no room to save them" {
   tab.click("Wait for dawn")
   expect tab.texts(css(".gallery li")) == ["Night 1 1 caught"]
 }
+
+test "a whole night fits a phone, and a finger that scrolls releases nothing" {
+  tab = open_finished_web()
+  tab.resize(360, 640)
+  tab.finger_down(css("#window"), 115.0, 145.0)
+  tab.finger_up()
+  tab.finger_down(css("#window"), 220.0, 200.0)
+  tab.finger_move(css("#window"), 220.0, 100.0)
+  tab.finger_up()
+  wait(2s)
+  expect tab.texts(css(".strikes li")) == ["Fly caught at the left"]
+  for button in ["Wait for dawn", "Next evening", "Let her spin", "Skip ahead"] {
+    tab.click(button)
+    expect not tab.overflows_horizontally(css("html"))
+  }
+}
+
+test "random use breaks nothing" {
+  set_time_limit(120s)
+  open_window().run_random_steps(40)
+}

@@ -73,3 +73,11 @@ test "a twig in the right place gives a cramped sector its room" {
   click_at(tab, 600, 4900)
   expect tab.count(css(".advice li")) == 0
 }
+
+test "a double click on Next evening doesn't skip the twigs" {
+  tab = open_finished_web()
+  tab.click("Wait for dawn")
+  tab.point_at("Next evening", 60.0, 28.0)
+  tab.double_click("Next evening")
+  expect tab.is_visible("Dusk 2: set the twigs")
+}
