@@ -101,6 +101,7 @@ h2 { font-size: 1.375rem; }
 .lessons :is(h2, small) { grid-column: 1 / -1; }
 .lessons dl { display: grid; grid-template-columns: 1fr; gap: 0.4rem; }
 .lessons dl div { display: block; }
+.lessons dd span { white-space: nowrap; }
 .lessons dt { color: var(--mark); }
 .lessons dd { margin: 0; color: #c3c9d8; font-size: 0.8125rem; }
 

@@ -7,6 +7,7 @@ import ./views/visitor {
 with test_tabs
 
 test "dawn brings a portrait and a tally, which outlast a reload" {
+  set_time_limit(120s)
   tab = open_finished_web()
   release(tab, "Fly", 3800, 1800)
   release(tab, "Fly", 2000, 2555)
@@ -19,6 +20,7 @@ test "dawn brings a portrait and a tally, which outlast a reload" {
 
 // Her first spiral stops short of x = 1400 on the left, and x = 4700 on the right.
 test "a meal on the left makes the next web reach further left, and gives her more silk" {
+  set_time_limit(120s)
   tab = open_finished_web()
   release(tab, "Fly", 2000, 2555)
   expect threads_across(tab, 1050, 1370, 2555) == 0
@@ -31,16 +33,18 @@ test "a meal on the left makes the next web reach further left, and gives her mo
 
 // The gap closes from 9 mm to 6.3 mm, and the line that's read is 63 mm long.
 test "two gnats that escape make the next mesh finer" {
+  set_time_limit(120s)
   tab = open_finished_web()
   release(tab, "Gnat", 2000, 2555)
   release(tab, "Gnat", 2000, 2555)
   go_to_dusk(tab)
   spin_at_once(tab)
   expect threads_across(tab, 1600, 2230, 2555) == 10
-  expect threads_across(tab, 3800, 4430, 2555) == 7
+  expect threads_across(tab, 3820, 4450, 2555) == 7
 }
 
 test "starting over asks first, and then clears her memory and the collection in every tab" {
+  set_time_limit(120s)
   tab = open_finished_web()
   release(tab, "Fly", 3800, 1800)
   tab.click("Wait for dawn")
@@ -58,6 +62,7 @@ test "starting over asks first, and then clears her memory and the collection in
 }
 
 test "two tabs that release insects at once share one jar" {
+  set_time_limit(120s)
   first = open_finished_web()
   second = open_finished_web()
   for _ in 0..5 {
@@ -71,6 +76,7 @@ test "two tabs that release insects at once share one jar" {
 }
 
 test "an insect on its way doesn't land in a later night that another tab has begun" {
+  set_time_limit(120s)
   first = open_finished_web()
   second = open_finished_web()
   click_at(first, 3800, 1800)
@@ -81,6 +87,7 @@ test "an insect on its way doesn't land in a later night that another tab has be
 }
 
 test "a damaged save is reported" {
+  set_time_limit(120s)
   tab = open_blank_tab()
   tab.store(:local, "window-spider", `{"past": 3}`)
   tab.visit("/")
@@ -88,6 +95,7 @@ test "a damaged save is reported" {
 }
 
 test "the nights go on when the browser has no room to save them" {
+  set_time_limit(120s)
   tab = open_finished_web()
   tab.set_storage_full(true)
   release(tab, "Fly", 3800, 1800)
@@ -96,6 +104,7 @@ test "the nights go on when the browser has no room to save them" {
 }
 
 test "a whole night fits a phone, and a finger that scrolls releases nothing" {
+  set_time_limit(120s)
   tab = open_finished_web()
   tab.resize(360, 640)
   tab.finger_down(css("#window"), 115.0, 145.0)

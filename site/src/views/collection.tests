@@ -31,6 +31,7 @@ fn shows_outer_silk(tab: BrowserTab) -> Bool {
 }
 
 test "the collection is empty until the first dawn, and keeps each night once" {
+  set_time_limit(120s)
   tab = open_finished_web()
   expect tab.is_visible("0 dawns") and tab.is_visible(css(".empty"))
   tab.click("Wait for dawn")

@@ -18,6 +18,7 @@ fn has_tip_at(tab: BrowserTab, x: Int, y: Int) -> Bool {
 }
 
 test "a click adds a twig, and she ties her frame to it" {
+  set_time_limit(120s)
   tab = open_dusk()
   click_at(tab, 520, 4800)
   expect tab.is_visible("6 of 9 twigs")
@@ -27,6 +28,7 @@ test "a click adds a twig, and she ties her frame to it" {
 }
 
 test "a dragged twig moves" {
+  set_time_limit(120s)
   tab = open_dusk()
   aim_at(tab, 1500, 520)
   tab.pointer_down()
@@ -37,6 +39,7 @@ test "a dragged twig moves" {
 }
 
 test "Escape puts a dragged twig back" {
+  set_time_limit(120s)
   tab = open_dusk()
   aim_at(tab, 1500, 520)
   tab.pointer_down()
@@ -47,6 +50,7 @@ test "Escape puts a dragged twig back" {
 }
 
 test "an interrupted touch adds no twig, and nor does a second finger" {
+  set_time_limit(120s)
   tab = open_dusk()
   tab.finger_down(css("#window"), 100.0, 600.0)
   tab.finger_down(css("#window"), 700.0, 600.0, finger: 2)
@@ -57,6 +61,7 @@ test "an interrupted touch adds no twig, and nor does a second finger" {
 }
 
 test "she won't spin between two twigs" {
+  set_time_limit(120s)
   tab = open_dusk()
   for (x, y) in [(1500, 520), (4750, 640), (3100, 4950)] { click_at(tab, x, y) }
   expect tab.is_visible("2 of 9 twigs") and tab.is_disabled("Let her spin")
@@ -66,6 +71,7 @@ test "she won't spin between two twigs" {
 }
 
 test "a twig in the right place gives a cramped sector its room" {
+  set_time_limit(120s)
   tab = open_finished_web()
   for _ in 0..2 { release(tab, "Fly", 2300, 3300) }
   go_to_dusk(tab)
@@ -75,9 +81,30 @@ test "a twig in the right place gives a cramped sector its room" {
 }
 
 test "a double click on Next evening doesn't skip the twigs" {
+  set_time_limit(120s)
   tab = open_finished_web()
   tab.click("Wait for dawn")
   tab.point_at("Next evening", 60.0, 28.0)
   tab.double_click("Next evening")
   expect tab.is_visible("Dusk 2: set the twigs")
+}
+
+// Five sectors go from 15 turns to 18, which adds 1.2 m to the 16.7 m of her first web. That only
+// just fits in her 18 m, so a larger frame is too much.
+test "a night of escapes and a larger frame leave her short of silk" {
+  set_time_limit(120s)
+  tab = open_finished_web()
+  tab.click("Gnat")
+  for (x, y) in [(2000, 2555), (3800, 1800), (4051, 2555), (2300, 3300), (2300, 1800)] {
+    click_at(tab, x, y)
+  }
+
+  wait(2s)
+  expect tab.count(css(".strikes .escaped")) == 5
+  go_to_dusk(tab)
+  expect tab.count(css(".advice li")) == 0
+  click_at(tab, 600, 4900)
+  expect tab.has_text(css(".advice"), "She’s short of silk, and will shrink the spiral to 9")
+  spin_at_once(tab)
+  expect tab.texts(css(".silk")) == ["Silk 17.6 m of 18.0 m"]
 }

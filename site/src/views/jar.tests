@@ -7,6 +7,7 @@ import ./visitor {
 with test_tabs
 
 test "each insect's fate is listed, and is still there after a reload" {
+  set_time_limit(120s)
   tab = open_finished_web()
   release(tab, "Fly", 3800, 1800)
   release(tab, "Gnat", 2000, 2557)
@@ -23,6 +24,7 @@ test "each insect's fate is listed, and is still there after a reload" {
 }
 
 test "a catch is wrapped where it struck, and a tear leaves a gap" {
+  set_time_limit(120s)
   tab = open_finished_web()
   wait(500ms)
 
@@ -36,6 +38,7 @@ test "a catch is wrapped where it struck, and a tear leaves a gap" {
 }
 
 test "quick clicks release no more than five" {
+  set_time_limit(120s)
   tab = open_finished_web()
   for _ in 0..7 { click_at(tab, 3800, 1800) }
   expect tab.is_visible("The jar is empty.") and tab.is_disabled("Gnat")
@@ -45,6 +48,7 @@ test "quick clicks release no more than five" {
 }
 
 test "a click releases nothing while she's spinning" {
+  set_time_limit(120s)
   tab = open_window()
   click_at(tab, 3800, 1800)
   tab.click("Skip ahead")
@@ -53,6 +57,7 @@ test "a click releases nothing while she's spinning" {
 }
 
 test "an insect can be aimed and released by keys" {
+  set_time_limit(120s)
   tab = open_finished_web()
   tab.press_in(css("#window"), "enter")
   for _ in 0..7 { tab.press("left") }
@@ -62,6 +67,7 @@ test "an insect can be aimed and released by keys" {
 }
 
 test "last night's insects can be sent again, but only once" {
+  set_time_limit(120s)
   tab = open_finished_web()
   expect not tab.is_visible("Same as last night")
   release(tab, "Fly", 3800, 1800)

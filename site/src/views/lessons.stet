@@ -1,5 +1,6 @@
 // Shows how her memory has changed her design, as a diagram and in words.
 import ../rules/design { Design, design_of, plain }
+import ../rules/insects { Outcome }
 import ../rules/memory { nights_remembered }
 import ../rules/sector { Sector, sector_angle }
 import ../rules/vector { Vector }
@@ -21,43 +22,39 @@ pub view Lessons() {
     </h2>
     <Diagram/>
     <dl>
-      <div class="caught">
-        <dt>"Catches enlarge a sector"</dt>
-        <dd>
-          {changes(it => if it.reach > plain.reach {
-            "+{centimeters(it.reach - plain.reach)}"
-          } else {
-            none
-          })}
-        </dd>
-      </div>
-      <div class="escaped">
-        <dt>"Escapes tighten the mesh"</dt>
-        <dd>
-          {changes(it => if it.gap < plain.gap { "to {millimeters(it.gap)}" } else { none })}
-        </dd>
-      </div>
-      <div class="tore">
-        <dt>"Tears add spokes"</dt>
-        <dd>
-          {changes(it => if it.spokes > plain.spokes {
-            "+{it.spokes - plain.spokes}"
-          } else {
-            none
-          })}
-        </dd>
-      </div>
+      <Changes outcome={:caught} title="Catches enlarge a sector"/>
+      <Changes outcome={:escaped} title="Escapes tighten the mesh"/>
+      <Changes outcome={:tore} title="Tears add spokes"/>
     </dl>
-    <small class="muted">
-      "The latest night counts most, and each fades away over {nights_remembered} nights."
-    </small>
+    <small class="muted">"Each memory fades away over {nights_remembered} nights."</small>
   </section>
 }
 
-// Lists the sectors that `describe` has something to say about.
-fn changes(describe: fn(Design) -> Text?) -> Text {
-  parts = Sector.all.filter_map(sector => "{sector.label} {try describe(@designs[Int(sector)])}")
-  if parts.is_empty() { "none remembered" } else { parts.join(", ") }
+view Changes(outcome: Outcome, title: Str) {
+  live changes = Sector.all.filter_map(sector => {
+    "{sector.label} {try change_in(@designs[Int(sector)], outcome)}"
+  })
+
+  <div class={outcome.name}>
+    <dt>{title}</dt>
+    <dd>
+      if @changes.is_empty() { "none remembered" }
+      for i, change in @changes key i {
+        if i > 0 { ", " }
+        <span>{change}</span>
+      }
+    </dd>
+  </div>
+}
+
+// What this kind of outcome has done to a sector's design, if anything.
+fn change_in(design: Design, outcome: Outcome) -> Text? {
+  match outcome {
+    :caught if design.reach > plain.reach => "+{centimeters(design.reach - plain.reach)}"
+    :escaped if design.gap < plain.gap => "to {millimeters(design.gap)}"
+    :tore if design.spokes > plain.spokes => "+{design.spokes - plain.spokes}"
+    else => none
+  }
 }
 
 view Diagram() {
@@ -88,7 +85,7 @@ view Wedge(sector: Sector, design: Design) {
       />
     }
     for spoke in 1..design.spokes {
-      end = Vector.toward(sector_angle * F64(spoke) / F64(design.spokes)) * reach
+      end = Vector.toward(sector_angle * F64(spoke) / F64(design.spokes)) * (0.93 * reach)
       <line class.tore={design.spokes > plain.spokes} x2={end.x} y2={end.y}/>
     }
   </g>

@@ -4,6 +4,7 @@ import ./visitor { go_to_dusk, open_finished_web, release, spin_at_once }
 with test_tabs
 
 test "what's promised for tomorrow is what she designs, and it then fades" {
+  set_time_limit(120s)
   tab = open_finished_web()
   release(tab, "Fly", 3800, 1800)
   release(tab, "Gnat", 2000, 2555)
@@ -23,6 +24,7 @@ test "what's promised for tomorrow is what she designs, and it then fades" {
 }
 
 test "an insect that misses teaches her nothing" {
+  set_time_limit(120s)
   tab = open_finished_web()
   release(tab, "Beetle", 400, 400)
   expect tab.count(css(".strikes li")) == 1

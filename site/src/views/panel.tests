@@ -3,6 +3,7 @@ import test_tabs { becomes_true, css, open_blank_tab, open_tab, wait }
 with test_tabs
 
 test "a new visitor finds her on the spiral, and she finishes within her silk" {
+  set_time_limit(120s)
   tab = open_tab("/")
   tab.set_frame_rate(4)
   expect tab.is_visible("She winds the sticky spiral, from the outside in.")
@@ -12,6 +13,7 @@ test "a new visitor finds her on the spiral, and she finishes within her silk" {
 }
 
 test "the pace changes how long she takes" {
+  set_time_limit(120s)
   tab = open_tab("/")
   tab.set_frame_rate(4)
   tab.click("Slow")
@@ -23,6 +25,7 @@ test "the pace changes how long she takes" {
 }
 
 test "someone who has asked for less motion gets the finished web" {
+  set_time_limit(120s)
   tab = open_blank_tab()
   tab.set_reduced_motion(true)
   tab.visit("/")

@@ -32,8 +32,19 @@ pub fn animate(canvas: HTMLCanvasElement) {
     // At dawn, the portrait covers this canvas.
     if nights.phase == :dawn { continue }
     clock = if spinning.prefers_stillness() { 0.0 } else { now / 1000.0 }
+    fit_to_screen(canvas)
     paint(Brush.on(canvas) else return, clock)
   }
+}
+
+// Fine threads break up if the browser has to shrink a canvas far, and blur if it has to enlarge
+// one.
+fn fit_to_screen(canvas: HTMLCanvasElement) {
+  density = max(window.device_pixel_ratio, 1.5)
+  width = (F64(canvas.client_width) * density).to_int_clamped(325, 1950)
+  if canvas.width == width { return }
+  canvas.width = width
+  canvas.height = width * 12 / 13
 }
 
 // `clock` is in seconds, and drives the breeze and the wingbeats.
