@@ -3,7 +3,7 @@ import test_tabs { BrowserTab, becomes_true, css, open_blank_tab }
 import ../rules/diary { Diary }
 import ../rules/geometry { Point }
 import ../rules/insects { Strike }
-import ./visitor { color_at, open_finished_web }
+import ./visitor { color_at, open_finished_web, release }
 
 with test_tabs
 
@@ -65,4 +65,15 @@ test "a long collection shows its latest ten, and the rest when asked" {
     and tab.texts(css(".gallery li"))[0] == "Night 3 1 caught"
   tab.click("Show earlier webs")
   expect tab.count(css(".gallery li")) == 12
+}
+
+test "a portrait shows the night's catch and its hole" {
+  set_time_limit(120s)
+  tab = open_finished_web()
+  release(tab, "Fly", 2000, 2555)
+  release(tab, "Beetle", 4275, 2555)
+  tab.click("Wait for dawn")
+  portrait = ".stage .portrait"
+  expect 5.all_below(i => color_at(tab, 1970 + 15 * i, 2555, canvas: portrait).b > 170)
+  expect 50.all_below(i => color_at(tab, 4120 + 6 * i, 2640, canvas: portrait).b < 140)
 }

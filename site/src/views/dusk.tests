@@ -108,3 +108,12 @@ test "a night of escapes and a larger frame leave her short of silk" {
   spin_at_once(tab)
   expect tab.texts(css(".silk")) == ["Silk 17.6 m of 18.0 m"]
 }
+
+test "the gold line bulges toward last night's meal" {
+  set_time_limit(120s)
+  tab = open_finished_web()
+  release(tab, "Fly", 2000, 2555)
+  go_to_dusk(tab)
+  wait(500ms)
+  expect color_at(tab, 3032 - 1944, 2530).a > 100 and color_at(tab, 3032 + 1580, 2580).a > 100
+}

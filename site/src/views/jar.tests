@@ -79,3 +79,12 @@ test "last night's insects can be sent again, but only once" {
   expect tab.texts(css(".strikes li"))
     == ["Fly caught at the upper right", "Beetle tore a hole at the bottom"]
 }
+
+test "a fly goes through the hole that a beetle has left" {
+  set_time_limit(120s)
+  tab = open_finished_web()
+  release(tab, "Beetle", 4275, 2555)
+  release(tab, "Fly", 4275, 2555)
+  expect tab.texts(css(".strikes li"))
+    == ["Beetle tore a hole at the right", "Fly missed at the right"]
+}
