@@ -1,4 +1,8 @@
+import codec
+import sha256 { sha256 }
 import ./geometry { Point }
+import ./hunt { is_torn }
+import ./weaver { spin }
 
 const meal = Strike {
   insect: :fly,
@@ -34,4 +38,41 @@ test "a kept web is spun from what she knew before its own night" {
   diary.begin_night()
   diary.end_night()
   expect keepsakes(diary.kept()).map(it => (it.number, it.memory.meals())) == [(1, 0), (2, 12)]
+}
+
+// A diary that was played on the first release. It has a catch of each insect, every outcome and
+// sector, three to nine twigs, a frame with only just enough room, and nights that are short of
+// silk.
+pub const sample_save: Str = embed "samples/eleven_nights.json"
+
+// How many strands a web has, how many are torn, its silk, and a hash of just where each one lies.
+// Her route is left out, since no picture shows it.
+fn fingerprint(keepsake: Keepsake) -> Text {
+  orb = spin(keepsake.night.twigs, keepsake.memory) else panic("the night had room for a web")
+  (strands, strikes) = (orb.web.strands, keepsake.night.strikes)
+  rows = strands.map(it => {
+    (from, to) = (it.line.from, it.line.to)
+    "{it.material.name} {from.x} {from.y} {to.x} {to.y} {is_torn(it, strikes)}"
+  })
+
+  hash = codec.hex(sha256(rows.join("\n"))[..8])
+  "{strands.size} strands, {strands.count(it => is_torn(it, strikes))} torn, {orb.web.used}, {hash}"
+}
+
+// If this fails, the change redraws the collections that people have saved. Don't paste in the new
+// answers: keep spinning their nights the old way, and mark new nights in the save.
+test "a saved diary gives the very threads that it always has" {
+  expect keepsakes(json.decode<Diary>(sample_save).kept()).map(fingerprint) == [
+    "472 strands, 14 torn, 166736, e4002ad3c2dfdb04",
+    "519 strands, 20 torn, 173772, 5d740b6753330d28",
+    "520 strands, 4 torn, 189574, 97f2570eca96bd78",
+    "592 strands, 39 torn, 204029, 2b51cb95a426d5ae",
+    "565 strands, 20 torn, 159782, 868817d92b6231f4",
+    "622 strands, 0 torn, 180040, 47c5d31b1cd4bc0c",
+    "594 strands, 25 torn, 209907, 5bbf5c0d9dd1254e",
+    "690 strands, 0 torn, 221079, 386d6bdb4af33a9b",
+    "624 strands, 0 torn, 200421, 3bf9712404b06044",
+    "620 strands, 44 torn, 198264, c053e321ece1d805",
+    "647 strands, 15 torn, 214542, 67054f2b67e48bca",
+  ]
 }
