@@ -13,6 +13,10 @@ import ./spider { paint_spider }
 import ./wood { paint_twig }
 
 pub fn paint_portrait(brush: Brush, keepsake: Keepsake) {
+  // It spins just one web, from that night's own twigs and memory.
+  claim spin.calls.size == 1
+  claim before spin(twigs, memory) { twigs == keepsake.night.twigs and memory == keepsake.memory }
+
   night = keepsake.night
   light = dawn_light(keepsake.number)
   paint_garden(brush, light)

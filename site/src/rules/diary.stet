@@ -29,6 +29,12 @@ pub fn Diary.kept(self) -> List<Night> {
 pub data Keepsake { key number: Int, night: Night, memory: Memory }
 
 pub fn keepsakes(nights: [Night]) -> List<Keepsake> {
+  claim result.size == nights.size
+  claim every i, keepsake in result { keepsake.number == i + 1 and keepsake.night == nights[i] }
+
+  // Only the nights before it go into a web, so nothing that happens later can change one.
+  claim every i, keepsake in result { keepsake.memory == recall(nights[..i]) }
+
   List.filled_by(nights.size, i => Keepsake {
     number: i + 1,
     night: nights[i],
@@ -41,12 +47,14 @@ pub fn keepsakes(nights: [Night]) -> List<Keepsake> {
 pub fn Diary.set_twigs(edit self, twigs: Twigs) {
   claim @kept() == old @kept()
   claim if old @phase == :dusk { @tonight.twigs == twigs } else { identical(self, old self) }
+  claim @phase == old @phase
 
   if @phase == :dusk { @tonight.twigs = twigs }
 }
 
 pub fn Diary.begin_night(edit self) {
   claim @kept() == old @kept()
+  claim identical(self, Diary { ..old self, phase: @phase })
 
   if @phase == :dusk and @tonight.twigs.hub() is not none { @phase = :night }
 }
@@ -54,17 +62,29 @@ pub fn Diary.begin_night(edit self) {
 pub fn Diary.record(edit self, strike: Strike) {
   claim @kept() == old @kept()
 
+  // A strike changes nothing that tonight's web was spun from.
+  claim @past == old @past and @tonight.twigs == old @tonight.twigs and @phase == old @phase
+  spec earlier = old @tonight.strikes
+  claim @tonight.strikes
+    == if @phase == :night and earlier.size < 5 { earlier + [strike] } else { earlier }
+
   if @phase == :night and @tonight.strikes.size < insects_a_night { @tonight.strikes.push(strike) }
 }
 
 pub fn Diary.end_night(edit self) {
   claim @kept() == if old @phase == :night { old @kept() + [old @tonight] } else { old @kept() }
+  claim identical(self, Diary { ..old self, phase: @phase })
 
   if @phase == :night { @phase = :dawn }
 }
 
 pub fn Diary.begin_evening(edit self) {
   claim @kept() == old @kept()
+  claim if old @phase == :dawn {
+    @phase == :dusk and @tonight.twigs == old @tonight.twigs
+  } else {
+    identical(self, old self)
+  }
 
   if @phase != :dawn { return }
   @past.push(@tonight)

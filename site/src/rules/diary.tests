@@ -45,6 +45,13 @@ test "a kept web is spun from what she knew before its own night" {
 // silk.
 pub const sample_save: Str = embed "samples/eleven_nights.json"
 
+pub fn sample_nights() -> List<Night> { json.decode<Diary>(sample_save).kept() }
+
+// What's saved during the last of these nights.
+pub fn save_of(nights: [Night], phase: Phase) -> Text {
+  json.encode(Diary { past: nights[..nights.size - 1], tonight: nights[nights.size - 1], phase })
+}
+
 // How many strands a web has, how many are torn, its silk, and a hash of just where each one lies.
 // Her route is left out, since no picture shows it.
 fn fingerprint(keepsake: Keepsake) -> Text {
@@ -62,7 +69,7 @@ fn fingerprint(keepsake: Keepsake) -> Text {
 // If this fails, the change redraws the collections that people have saved. Don't paste in the new
 // answers: keep spinning their nights the old way, and mark new nights in the save.
 test "a saved diary gives the very threads that it always has" {
-  expect keepsakes(json.decode<Diary>(sample_save).kept()).map(fingerprint) == [
+  expect keepsakes(sample_nights()).map(fingerprint) == [
     "472 strands, 14 torn, 166736, e4002ad3c2dfdb04",
     "519 strands, 20 torn, 173772, 5d740b6753330d28",
     "520 strands, 4 torn, 189574, 97f2570eca96bd78",

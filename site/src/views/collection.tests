@@ -1,9 +1,9 @@
 import json
-import test_tabs { BrowserTab, becomes_true, css, open_blank_tab }
+import test_tabs { BrowserTab, becomes_true, css }
 import ../rules/diary { Diary }
 import ../rules/geometry { Point }
 import ../rules/insects { Strike }
-import ./visitor { color_at, open_finished_web, release }
+import ./visitor { color_at, open_finished_web, open_saved, release }
 
 with test_tabs
 
@@ -18,11 +18,7 @@ pub fn open_after(night_count: Int) -> BrowserTab {
     diary.end_night()
   }
 
-  tab = open_blank_tab()
-  tab.store(:local, "window-spider", json.encode(diary))
-  tab.visit("/")
-  tab.set_frame_rate(4)
-  tab
+  open_saved(json.encode(diary))
 }
 
 // Whether the viewer shows silk on the right, beyond the edge of her first spiral.

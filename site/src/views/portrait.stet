@@ -16,6 +16,9 @@ pub view Portrait(keepsake: Keepsake, width: Int) {
 }
 
 pub fn save_picture(keepsake: Keepsake) {
+  claim before paint_portrait(_, painted) { painted == keepsake }
+  claim before Files.download(_) { paint_portrait called }
+
   canvas = document.create_element("canvas")
   canvas.width = 2600
   canvas.height = 2400

@@ -1,9 +1,17 @@
 // Steps that the page tests share. Places are in the window's own units, and the first web's hub is
 // at (3032, 2555).
-import test_tabs { BrowserTab, TestColor, css, open_tab, wait }
+import test_tabs { BrowserTab, TestColor, css, open_blank_tab, open_tab, wait }
 
 pub fn open_window() -> BrowserTab {
   tab = open_tab("/")
+  tab.set_frame_rate(4)
+  tab
+}
+
+pub fn open_saved(save: Str) -> BrowserTab {
+  tab = open_blank_tab()
+  tab.store(:local, "window-spider", save)
+  tab.visit("/")
   tab.set_frame_rate(4)
   tab
 }
