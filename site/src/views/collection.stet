@@ -77,7 +77,7 @@ view Viewer(index: Size, on.turn: Size, on.close) {
       <button on.click={on.close()}>"Close"</button>
     </div>
     <Zoomable label="The web" most={3.0} index={index} count={count} on.swipe={on.turn(value)}>
-      <Portrait key={keepsake.number} keepsake={keepsake} width={1950}/>
+      <Portrait keepsake={keepsake} width={1950}/>
     </Zoomable>
     if count > 1 {
       <input

@@ -3,9 +3,11 @@ import ../paint/brush { Brush }
 import ../paint/portrait { paint_portrait }
 import ../rules/diary { Keepsake }
 
-// It's painted once, so give it a key if it may be asked to show another night.
+// A canvas is painted once, so another night gets a new one. Its number won't do as the key, since
+// another tab may have started over.
 pub view Portrait(keepsake: Keepsake, width: Int) {
   <canvas
+    key={keepsake}
     class="portrait"
     width={width}
     height={width * 12 / 13}

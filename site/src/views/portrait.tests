@@ -1,20 +1,21 @@
 // These read a web's threads back from each place where it's shown.
-import test_tabs { BrowserTab, wait }
+import test_tabs { BrowserTab, css, wait }
 import ../paint/silk { hanging_point }
 import ../rules/diary { sample_nights, sample_save, save_of }
 import ../rules/hunt { is_torn }
 import ../rules/memory { Night, recall }
 import ../rules/vector { Vector }
 import ../rules/weaver { spin }
-import ./visitor { click_at, color_at, open_saved, spin_at_once }
+import ./visitor { click_at, open_saved, spin_at_once }
 
 with test_tabs
 
 // The breeze moves a thread a little, and it may only touch the corner of the pixel that it's in.
 const blur = [(0.0, 0.0), (-4.0, -4.0), (4.0, -4.0), (-4.0, 4.0), (4.0, 4.0)]
 
-fn brightness(tab: BrowserTab, canvas: Str, place: Vector) -> Int {
-  color = color_at(tab, place.point().x, place.point().y, canvas: canvas)
+// `scale` is in pixels for each of the window's units.
+fn brightness(tab: BrowserTab, canvas: Str, scale: F64, place: Vector) -> Int {
+  color = tab.color_at(css(canvas), (place.x + 250.0) * scale, (place.y + 250.0) * scale)
   color.b * color.a / 255
 }
 
@@ -23,12 +24,18 @@ fn brightness(tab: BrowserTab, canvas: Str, place: Vector) -> Int {
 fn shows_web(tab: BrowserTab, canvas: Str, nights: [Night]) -> Bool {
   night = nights[nights.size - 1]
   orb = spin(night.twigs, recall(nights[..nights.size - 1])) else panic("the night had room")
+  scale = tab.bounding_box(css(canvas)).width / 6500.0
   edge = orb.web.strands.filter(it => it.material == :sticky)[..23]
   edge.filter(it => not is_torn(it, night.strikes)).all(thread => {
     silk = hanging_point(thread, 0.25)
     outward = Vector.toward((silk - Vector.of(orb.plan.hub)).angle())
-    air = brightness(tab, canvas, silk + outward * 50.0)
-    blur.any(((x, y)) => brightness(tab, canvas, silk + Vector { x, y }) > air + 10)
+
+    // The ray of a glint may cross one of these two spots.
+    air = min(
+      brightness(tab, canvas, scale, silk + outward * 50.0),
+      brightness(tab, canvas, scale, silk + outward * 70.0),
+    )
+    blur.any(((x, y)) => brightness(tab, canvas, scale, silk + Vector { x, y }) > air + 10)
   })
 }
 
@@ -65,5 +72,18 @@ test "the gallery and the viewer show each night's own web" {
   for number in 1..=11 {
     tab.type("Leaf through the nights", "{number - 1}")
     expect shows_web(tab, ".viewer canvas", nights[..number])
+  }
+}
+
+// A tab that's been asleep hears only the latest save, and not the fresh start that led to it.
+test "the pictures follow a save that has other nights under the same numbers" {
+  set_time_limit(120s)
+  nights = sample_nights()
+  others = [nights[0], nights[3]]
+  tab = open_saved(save_of(nights[..2], :dawn))
+  tab.click("Open night 2")
+  tab.store(:local, "window-spider", save_of(others, :dawn))
+  for canvas in [".stage .portrait", ".viewer canvas", thumbnail(2)] {
+    expect shows_web(tab, canvas, others)
   }
 }

@@ -28,7 +28,7 @@ pub view Stage() {
       on.mount={await scene.animate(element)}
     ></canvas>
     if nights.phase == :dawn and nights.collection.last() is some(keepsake) {
-      <Portrait key={keepsake.number} keepsake={keepsake} width={1560}/>
+      <Portrait keepsake={keepsake} width={1560}/>
     }
   </div>
 }
