@@ -1,4 +1,5 @@
 // The web that she'd like to build. It's worked out from her memory, and from nothing else.
+import ./insects { Outcome }
 import ./memory { Lesson, Memory }
 import ./sector { Sector }
 
@@ -29,6 +30,9 @@ pub fn design_of(memory: Memory, sector: Sector) -> Design {
   // A sector that has fed her grows, and one that hasn't doesn't.
   claim (result.reach > plain.reach) == (memory.felt(:caught, sector) > 0)
 
+  // One that hasn't draws in, just when she remembers a meal from elsewhere.
+  claim (result.reach < plain.reach) == (memory.felt(:caught, sector) == 0 and memory.meals() > 0)
+
   // However she's fed, she never gives up a sector, or weaves it into a solid sheet.
   claim result.reach >= 1000 and result.gap >= 35 and result.spokes <= 6
 
@@ -47,6 +51,7 @@ pub fn design_of(memory: Memory, sector: Sector) -> Design {
 // Her silk for one night. She makes more of it when she has eaten well.
 pub fn silk_supply(memory: Memory) -> Size {
   claim least_silk <= result <= 340_000
+  claim if memory.meals() > 0 { result > 180_000 } else { result == 180_000 }
 
   least_silk + ease(memory.meals(), 160_000, 200)
 }
@@ -66,4 +71,21 @@ pub proof fn lessons_add_up(before: Memory, after: Memory, lesson: Lesson) {
   spec was = design_of(before, lesson.sector)
   spec now = design_of(after, lesson.sector)
   claim now.reach >= was.reach and now.gap <= was.gap and now.spokes >= was.spokes
+
+  prove every outcome: Outcome {
+    after.felt(outcome, lesson.sector) >= before.felt(outcome, lesson.sector)
+  }
+
+  stronger_feelings_go_further(before, after, lesson.sector)
+}
+
+proof fn stronger_feelings_go_further(before: Memory, after: Memory, sector: Sector) {
+  spec was = design_of(before, sector)
+  spec now = design_of(after, sector)
+  claim if after.felt(:caught, sector) >= before.felt(:caught, sector) > 0 {
+    now.reach >= was.reach
+  }
+
+  claim if after.felt(:escaped, sector) >= before.felt(:escaped, sector) { now.gap <= was.gap }
+  claim if after.felt(:tore, sector) >= before.felt(:tore, sector) { now.spokes >= was.spokes }
 }

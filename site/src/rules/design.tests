@@ -41,3 +41,27 @@ test "twigs, misses and the exact spots leave no trace in her memory" (
 
   expect recall(altered) == recall(nights)
 }
+
+test "a larger meal gives her more reach and more silk" {
+  fed = Insect.all.map(insect => recall([night_with(insect, :caught)]))
+  expect fed.map(it => design_of(it, :top).reach - 1650) == [164, 294, 400, 486]
+  expect fed.map(it => silk_supply(it) - 180_000) == [4660, 9056, 13_211, 17_142]
+}
+
+test "each strike counts once, under its own outcome and sector" {
+  beetle = night_with(:beetle, :caught).strikes[0]
+  busy = Night {
+    twigs: first_twigs,
+    strikes: [
+      beetle,
+      beetle,
+      Strike { ..beetle, sector: :left },
+      Strike { ..beetle, outcome: :tore },
+    ],
+  }
+
+  remembered = recall([night_with(:gnat, :caught), busy])
+  expect remembered.felt(:caught, :top) == 5 + 24 + 24 and remembered.felt(:caught, :left) == 24
+  expect remembered.felt(:tore, :top) == 6 and remembered.felt(:escaped, :top) == 0
+  expect remembered.meals() == 5 + 3 * 24
+}

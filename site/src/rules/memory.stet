@@ -18,8 +18,34 @@ pub data Lesson { insect: Insect, sector: Sector, outcome: Outcome, age: Age }
 // A lesson fades with each night, and a large meal counts for more than a small one.
 pub fn Lesson.strength(self) -> Int {
   claim result > 0
+  claim result == weight(self)
 
   (nights_remembered - @age) * (if @outcome == :caught { @insect.meal } else { 1 })
+}
+
+// A lesson counts once for each night that's left of its six, and a catch by its size as well.
+spec fn weight(lesson: Lesson) -> Int {
+  nights_left = 6 - lesson.age
+  if lesson.outcome != :caught { return nights_left }
+  match lesson.insect {
+    :gnat => nights_left
+    :fly => 2 * nights_left
+    :moth => 3 * nights_left
+    :beetle => 4 * nights_left
+  }
+}
+
+pub proof fn larger_meals_count_for_more(small: Lesson, large: Lesson) {
+  require small.outcome == :caught and large.outcome == :caught and small.age == large.age
+  require small.insect.span < large.insect.span
+
+  claim small.strength() < large.strength()
+}
+
+pub proof fn lessons_fade(fresh: Lesson, older: Lesson) {
+  require fresh.insect == older.insect and fresh.outcome == older.outcome and fresh.age < older.age
+
+  claim older.strength() < fresh.strength()
 }
 
 pub data Memory { lessons: List<Lesson> = [] }
@@ -40,9 +66,27 @@ pub fn recall(nights: [Night]) -> Memory {
     }
   }
 
+  // She remembers each thing just as many times as it happened.
+  claim every lesson: Lesson {
+    result.lessons.count(it => it == lesson) == times_it_happened(lesson, nights)
+  }
+
   var lessons = List<Lesson>()
   for age in 0..min(nights.size, nights_remembered) {
-    for strike in nights[nights.size - 1 - age].strikes {
+    invariant every lesson: Lesson {
+      lessons.count(it => it == lesson)
+        == if lesson.age < age { times_it_happened(lesson, nights) } else { 0 }
+    }
+
+    strikes = nights[nights.size - 1 - age].strikes
+    spec newer = lessons
+    for at, strike in strikes {
+      invariant every lesson: Lesson {
+        lessons.count(it => it == lesson)
+          == newer.count(it => it == lesson)
+            + (if lesson.age == age { strikes[..at].count(it => is_about(lesson, it)) } else { 0 })
+      }
+
       if strike.outcome == :missed { continue }
       lessons.push(Lesson {
         insect: strike.insect,
@@ -62,9 +106,16 @@ spec fn is_about(lesson: Lesson, strike: Strike) -> Bool {
     and lesson.outcome == strike.outcome
 }
 
+spec fn times_it_happened(lesson: Lesson, nights: [Night]) -> Int {
+  if lesson.age >= nights.size { return 0 }
+  nights[nights.size - 1 - lesson.age].strikes.count(strike => is_about(lesson, strike))
+}
+
 // How strongly she remembers this outcome in this sector.
 pub fn Memory.felt(self, outcome: Outcome, sector: Sector) -> Int {
   claim result >= 0
+  claim result == @lessons.filter(it => it.outcome == outcome and it.sector == sector).sum(weight)
+  claim (result > 0) == any it in @lessons { it.outcome == outcome and it.sector == sector }
 
   @lessons.sum(it => if it.outcome == outcome and it.sector == sector { it.strength() } else { 0 })
 }
@@ -72,6 +123,8 @@ pub fn Memory.felt(self, outcome: Outcome, sector: Sector) -> Int {
 // How well fed she feels, from her catches in all sectors.
 pub fn Memory.meals(self) -> Int {
   claim result >= 0
+  claim result == @lessons.filter(it => it.outcome == :caught).sum(weight)
+  claim (result > 0) == any it in @lessons { it.outcome == :caught }
 
   @lessons.sum(it => if it.outcome == :caught { it.strength() } else { 0 })
 }
