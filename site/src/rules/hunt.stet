@@ -18,6 +18,13 @@ pub fn is_torn(strand: Strand, strikes: [Strike]) -> Bool {
 
 // `strands` are those that are still whole.
 pub fn strike(insect: Insect, point: Point, hub: Point, strands: [Strand]) -> Strike {
+  claim result.insect == insect and result.point == point
+  claim if result.outcome == :escaped { insect is :gnat | :fly }
+  claim if result.outcome == :tore { insect is :moth | :beetle }
+
+  // Only sticky silk stops an insect.
+  claim result.outcome == :missed or any strand in strands { strand.material == :sticky }
+
   offsets = sticky_offsets(point, hub, strands)
   touched = offsets.count(offset => offset <= F64(insect.span) / 2.0)
   outcome = if touched >= insect.grip {

@@ -1,3 +1,6 @@
+import ./diary { keepsakes, sample_nights }
+import ./weaver { spin }
+
 const middle = Point { x: 3000, y: 3000 }
 
 // Ten sticky threads to the right of the hub, of which the first is at x = 4000.
@@ -43,4 +46,59 @@ test "a tear leaves a hole that the next insect flies through" {
   expect tear.sector == :right and whole.size == 5
   expect fate(:fly, 4360, whole) == :missed
   expect not is_torn(Strand { ..ladder(90)[4], material: :spoke }, [tear])
+}
+
+// An insect strikes at x = 4000, and there's a sticky thread at each of these distances from it.
+fn fate_among(insect: Insect, offsets: [Int]) -> Outcome {
+  threads = offsets.map(offset => Strand {
+    line: Line {
+      from: Point { x: 4000 + offset, y: 2800 },
+      to: Point { x: 4000 + offset, y: 3200 },
+    },
+    material: :sticky,
+  })
+
+  fate(insect, 4000, threads)
+}
+
+// The numbers are those in README.md's table, with half of each insect's width as its reach.
+test "an insect is held by just enough threads, if they all lie across it" {
+  (insect, needed, reach, otherwise) = each(
+    (Insect.gnat, 2, 50, Outcome.escaped),
+    (Insect.fly, 2, 110, Outcome.escaped),
+    (Insect.moth, 4, 160, Outcome.tore),
+    (Insect.beetle, 7, 170, Outcome.tore),
+  )
+
+  side = each(-1, 1)
+  one_short = List.filled_by(needed - 1, i => 5 * i)
+  expect fate_among(insect, one_short) == otherwise
+  expect fate_among(insect, one_short + [side * reach]) == :caught
+  expect fate_among(insect, one_short + [side * (reach + 1)]) == otherwise
+}
+
+test "a gnat that touches nothing has escaped if it came within 8 mm of a thread" {
+  expect fate_among(:gnat, [80]) == :escaped and fate_among(:gnat, [81]) == :missed
+}
+
+test "a beetle that brushes one thread tears it" {
+  expect fate_among(:beetle, [170]) == :tore and fate_among(:beetle, [171]) == :missed
+}
+
+test "only a tear makes a hole, and it takes the threads within 24 mm" {
+  outcome = each(Outcome.all)
+  hit = Strike { insect: :moth, point: Point { x: 4000, y: 3000 }, sector: :right, outcome }
+  expect is_torn(ladder(80)[3], [hit]) == (outcome == :tore)
+  expect not is_torn(ladder(80)[3], [Strike { ..hit, point: Point { x: 3999, y: 3000 } }])
+}
+
+test "the insects of a saved diary meet the same fates if they're released again" {
+  for keepsake in keepsakes(sample_nights()) {
+    orb = spin(keepsake.night.twigs, keepsake.memory) else panic("the night had room for a web")
+    strikes = keepsake.night.strikes
+    for i, saved in strikes {
+      whole = orb.web.strands.filter(strand => not is_torn(strand, strikes[..i]))
+      expect strike(saved.insect, saved.point, orb.plan.hub, whole) == saved
+    }
+  }
 }
