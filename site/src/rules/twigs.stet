@@ -60,6 +60,8 @@ fn nearest_edge(point: Point) -> Point {
 
 // A twig from its root to its tip. It leans toward the middle of the window.
 pub fn stem(tip: Point) -> Line {
+  claim result.from.x is 0 | geometry.width or result.from.y is 0 | geometry.height
+
   edge = nearest_edge(tip)
   outward = Vector.of(edge) - Vector.of(Point { x: width / 2, y: height / 2 })
   lean = F64(distance(edge, tip)) / F64(width / 2)
@@ -68,6 +70,11 @@ pub fn stem(tip: Point) -> Line {
 
 // All that she can stand on before there's any silk: the window's four sides, and then the twigs.
 pub fn Twigs.wood(self) -> List<Line> {
+  claim result.size == 4 + @tips.size
+  claim runs(result[0], 0, 0, width, 0) and runs(result[1], width, 0, width, height)
+  claim runs(result[2], width, height, 0, height) and runs(result[3], 0, height, 0, 0)
+  claim every i, tip in @tips { result[4 + i] == stem(tip) and result[4 + i].to == tip }
+
   corners = [
     Point { x: 0, y: 0 },
     Point { x: width, y: 0 },
@@ -76,6 +83,10 @@ pub fn Twigs.wood(self) -> List<Line> {
   ]
 
   sides(corners) + @tips.map(stem)
+}
+
+spec fn runs(line: Line, from_x: Int, from_y: Int, to_x: Int, to_y: Int) -> Bool {
+  line.from.x == from_x and line.from.y == from_y and line.to.x == to_x and line.to.y == to_y
 }
 
 pub fn sides(corners: [Point]) -> List<Line> {

@@ -14,6 +14,7 @@ pub data Orb { plan: Plan, web: Web }
 // It's none if the twigs leave too little room.
 pub fn spin(twigs: Twigs, memory: Memory) -> Orb? {
   claim if result is some(orb) { orb.web.used <= design.silk_supply(memory) }
+  claim if result is some(orb) { orb.web.wood() == twigs.wood() }
 
   wanted = try plan_web(twigs, memory)
   Orb { web: weave(twigs.wood(), wanted), plan: wanted }
@@ -22,7 +23,7 @@ pub fn spin(twigs: Twigs, memory: Memory) -> Orb? {
 // If a thread can't be laid she stops there, and what she has built so far is still a sound web.
 fn weave(wood: [Line], plan: Plan) -> Web {
   require not wood.is_empty()
-  claim result.supply == plan.supply
+  claim result.supply == plan.supply and result.wood() == wood
 
   var web = Web(wood, plan.supply), trails = Trails()
   for thread in plan.threads {
@@ -33,7 +34,7 @@ fn weave(wood: [Line], plan: Plan) -> Web {
 }
 
 fn lay(edit web: Web, edit trails: Trails, thread: Strand) {
-  claim web.supply == old web.supply
+  claim web.supply == old web.supply and web.wood() == old web.wood()
 
   trails.learn(web.strands)
   go(edit web, edit trails, thread.line.from)
@@ -43,7 +44,7 @@ fn lay(edit web: Web, edit trails: Trails, thread: Strand) {
 }
 
 fn go(edit web: Web, edit trails: Trails, to: Point) {
-  claim web.supply == old web.supply
+  claim web.supply == old web.supply and web.wood() == old web.wood()
 
   way = trails.way(web.position(), to, web.strands) else fail Refusal.no_foothold
   for leg in way { web.walk(leg.along, leg.to) }

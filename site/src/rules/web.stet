@@ -52,10 +52,16 @@ spec fn is_held(point: Point, strands: [Strand], count: Int) -> Bool {
   any i, strand in strands { i < count and strand.line.touches(point) }
 }
 
+// The claims on Web ask nothing of wood, so each function says that it adds none.
+pub spec fn Web.wood(self) -> [Line] {
+  @strands.filter(strand => strand.material == :wood).map(strand => strand.line)
+}
+
 // She starts at the far end of the last piece of wood.
 pub fn Web.new(wood: [Line], supply: Size) -> Web {
   require not wood.is_empty()
   claim result.supply == supply and result.used == 0
+  claim result.wood() == wood
 
   strands = wood.map(line => Strand { line, material: :wood })
   Web { strands, route: [wood[wood.size - 1].to], supply, used: 0, fastened: 0 }
@@ -77,7 +83,11 @@ pub fn Web.walk(edit self, along: Size, to: Point) {
 }
 
 // Starts a new thread where she stands. It trails behind her until she ties it.
-pub fn Web.fasten(edit self) { @fastened = @route.size - 1 }
+pub fn Web.fasten(edit self) {
+  claim identical(self, Web { ..old self, fastened: @route.size - 1 })
+
+  @fastened = @route.size - 1
+}
 
 // Pulls the trailing thread taut, and ties it where she stands.
 pub fn Web.tie(edit self, material: Material) {
@@ -85,7 +95,7 @@ pub fn Web.tie(edit self, material: Material) {
   spec length = geometry.distance((old @route)[old @fastened], old @position())
   claim succeeds == (old @used + length <= @supply)
   claim if fails { identical(self, old self) } else { @used == old @used + length }
-  claim @supply == old @supply
+  claim @supply == old @supply and @wood() == old @wood()
 
   line = Line { from: @route[@fastened], to: @position() }
   if @used + line.length() > @supply { fail Refusal.out_of_silk }
