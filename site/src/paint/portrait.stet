@@ -1,7 +1,7 @@
 // A night's web, as it was at dawn.
 import ../motion/pose { Pose }
 import ../rules/diary { Keepsake }
-import ../rules/hunt { is_torn }
+import ../rules/hunt { left_whole }
 import ../rules/vector { Vector }
 import ../rules/weaver { spin }
 import ./brush { Brush }
@@ -23,7 +23,7 @@ pub fn paint_portrait(brush: Brush, keepsake: Keepsake) {
   for tip in night.twigs.tips { paint_twig(brush, tip) }
 
   orb = spin(night.twigs, keepsake.memory) else return
-  whole = orb.web.strands.filter(strand => not is_torn(strand, night.strikes))
+  whole = left_whole(orb.web, night.strikes)
   paint_threads(brush, whole, _ => Vector {})
   paint_tatters(brush, orb.web.strands, night.strikes)
   paint_dew(brush, whole, light)

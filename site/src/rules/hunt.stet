@@ -3,17 +3,30 @@ import ./geometry { Line, Point }
 import ./insects { Insect, Outcome, Strike }
 import ./sector { Sector }
 import ./vector { Vector }
-import ./web { Strand }
+import ./web { Strand, Web, are_joined }
 
 const hole_radius = 240
 
 // An insect that's this close to a sticky thread is in the mesh, even if it touches nothing.
 const near_miss = 80.0
 
-// Only sticky threads tear, and nothing hangs from those, so the rest of the web stays joined.
 pub fn is_torn(strand: Strand, strikes: [Strike]) -> Bool {
   strand.material == :sticky
     and strikes.any(it => it.outcome == :tore and strand.line.passes_within(hole_radius, it.point))
+}
+
+// What's left of a web after these strikes.
+pub fn left_whole(web: Web, strikes: [Strike]) -> List<Strand> {
+  // Both ends of every thread that's left are on wood, or on an earlier thread that's left too.
+  claim are_joined(result)
+  claim every strand in result { web.strands.has(strand) }
+
+  // Only sticky threads are ever lost, and only to a tear.
+  claim every strand in web.strands {
+    result.has(strand) or (strand.material == :sticky and any it in strikes { it.outcome == :tore })
+  }
+
+  web.strands.filter(strand => not is_torn(strand, strikes))
 }
 
 // `strands` are those that are still whole.

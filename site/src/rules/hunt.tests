@@ -97,7 +97,7 @@ test "the insects of a saved diary meet the same fates if they're released again
     orb = spin(keepsake.night.twigs, keepsake.memory) else panic("the night had room for a web")
     strikes = keepsake.night.strikes
     for i, saved in strikes {
-      whole = orb.web.strands.filter(strand => not is_torn(strand, strikes[..i]))
+      whole = left_whole(orb.web, strikes[..i])
       expect strike(saved.insect, saved.point, orb.plan.hub, whole) == saved
     }
   }

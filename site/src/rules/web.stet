@@ -12,7 +12,7 @@ pub fn Strand.silk(self) -> Int {
   if @material == :wood { 0 } else { @line.length() }
 }
 
-pub type Refusal = no_foothold | out_of_silk
+pub type Refusal = no_foothold | no_anchor | out_of_silk
 
 pub type Web {
   pub readonly strands: List<Strand>,
@@ -24,9 +24,11 @@ pub type Web {
   fastened: Size,
 } where fastened < route.size
   // Both ends of every thread are on wood, or on a thread that was laid before it.
+  claim are_joined(@strands)
+  // No thread relies on a sticky one, since those can be torn.
   claim every i, strand in @strands {
     strand.material == :wood
-      or (is_held(strand.line.from, @strands, i) and is_held(strand.line.to, @strands, i))
+      or (is_anchored(strand.line.from, @strands, i) and is_anchored(strand.line.to, @strands, i))
   }
   // Each leg of her route runs along one strand, which was there before she set out on that leg.
   claim every stop in 1..@route.size {
@@ -50,6 +52,20 @@ pub type Web {
 // Whether the point is on one of the first `count` strands.
 spec fn is_held(point: Point, strands: [Strand], count: Int) -> Bool {
   any i, strand in strands { i < count and strand.line.touches(point) }
+}
+
+// The same, on a strand that isn't sticky.
+pub spec fn is_anchored(point: Point, strands: [Strand], count: Int) -> Bool {
+  any i, strand in strands {
+    i < count and strand.material != :sticky and strand.line.touches(point)
+  }
+}
+
+pub spec fn are_joined(strands: [Strand]) -> Bool {
+  every i, strand in strands {
+    strand.material == :wood
+      or (is_held(strand.line.from, strands, i) and is_held(strand.line.to, strands, i))
+  }
 }
 
 // The claims on Web ask nothing of wood, so each function says that it adds none.
@@ -92,14 +108,22 @@ pub fn Web.fasten(edit self) {
 // Pulls the trailing thread taut, and ties it where she stands.
 pub fn Web.tie(edit self, material: Material) {
   require material != :wood
-  spec length = geometry.distance((old @route)[old @fastened], old @position())
-  claim succeeds == (old @used + length <= @supply)
+  spec from = (old @route)[old @fastened]
+  spec length = geometry.distance(from, old @position())
+  spec has_anchors = is_anchored(from, old @strands, old @strands.size)
+    and is_anchored(old @position(), old @strands, old @strands.size)
+  claim succeeds == (has_anchors and old @used + length <= @supply)
   claim if fails { identical(self, old self) } else { @used == old @used + length }
   claim @supply == old @supply and @wood() == old @wood()
 
   line = Line { from: @route[@fastened], to: @position() }
+  if not (@has_anchor_at(line.from) and @has_anchor_at(line.to)) { fail Refusal.no_anchor }
   if @used + line.length() > @supply { fail Refusal.out_of_silk }
   @strands.push(Strand { line, material, begun: @fastened, tied: @route.size - 1 })
   @used += line.length()
   @fastened = @route.size - 1
+}
+
+fn Web.has_anchor_at(self, point: Point) -> Bool {
+  @strands.any(strand => strand.material != :sticky and strand.line.touches(point))
 }

@@ -31,3 +31,19 @@ test "she can't step off a strand, or onto one that she isn't touching" {
   expect web.walk(0, side) fails :no_foothold
   expect web.walk(1, side) fails :no_foothold
 }
+
+test "neither end of a thread can hang from a sticky one alone" {
+  middle = Point { x: 150, y: 200 }
+  (from, to) = each((middle, side), (side, middle))
+  first = each(Material.spoke, Material.sticky)
+  var web = round_the_corner(1000)
+  web.tie(first)
+  web.walk(2, from)
+  web.fasten()
+  web.walk(2, to)
+  if first == :sticky {
+    expect web.tie(:hub) fails :no_anchor
+  } else {
+    expect web.tie(:hub) succeeds
+  }
+}

@@ -1,7 +1,7 @@
 // The diary, which is saved in the browser, and tonight's web, which follows from it.
 import storage
 import ../rules/diary { Diary, keepsakes }
-import ../rules/hunt { is_torn }
+import ../rules/hunt { left_whole }
 import ../rules/insects { Strike }
 import ../rules/memory { recall }
 import ../rules/twigs { Twigs }
@@ -28,7 +28,7 @@ pub live memory = recall(@saved.value.past)
 pub live next_memory = recall(@saved.value.past + [@saved.value.tonight])
 
 pub live orb = if @phase == :dusk { none } else { spin(@twigs, @memory) }
-pub live whole_strands = @orb?.web.strands.filter(strand => not is_torn(strand, @strikes)) else []
+pub live whole_strands = @orb.map(it => left_whole(it.web, @strikes)) else []
 
 pub fn set_twigs(arranged: Twigs) { @saved.change(diary => diary.set_twigs(arranged)) }
 pub fn record(strike: Strike) { @saved.change(diary => diary.record(strike)) }
