@@ -22,7 +22,10 @@ pub type Web {
 
   // The stop at which the thread that she's trailing is fixed.
   fastened: Size,
-} where fastened < route.size
+
+  // The strand that she last walked along.
+  underfoot: Size,
+} where fastened < route.size and underfoot < strands.size
   // Both ends of every thread are on wood, or on a thread that was laid before it.
   claim are_joined(@strands)
   // No thread relies on a sticky one, since those can be torn.
@@ -55,7 +58,7 @@ spec fn is_held(point: Point, strands: [Strand], count: Int) -> Bool {
 }
 
 // The same, on a strand that isn't sticky.
-pub spec fn is_anchored(point: Point, strands: [Strand], count: Int) -> Bool {
+spec fn is_anchored(point: Point, strands: [Strand], count: Int) -> Bool {
   any i, strand in strands {
     i < count and strand.material != :sticky and strand.line.touches(point)
   }
@@ -80,7 +83,14 @@ pub fn Web.new(wood: [Line], supply: Size) -> Web {
   claim result.wood() == wood
 
   strands = wood.map(line => Strand { line, material: :wood })
-  Web { strands, route: [wood[wood.size - 1].to], supply, used: 0, fastened: 0 }
+  Web {
+    strands,
+    route: [wood[wood.size - 1].to],
+    supply,
+    used: 0,
+    fastened: 0,
+    underfoot: wood.size - 1,
+  }
 }
 
 pub fn Web.position(self) -> Point { @route[@route.size - 1] }
@@ -91,11 +101,12 @@ pub fn Web.walk(edit self, along: Size, to: Point) {
   spec line = (old @strands)[along].line
   claim succeeds == (line.touches(old @position()) and line.touches(to))
   claim if fails { identical(self, old self) } else { @route == old @route + [to] }
-  claim identical(self, Web { ..old self, route: @route })
+  claim identical(self, Web { ..old self, route: @route, underfoot: @underfoot })
 
   foothold = @strands[along].line
   if not (foothold.touches(@position()) and foothold.touches(to)) { fail Refusal.no_foothold }
   @route.push(to)
+  @underfoot = along
 }
 
 // Starts a new thread where she stands. It trails behind her until she ties it.
@@ -125,5 +136,12 @@ pub fn Web.tie(edit self, material: Material) {
 }
 
 fn Web.has_anchor_at(self, point: Point) -> Bool {
-  @strands.any(strand => strand.material != :sticky and strand.line.touches(point))
+  claim result == is_anchored(point, @strands, @strands.size)
+
+  // A thread usually runs from her last knot to the strand that she's on, which saves a search.
+  point == @strands[@strands.size - 1].line.to
+    or @strands[@underfoot].anchors(point)
+    or @strands.any(strand => strand.anchors(point))
 }
+
+fn Strand.anchors(self, point: Point) -> Bool { @material != :sticky and @line.touches(point) }
