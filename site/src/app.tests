@@ -1,7 +1,9 @@
 // These follow her from one night to the next.
 import test_tabs { css, open_blank_tab, role, wait }
+import ./rules/diary { save_with }
 import ./views/visitor {
-  click_at, go_to_dusk, open_finished_web, open_window, release, spin_at_once, threads_across,
+  click_at, go_to_dusk, open_finished_web, open_saved, open_window, release, spin_at_once,
+  threads_across,
 }
 
 with test_tabs
@@ -92,6 +94,18 @@ test "a damaged save is reported" {
   tab.store(:local, "window-spider", `{"past": 3}`)
   tab.visit("/")
   expect tab.is_visible("Your saved nights couldn’t be read, so a new spider has moved in.")
+}
+
+test "a save at night with no twigs is reported, and the new spider can be fed until dawn" {
+  set_time_limit(120s)
+  damaged = save_with("", :night)
+  tab = open_saved(damaged)
+  expect tab.is_visible("Your saved nights couldn’t be read, so a new spider has moved in.")
+  tab.click("Skip ahead")
+  release(tab, "Fly", 3800, 1800)
+  tab.click("Wait for dawn")
+  expect tab.texts(css(".gallery li")) == ["Night 1 1 caught"]
+  expect tab.stored(:local, "window-spider.unread") == damaged
 }
 
 test "the nights go on when the browser has no room to save them" {

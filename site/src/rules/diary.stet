@@ -12,12 +12,16 @@ pub type Diary {
   pub readonly tonight: Night,
   pub readonly phase: Phase,
 } where phase != :dusk or tonight.strikes.is_empty()
+  // A night that has begun has room for a web. A save that breaks this can't be read.
+  claim @phase == :dusk or @tonight.twigs.hub() is not none
 
 pub Diary is Json
 
 // She has already begun when a visitor first arrives.
 pub fn Diary.new() -> Diary {
-  Diary { past: [], tonight: Night { twigs: first_twigs }, phase: :night }
+  var diary = Diary { past: [], tonight: Night { twigs: first_twigs }, phase: :dusk }
+  diary.begin_night()
+  diary
 }
 
 // The nights that have reached their dawn, oldest first.
@@ -55,6 +59,8 @@ pub fn Diary.set_twigs(edit self, twigs: Twigs) {
 pub fn Diary.begin_night(edit self) {
   claim @kept() == old @kept()
   claim identical(self, Diary { ..old self, phase: @phase })
+  spec can_begin = old @phase == :dusk and (old @tonight).twigs.hub() is not none
+  claim @phase == if can_begin { Phase.night } else { old @phase }
 
   if @phase == :dusk and @tonight.twigs.hub() is not none { @phase = :night }
 }

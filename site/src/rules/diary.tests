@@ -83,3 +83,47 @@ test "a saved diary gives the very threads that it always has" {
     "647 strands, 15 torn, 214542, 67054f2b67e48bca",
   ]
 }
+
+// These are written by hand, since no Diary could be made from some of them.
+pub fn save_with(tips: Str, phase: Phase, past: Str = "") -> Text {
+  `{"past":[` + past + `],"tonight":{"twigs":{"tips":[` + tips + `]}},"phase":"` + phase.name + `"}`
+}
+
+const roomy = `{"x":400,"y":300},{"x":5600,"y":300},{"x":5600,"y":3459}`
+const just_too_tight = `{"x":400,"y":300},{"x":5600,"y":300},{"x":5600,"y":3458}`
+
+test "a save with no room for tonight's web can only be read at dusk" {
+  phase = each(Phase.all)
+  cramped = save_with(each("", just_too_tight), phase)
+  expect (json.try_decode<Diary>(cramped) is not none) == (phase == :dusk)
+  expect json.try_decode<Diary>(save_with(roomy, phase)) is not none
+}
+
+test "an earlier night with no web doesn't cost the rest of the collection" {
+  diary = json.decode<Diary>(save_with(roomy, :dawn, past: `{"twigs":{"tips":[]}}`))
+  expect diary.kept().size == 2
+}
+
+type Step =
+  | set_twigs(Twigs)
+  | restore_twigs
+  | begin_night
+  | record(Strike)
+  | end_night
+  | begin_evening
+
+test "whatever is done, and in any order, the save reads back" (steps: List<Step>) {
+  var diary = Diary()
+  for step in steps {
+    match step {
+      :set_twigs(chosen) => diary.set_twigs(chosen)
+      :restore_twigs => diary.set_twigs(first_twigs)
+      :begin_night => diary.begin_night()
+      :record(strike) => diary.record(strike)
+      :end_night => diary.end_night()
+      :begin_evening => diary.begin_evening()
+    }
+
+    expect json.try_decode<Diary>(json.encode(diary)) == diary
+  }
+}

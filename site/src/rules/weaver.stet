@@ -13,6 +13,7 @@ pub data Orb { plan: Plan, web: Web }
 
 // It's none if the twigs leave too little room.
 pub fn spin(twigs: Twigs, memory: Memory) -> Orb? {
+  claim (result is none) == (twigs.hub() is none)
   claim if result is some(orb) { orb.web.used <= design.silk_supply(memory) }
   claim if result is some(orb) { orb.web.wood() == twigs.wood() }
 
