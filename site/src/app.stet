@@ -6,6 +6,9 @@ import ./views/lessons { Lessons }
 import ./views/panel { Panel }
 import ./views/stage { Stage }
 
+// Starting over throws the collection away, so it only happens after a yes.
+claim before nights.start_over() { dialog.confirm returned true }
+
 view Page() {
   <main class="room dark">
     <header>
