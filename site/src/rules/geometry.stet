@@ -45,3 +45,53 @@ pub fn Line.passes_within(self, radius: u16, point: Point) -> Bool {
 }
 
 pub fn Line.touches(self, point: Point) -> Bool { @passes_within(knot_radius, point) }
+
+// Whether the spot that's `part / whole` of the way along the line is within 0.2 mm of the point.
+// All lengths are multiplied by `whole`, so that nothing is rounded.
+spec fn is_near(line: Line, part: Int, whole: Int, point: Point) -> Bool {
+  x = whole * (point.x - line.from.x) - part * (line.to.x - line.from.x)
+  y = whole * (point.y - line.from.y) - part * (line.to.y - line.from.y)
+  0 <= part <= whole and whole > 0 and x * x + y * y <= whole * whole * 4
+}
+
+// The claims on Web use `touches` just as its code does, so this says what that means: some spot
+// between the line's ends is within 0.2 mm of the point.
+pub proof fn touching_is_being_near(line: Line, point: Point) {
+  require line.touches(point)
+  claim any part: Int {
+    any whole: Int { is_near(line, part, whole, point) }
+  }
+
+  spec (dx, dy) = (line.to.x - line.from.x, line.to.y - line.from.y)
+  spec (px, py) = (point.x - line.from.x, point.y - line.from.y)
+  spec (span, along, side) = (dx * dx + dy * dy, px * dx + py * dy, dx * py - dy * px)
+
+  // The nearest spot is one of the ends, or else straight across from the point.
+  if along <= 0 {
+    prove is_near(line, 0, 1, point)
+  } else if along >= span {
+    prove is_near(line, 1, 1, point)
+  } else {
+    straight_across(line, point, along, span, side)
+  }
+}
+
+proof fn straight_across(line: Line, point: Point, along: Int, span: Int, side: Int) {
+  spec (dx, dy) = (line.to.x - line.from.x, line.to.y - line.from.y)
+  spec x = span * (point.x - line.from.x) - along * dx
+  spec y = span * (point.y - line.from.y) - along * dy
+
+  require x == -(side * dy) and y == side * dx
+  require 0 < along < span and span == dx * dx + dy * dy and side * side <= 4 * span
+
+  claim is_near(line, along, span, point)
+
+  squares_add_up(x, y, dx, dy, side, span)
+  mul_monotonic(side * side, 4 * span, span)
+}
+
+proof fn squares_add_up(x: Int, y: Int, dx: Int, dy: Int, side: Int, span: Int) {
+  require x == -(side * dy) and y == side * dx and span == dx * dx + dy * dy
+
+  claim x * x + y * y == side * side * span
+}
