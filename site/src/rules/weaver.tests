@@ -44,6 +44,16 @@ test "her spokes reach a frame that has an almost straight corner" {
   expect_whole_web(Twigs { tips: corners.map(((x, y)) => Point { x, y }) }, Memory {})
 }
 
+// A save is only checked for room, so one that was edited may have its tips anywhere.
+test "she finishes between tips that no click could have put there" {
+  corners =
+    each([(0, 0), (6000, 0), (6000, 5400), (0, 5400)], [(0, 0), (0, 0), (6000, 0), (3000, 2800)])
+
+  twigs = Twigs { tips: corners.map(((x, y)) => Point { x, y }) }
+  expect twigs.hub() is not none
+  expect_whole_web(twigs, Memory {})
+}
+
 fn any_point(edit rng: random.Rng) -> Point {
   Point { x: rng.below(geometry.width), y: rng.below(geometry.height) }
 }
