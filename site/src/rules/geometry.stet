@@ -87,7 +87,6 @@ proof fn straight_across(line: Line, point: Point, along: Int, span: Int, side: 
   claim is_near(line, along, span, point)
 
   squares_add_up(x, y, dx, dy, side, span)
-  mul_monotonic(side * side, 4 * span, span)
 }
 
 proof fn squares_add_up(x: Int, y: Int, dx: Int, dy: Int, side: Int, span: Int) {

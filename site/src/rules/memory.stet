@@ -73,6 +73,7 @@ pub fn recall(nights: [Night]) -> Memory {
 
   var lessons = List<Lesson>()
   for age in 0..min(nights.size, nights_remembered) {
+    // The newer nights have been counted in full, and the rest not at all.
     invariant every lesson: Lesson {
       lessons.count(it => it == lesson)
         == if lesson.age < age { times_it_happened(lesson, nights) } else { 0 }
