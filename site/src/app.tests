@@ -1,6 +1,7 @@
 // These follow her from one night to the next.
 import test_tabs { css, open_blank_tab, role, wait }
-import ./rules/diary { save_with }
+import ./rules/diary { sample_nights, save_of, save_with }
+import ./rules/memory { Night }
 import ./views/visitor {
   click_at, go_to_dusk, open_finished_web, open_saved, open_window, release, spin_at_once,
   threads_across,
@@ -86,6 +87,18 @@ test "an insect on its way doesn't land in a later night that another tab has be
   spin_at_once(second)
   wait(2s)
   expect first.is_visible("Night 2: feed her") and first.is_visible("5 left tonight.")
+}
+
+test "she can still be fed after a strike comes upon a save that this tab hadn't heard of" {
+  set_time_limit(120s)
+  nights = sample_nights()
+  tab = open_finished_web()
+  for _ in 0..2 { click_at(tab, 3800, 1800) }
+  later = save_of([nights[0], Night { twigs: nights[0].twigs }], :night)
+  tab.store(:local, "window-spider", later, is_heard: false)
+  wait(2s)
+  release(tab, "Moth", 500, 500)
+  expect tab.texts(css(".strikes li")).last() == "Moth missed at the upper left"
 }
 
 test "a damaged save is reported" {
