@@ -11,6 +11,9 @@ import ../rules/vector { Vector }
 import ./nights
 import ./spinning
 
+// This runs in the frame loop, which a panic would stop for good.
+must only panic explicitly
+
 pub var chosen = Insect.fly
 pub var flights: List<Flight> = []
 pub var hunter: Hunter? = none
