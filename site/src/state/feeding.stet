@@ -5,7 +5,7 @@ import ../motion/hunter { Hunter }
 import ../motion/pose { Pose }
 import ../rules/geometry { Point }
 import ../rules/hunt
-import ../rules/insects { Insect }
+import ../rules/insects { Insect, Strike }
 import ../rules/memory { insects_a_night }
 import ../rules/vector { Vector }
 import ./nights
@@ -46,17 +46,24 @@ pub fn stop() {
 pub fn advance(seconds: F64) {
   if not @is_open { return }
   orb = nights.orb else return
-  var spider = @hunter else Hunter { pose: Pose { place: Vector.of(orb.web.position()) } }
-  for i in 0..@flights.size {
-    @flights[i].seconds += seconds
-    if not @flights[i].is_striking() { continue }
-    strike = hunt.strike(@flights[i].insect, @flights[i].target, orb.plan.hub, nights.whole_strands)
-    @flights[i].outcome = strike.outcome
-    if strike.outcome == :caught { spider.unwrapped.push(strike.point) }
-    nights.record(strike)
+  if @hunter is none {
+    @hunter = Hunter { pose: Pose { place: Vector.of(orb.web.position()) } }
   }
 
+  if edit @hunter is some(spider) { spider.advance(orb.plan.hub, seconds) }
+  for edit flight in @flights { flight.seconds += seconds }
+  while land_next(orb.plan.hub) is some(strike) { nights.record(strike) }
   @flights.retain(flight => flight.gone() < 1.0)
-  spider.advance(orb.plan.hub, seconds)
-  @hunter = spider
+}
+
+// Strikes are taken one at a time, since saving one may bring another tab's news and call `stop`.
+fn land_next(hub: Point) -> Strike? {
+  index = try @flights.find_where(flight => flight.is_striking())
+  strike = hunt.strike(@flights[index].insect, @flights[index].target, hub, nights.whole_strands)
+  @flights[index].outcome = strike.outcome
+  if strike.outcome == :caught and edit @hunter is some(spider) {
+    spider.unwrapped.push(strike.point)
+  }
+
+  strike
 }
