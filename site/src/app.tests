@@ -89,6 +89,21 @@ test "an insect on its way doesn't land in a later night that another tab has be
   expect first.is_visible("Night 2: feed her") and first.is_visible("5 left tonight.")
 }
 
+// A tab that's frozen, or in the back/forward cache, misses what the others save.
+test "an insect that waited in a sleeping tab doesn't land in a later night" {
+  set_time_limit(120s)
+  nights = sample_nights()
+  tab = open_finished_web()
+  click_at(tab, 3800, 1800)
+  tab.hide()
+  later = save_of([nights[0], Night { twigs: nights[4].twigs }], :night)
+  tab.store(:local, "window-spider", later, is_heard: false)
+  tab.show()
+  wait(2s)
+  expect tab.is_visible("Night 2: feed her")
+  expect tab.texts(css(".strikes li")).is_empty() and tab.is_visible("5 left tonight.")
+}
+
 test "she can still be fed after a strike comes upon a save that this tab hadn't heard of" {
   set_time_limit(120s)
   nights = sample_nights()
