@@ -9,6 +9,9 @@ import ./views/stage { Stage }
 // Starting over throws the collection away, so it only happens after a yes.
 claim before nights.start_over() { dialog.confirm returned true }
 
+// Nothing is saved without checking that this tab was showing the latest diary.
+claim never uses Storage.set except [nights.change]
+
 view Page() {
   <main class="room dark">
     <header>

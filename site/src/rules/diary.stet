@@ -46,8 +46,7 @@ pub fn keepsakes(nights: [Night]) -> List<Keepsake> {
   })
 }
 
-// Each of these does nothing at the wrong time of day, so a second press or a second tab is
-// harmless.
+// Each of these does nothing at the wrong time of day, so a second press is harmless.
 pub fn Diary.set_twigs(edit self, twigs: Twigs) {
   claim @kept() == old @kept()
   claim if old @phase == :dusk { @tonight.twigs == twigs } else { identical(self, old self) }

@@ -69,5 +69,5 @@ fn click_by_key() {
   target = @aim else return nudge(at(0.0, 0.0))
   arranging.grab(target)
   arranging.let_go()
-  feeding.release(target)
+  feeding.release(@aim else return)
 }

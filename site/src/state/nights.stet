@@ -30,26 +30,35 @@ pub live next_memory = recall(@saved.value.past + [@saved.value.tonight])
 pub live orb = if @phase == :dusk { none } else { spin(@twigs, @memory) }
 pub live whole_strands = @orb.map(it => left_whole(it.web, @strikes)) else []
 
-pub fn set_twigs(arranged: Twigs) { @saved.change(diary => diary.set_twigs(arranged)) }
-pub fn record(strike: Strike) { @saved.change(diary => diary.record(strike)) }
+pub fn set_twigs(arranged: Twigs) { change(diary => diary.set_twigs(arranged)) }
+pub fn record(strike: Strike) { change(diary => diary.record(strike)) }
 
 pub fn begin_night() {
   interrupt()
-  @saved.change(diary => diary.begin_night())
-  spinning.start()
+  if change(diary => diary.begin_night()) { spinning.start() }
 }
 
 pub fn end_night() {
   interrupt()
-  @saved.change(diary => diary.end_night())
+  change(diary => diary.end_night())
 }
 
-pub fn begin_evening() { @saved.change(diary => diary.begin_evening()) }
+pub fn begin_evening() { change(diary => diary.begin_evening()) }
 
 pub fn start_over() {
   interrupt()
-  @saved.set(Diary())
-  spinning.start()
+  if change(diary => diary = Diary()) { spinning.start() }
+}
+
+// A step is meant for the diary that this tab shows. If another tab has saved since, the step is
+// dropped, this tab catches up, and the result is false.
+fn change(step: pure fn(edit Diary)) -> ignorable Bool {
+  shown = @saved.value
+  @saved.change(diary => {
+    if diary != shown { return false }
+    step(edit diary)
+    true
+  })
 }
 
 // Ends whatever is under way, since it may belong to a night that's no longer this one.
