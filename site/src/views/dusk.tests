@@ -60,6 +60,20 @@ test "an interrupted touch adds no twig, and nor does a second finger" {
   expect tab.is_visible("5 of 9 twigs")
 }
 
+test "on a phone that's on its side, a finger can still scroll past the window at dusk" {
+  set_time_limit(120s)
+  tab = open_dusk()
+  tab.resize(640, 360)
+  tab.focus(css("#window"))
+  top = tab.bounding_box(css("#window")).y
+  room = tab.bounding_box(css("main"))
+  tab.finger_down(css("main"), 60.0, 300.0 - room.y)
+  tab.finger_move(css("main"), 60.0, 100.0 - room.y)
+  tab.finger_up()
+  expect tab.is_visible("5 of 9 twigs")
+  expect tab.bounding_box(css("#window")).y < top - 100.0
+}
+
 test "she won't spin between two twigs" {
   set_time_limit(120s)
   tab = open_dusk()
