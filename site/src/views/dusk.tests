@@ -74,6 +74,19 @@ test "on a phone that's on its side, a finger can still scroll past the window a
   expect tab.bounding_box(css("#window")).y < top - 100.0
 }
 
+test "on any screen, the window leaves a finger's width beside it or below it to scroll by" {
+  set_time_limit(120s)
+  tab = open_dusk()
+  for width in [320, 412, 568, 667, 740, 896, 932, 1280] {
+    for height in [280, 375, 480, 600, 900] {
+      tab.resize(width, height)
+      box = tab.bounding_box(css("#window"))
+      beside = max(box.x, F64(width) - box.x - box.width)
+      expect max(beside, F64(height) - box.height) >= 44.0
+    }
+  }
+}
+
 test "she won't spin between two twigs" {
   set_time_limit(120s)
   tab = open_dusk()
