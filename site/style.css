@@ -134,6 +134,8 @@ h2 { font-size: 1.375rem; }
 
 @media (max-width: 56rem) {
   .room { grid-template-columns: minmax(0, 40rem); grid-template-rows: none; padding: 0.75rem; }
-  .stage { grid-area: auto; }
   h1 { font-size: 1.5rem; }
+
+  /* The window takes every touch at dusk, so it has to leave some of the screen to scroll by. */
+  .stage { grid-area: auto; justify-self: center; width: min(100%, (100svh - 3rem) * 13 / 12); }
 }
