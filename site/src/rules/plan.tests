@@ -60,6 +60,26 @@ test "a sector that outgrows the frame is cramped" {
   expect first_plan(taught(5, :moth, :caught, :top)).cramped == [Sector.top]
 }
 
+// How far the spiral reaches along each spoke in a sector, leaving out the two on its edges.
+fn reaches_inside(plan: Plan, sector: Sector) -> List<Int> {
+  knots = knots_in(plan, sector, :sticky)
+  knots_in(plan, sector, :spoke).filter_map(end => {
+    angle = (Vector.of(end) - Vector.of(plan.hub)).angle()
+    if Sector.at(angle - 0.01) != sector { return none }
+    spoke = Line { from: plan.hub, to: end }
+    knots.filter(knot => spoke.touches(knot)).map(knot => distance(plan.hub, knot)).max()
+  })
+}
+
+test "a sector is cramped if its spokes are, though a corner of the frame lies between them" {
+  tips = [(2684, 5064), (1228, 694), (1723, 632), (1347, 1300), (5655, 2124)]
+  twigs = Twigs { tips: tips.map(((x, y)) => Point { x, y }) }
+  before = plan_web(twigs, taught(3, :fly, :caught, :upper_left)) else panic("there's room")
+  after = plan_web(twigs, taught(4, :fly, :caught, :upper_left)) else panic("there's room")
+  expect reaches_inside(after, :upper_left).max() == reaches_inside(before, :upper_left).max()
+  expect after.cramped.has(:upper_left)
+}
+
 test "a fine mesh on an empty stomach makes a smaller web" {
   plan = first_plan(Memory {
     lessons: Sector.all.flat_map(it => taught(2, :gnat, :escaped, it).lessons),
