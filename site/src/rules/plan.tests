@@ -1,7 +1,9 @@
+import random
 import ./geometry { distance }
 import ./insects { Insect, Outcome }
 import ./memory { Lesson }
 import ./twigs { first_twigs }
+import ./weaver { any_point }
 
 pub fn taught(count: Size, insect: Insect, outcome: Outcome, sector: Sector) -> Memory {
   Memory { lessons: List.filled(count, Lesson { insect, outcome, sector, age: 0 }) }
@@ -78,6 +80,23 @@ test "a sector is cramped if its spokes are, though a corner of the frame lies b
   after = plan_web(twigs, taught(4, :fly, :caught, :upper_left)) else panic("there's room")
   expect reaches_inside(after, :upper_left).max() == reaches_inside(before, :upper_left).max()
   expect after.cramped.has(:upper_left)
+}
+
+// Generated values are mostly small, so this spreads the twigs over the whole window.
+test "a catch enlarges its sector along every spoke, unless she's short of room or silk" {
+  set_time_limit(120s)
+  var rng = random.new(11), unwarned = 0
+  while unwarned < 300 {
+    var twigs = Twigs { tips: [] }
+    for _ in 0..3 + rng.below(4) { twigs.add(any_point(edit rng)) }
+    (sector, meals) = (Sector.all[rng.below(8)], rng.below(5))
+    after = plan_web(twigs, taught(meals + 1, :fly, :caught, sector)) else continue
+    if after.cramped.has(sector) or after.scale < 100 { continue }
+    unwarned += 1
+    before = plan_web(twigs, taught(meals, :fly, :caught, sector)) else panic("there's room")
+    (was, now) = (reaches_inside(before, sector), reaches_inside(after, sector))
+    expect now.size == 2 and now[0] > was[0] and now[1] > was[1]
+  }
 }
 
 test "a fine mesh on an empty stomach makes a smaller web" {

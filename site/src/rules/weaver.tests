@@ -54,7 +54,7 @@ test "she finishes between tips that no click could have put there" {
   expect_whole_web(twigs, Memory {})
 }
 
-fn any_point(edit rng: random.Rng) -> Point {
+pub fn any_point(edit rng: random.Rng) -> Point {
   Point { x: rng.below(geometry.width), y: rng.below(geometry.height) }
 }
 
