@@ -36,7 +36,11 @@ pub fn plan_web(twigs: Twigs, memory: Memory) -> Plan? {
   frame = sides(twigs.outline())
   braces = corner_braces(frame)
   rim = sides(braces.flat_map(brace => [brace.from, brace.to]))
-  spokes = spoke_angles(designs).map(angle => spoke_to(rim, hub, angle))
+  fans = Sector.all.map(sector => {
+    spoke_angles(sector, designs[Int(sector)].spokes).map(angle => spoke_to(rim, hub, angle))
+  })
+
+  spokes = fans.flat_map(fan => fan)
   dry = made_of(:frame, frame + braces)
     + made_of(:spoke, laying_order(spokes, designs[..4].sum(design => design.spokes)))
     + made_of(:hub, spiral.wind(spokes.map(spoke => Band {
@@ -47,8 +51,10 @@ pub fn plan_web(twigs: Twigs, memory: Memory) -> Plan? {
     })))
 
   (scale, sticky) = affordable_spiral(spokes, designs, supply - dry.sum(thread => thread.silk()))
+
+  // The spoke on a sector's edge is as much its neighbor's, so it doesn't count.
   cramped = Sector.all.filter(sector => {
-    F64(designs[Int(sector)].reach) > room_on(spoke_to(rim, hub, sector.middle_angle()))
+    fans[Int(sector)][1..].any(spoke => wanted_on(spoke, designs, it => it.reach) > room_on(spoke))
   })
 
   Plan { hub, threads: dry + made_of(:sticky, sticky), supply, scale, cramped }
@@ -75,14 +81,11 @@ fn corner_braces(frame: [Line]) -> List<Line> {
   })
 }
 
-// Each sector's first spoke is exactly on its edge, and the others stray a little.
-fn spoke_angles(designs: [Design]) -> List<F64> {
-  Sector.all.flat_map(sector => {
-    count = designs[Int(sector)].spokes
-    List.filled_by(count, i => {
-      stray = if i == 0 { 0.0 } else { 0.3 * (scatter(Int(sector), i) - 0.5) }
-      sector.first_angle() + sector_angle * (F64(i) + stray) / F64(count)
-    })
+// A sector's first spoke is exactly on its edge, and the others stray a little.
+fn spoke_angles(sector: Sector, count: Int) -> List<F64> {
+  List.filled_by(count, i => {
+    stray = if i == 0 { 0.0 } else { 0.3 * (scatter(Int(sector), i) - 0.5) }
+    sector.first_angle() + sector_angle * (F64(i) + stray) / F64(count)
   })
 }
 
@@ -125,11 +128,14 @@ fn affordable_spiral(spokes: [Line], designs: [Design], silk: Int) -> (Int, List
 }
 
 fn sticky_band(spoke: Line, designs: [Design], scale: Int) -> Band {
-  angle = (Vector.of(spoke.to) - Vector.of(spoke.from)).angle()
-  reach = min(blend(designs, angle, design => design.reach), room_on(spoke))
+  reach = min(wanted_on(spoke, designs, it => it.reach), room_on(spoke))
   depth = (reach - free_zone) * F64(scale) / 100.0
-  turns = (depth / blend(designs, angle, design => design.gap)).round().to_int_clamped(low: 1)
+  turns = (depth / wanted_on(spoke, designs, it => it.gap)).round().to_int_clamped(low: 1)
   Band { spoke, outer: free_zone + depth, inner: free_zone, turns }
+}
+
+fn wanted_on(spoke: Line, designs: [Design], measure: fn(Design) -> Int) -> F64 {
+  blend(designs, (Vector.of(spoke.to) - Vector.of(spoke.from)).angle(), measure)
 }
 
 // A measure has its sector's own value in the middle of it, and eases into its neighbors'.

@@ -15,7 +15,7 @@ pub table Sector | label: Str {
 
 pub const sector_angle = tau / 8.0
 
-pub fn Sector.middle_angle(self) -> F64 { F64(Int(self)) * sector_angle }
+fn Sector.middle_angle(self) -> F64 { F64(Int(self)) * sector_angle }
 pub fn Sector.first_angle(self) -> F64 { @middle_angle() - sector_angle / 2.0 }
 
 pub fn Sector.at(angle: F64) -> Sector {
