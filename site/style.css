@@ -62,6 +62,17 @@ h2 { font-size: 1.375rem; }
 
 .at-dusk #window { touch-action: none; }
 
+.stage .keys {
+  display: none;
+  align-self: end;
+  margin: 0 0 0.4rem;
+  font-size: 0.8125rem;
+  text-align: center;
+  pointer-events: none;
+}
+
+#window:focus-visible + .keys { display: block; }
+
 .jar { display: grid; grid-template-columns: repeat(4, 1fr); gap: 0.5rem; }
 .jar canvas { width: 2.75rem; }
 

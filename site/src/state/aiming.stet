@@ -6,7 +6,10 @@ import ./arranging
 import ./feeding
 
 const middle = Point { x: width / 2, y: height / 2 }
-const key_step = 150.0
+
+// How far an arrow key moves the sight, by itself and with Shift.
+const long_step = 150.0
+const short_step = 10.0
 
 pub var aim: Point? = none
 
@@ -47,11 +50,12 @@ pub fn lift(event: PointerEvent) {
 }
 
 pub fn press_key(event: KeyEvent) {
+  step = if event.shift { short_step } else { long_step }
   match event.key {
-    "ArrowLeft" => nudge(at(-1.0, 0.0))
-    "ArrowRight" => nudge(at(1.0, 0.0))
-    "ArrowUp" => nudge(at(0.0, -1.0))
-    "ArrowDown" => nudge(at(0.0, 1.0))
+    "ArrowLeft" => nudge(at(-step, 0.0))
+    "ArrowRight" => nudge(at(step, 0.0))
+    "ArrowUp" => nudge(at(0.0, -step))
+    "ArrowDown" => nudge(at(0.0, step))
     "Enter" | " " => if not event.repeat and @pressing is none { click_by_key() }
     "Escape" => cancel()
     else => return
@@ -60,9 +64,7 @@ pub fn press_key(event: KeyEvent) {
   event.prevent_default()
 }
 
-fn nudge(direction: Vector) {
-  @aim = (Vector.of(@aim else middle) + direction * key_step).point()
-}
+fn nudge(offset: Vector) { @aim = (Vector.of(@aim else middle) + offset).point() }
 
 // The first press only shows the sight, so that nothing is wasted on a place that wasn't chosen.
 fn click_by_key() {

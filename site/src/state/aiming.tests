@@ -12,7 +12,9 @@ test "the keys can put a twig between two of their long steps" {
   set_time_limit(120s)
   tab = open_finished_web()
   go_to_dusk(tab)
+  expect not tab.is_visible(css(".keys"))
   show_sight(tab)
+  expect tab.has_text(css(".keys"), "holding Shift")
   for _ in 0..15 { tab.press("left") }
   for _ in 0..3 { tab.press("shift+left") }
   tab.press("enter")

@@ -7,6 +7,8 @@ import ../state/nights
 import ./portrait { Portrait }
 import ./scene
 
+const keys = "Aim with the arrow keys, holding Shift for small steps, and press Enter."
+
 pub view Stage() {
   <div class="stage at-{nights.phase.name}">
     <Garden light={:moon}/>
@@ -17,7 +19,7 @@ pub view Stage() {
       height="1200"
       role="application"
       tabindex="0"
-      aria-label="The window. Aim with the arrow keys, and press Enter."
+      aria-label="The window. {keys}"
       on.pointermove={aiming.point(event)}
       on.pointerleave={aiming.leave()}
       on.blur={aiming.cancel()}
@@ -27,6 +29,7 @@ pub view Stage() {
       on.keydown={aiming.press_key(event)}
       on.mount={await scene.animate(element)}
     ></canvas>
+    <p class="keys" aria-hidden="true">{keys}</p>
     if nights.phase == :dawn and nights.collection.last() is some(keepsake) {
       <Portrait keepsake={keepsake} width={1560}/>
     }
