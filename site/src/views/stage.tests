@@ -13,3 +13,17 @@ test "at dawn, Tab passes over the window that the portrait covers" {
   tab.press("tab")
   expect tab.is_focused("See the collection")
 }
+
+test "Tab never stops on something that's covered" {
+  set_time_limit(120s)
+  tab = open_saved(save_of([Night { twigs: sample_nights()[0].twigs }], each(Phase.all)))
+  for _ in 0..12 {
+    tab.press("tab")
+
+    // This fails if something else is on top.
+    tab.point_at(css(":focus"), 10.0, 10.0)
+    if tab.is_focused("Start over") { break }
+  }
+
+  expect tab.is_focused("Start over")
+}
