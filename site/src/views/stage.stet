@@ -19,6 +19,7 @@ pub view Stage() {
       height="1200"
       role="application"
       tabindex="0"
+      inert={nights.phase == :dawn}
       aria-label="The window. {keys}"
       on.pointermove={aiming.point(event)}
       on.pointerleave={aiming.leave()}
