@@ -1,11 +1,12 @@
 // These read a web's threads back from each place where it's shown.
-import test_tabs { BrowserTab, css, wait }
+import test_tabs { BrowserTab, becomes_true, css, wait }
 import ../paint/silk { hanging_point }
 import ../rules/diary { sample_nights, sample_save, save_of }
 import ../rules/hunt { is_torn }
 import ../rules/memory { Night, recall }
 import ../rules/vector { Vector }
 import ../rules/weaver { spin }
+import ./png
 import ./visitor { click_at, open_saved, spin_at_once }
 
 with test_tabs
@@ -13,29 +14,40 @@ with test_tabs
 // The breeze moves a thread a little, and it may only touch the corner of the pixel that it's in.
 const blur = [(0.0, 0.0), (-4.0, -4.0), (4.0, -4.0), (-4.0, 4.0), (4.0, 4.0)]
 
-// `scale` is in pixels for each of the window's units.
-fn brightness(tab: BrowserTab, canvas: Str, scale: F64, place: Vector) -> Int {
-  color = tab.color_at(css(canvas), (place.x + 250.0) * scale, (place.y + 250.0) * scale)
-  color.b * color.a / 255
+// Where a place is in a picture that's this many pixels wide.
+fn pixel(place: Vector, width: F64) -> Vector {
+  (place + Vector { x: 250.0, y: 250.0 }) * (width / 6500.0)
 }
 
-// Whether the canvas shows the web of the last of these nights. Each thread round the edge of its
-// spiral has to be brighter than the open air just beyond it.
 fn shows_web(tab: BrowserTab, canvas: Str, nights: [Night]) -> Bool {
+  width = tab.bounding_box(css(canvas)).width
+  is_web_of(nights, place => {
+    spot = pixel(place, width)
+    color = tab.color_at(css(canvas), spot.x, spot.y)
+    color.b * color.a / 255
+  })
+}
+
+fn file_shows_web(picture: png.Picture, nights: [Night]) -> Bool {
+  is_web_of(nights, place => {
+    spot = pixel(place, F64(picture.width))
+    picture.blue_at(spot.x.to_int_clamped(), spot.y.to_int_clamped())
+  })
+}
+
+// Whether a picture shows the web of the last of these nights. Each thread round the edge of its
+// spiral has to be brighter than the open air just beyond it.
+fn is_web_of(nights: [Night], brightness: fn(Vector) -> Int) -> Bool {
   night = nights[nights.size - 1]
   orb = spin(night.twigs, recall(nights[..nights.size - 1])) else panic("the night had room")
-  scale = tab.bounding_box(css(canvas)).width / 6500.0
   edge = orb.web.strands.filter(it => it.material == :sticky)[..23]
   edge.filter(it => not is_torn(it, night.strikes)).all(thread => {
     silk = hanging_point(thread, 0.25)
     outward = Vector.toward((silk - Vector.of(orb.plan.hub)).angle())
 
     // The ray of a glint may cross one of these two spots.
-    air = min(
-      brightness(tab, canvas, scale, silk + outward * 50.0),
-      brightness(tab, canvas, scale, silk + outward * 70.0),
-    )
-    blur.any(((x, y)) => brightness(tab, canvas, scale, silk + Vector { x, y }) > air + 10)
+    air = min(brightness(silk + outward * 50.0), brightness(silk + outward * 70.0))
+    blur.any(((x, y)) => brightness(silk + Vector { x, y }) > air + 10)
   })
 }
 
@@ -73,6 +85,19 @@ test "the gallery and the viewer show each night's own web" {
     tab.type("Leaf through the nights", "{number - 1}")
     expect shows_web(tab, ".viewer canvas", nights[..number])
   }
+}
+
+test "a saved picture shows the web of the night that's open" {
+  set_time_limit(300s)
+  nights = sample_nights()
+  tab = open_saved(sample_save)
+  tab.click("Open night 11")
+  tab.type("Leaf through the nights", "7")
+  tab.click("Save picture")
+  expect becomes_true(5m, () => not tab.downloads().is_empty())
+  picture = png.decode(tab.downloads()[0].body)
+  expect (picture.width, picture.height) == (2600, 2400)
+  expect file_shows_web(picture, nights[..8]) and not file_shows_web(picture, nights)
 }
 
 // A tab that's been asleep hears only the latest save, and not the fresh start that led to it.
