@@ -79,6 +79,7 @@ pub fn Diary.record(edit self, strike: Strike) {
 pub fn Diary.end_night(edit self) {
   claim @kept() == if old @phase == :night { old @kept() + [old @tonight] } else { old @kept() }
   claim identical(self, Diary { ..old self, phase: @phase })
+  claim @phase == if old @phase == :night { Phase.dawn } else { old @phase }
 
   if @phase == :night { @phase = :dawn }
 }
