@@ -49,3 +49,14 @@ test "the keys can send an insect to any millimeter, and move a twig there" {
   tab.press("enter")
   expect tab.is_visible("5 of 9 twigs") and saved(tab).contains("\"tips\":[{spot}")
 }
+
+test "the window leaves the browser's shortcuts alone" {
+  set_time_limit(120s)
+  tab = open_finished_web()
+  go_to_dusk(tab)
+  show_sight(tab)
+  tab.press("alt+left")
+  for _ in 0..15 { tab.press("left") }
+  tab.press("enter")
+  expect tab.is_visible("6 of 9 twigs") and saved(tab).contains(`{"x":750,"y":2700}`)
+}
