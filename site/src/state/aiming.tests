@@ -55,7 +55,10 @@ test "the window leaves the browser's shortcuts alone" {
   tab = open_finished_web()
   go_to_dusk(tab)
   show_sight(tab)
-  tab.press("alt+left")
+  for held in ["alt", "ctrl", "meta"] {
+    for key in ["left", "up", "enter"] { tab.press("{held}+{key}") }
+  }
+
   for _ in 0..15 { tab.press("left") }
   tab.press("enter")
   expect tab.is_visible("6 of 9 twigs") and saved(tab).contains(`{"x":750,"y":2700}`)
