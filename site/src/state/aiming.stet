@@ -50,6 +50,7 @@ pub fn lift(event: PointerEvent) {
 }
 
 pub fn press_key(event: KeyEvent) {
+  if event.alt or event.ctrl or event.meta { return }
   step = if event.shift { short_step } else { long_step }
   match event.key {
     "ArrowLeft" => nudge(at(-step, 0.0))
