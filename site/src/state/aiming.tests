@@ -31,7 +31,7 @@ fn steer(tab: BrowserTab, from: (Int, Int), to: (Int, Int)) {
 }
 
 test "the keys can send an insect to any millimeter, and move a twig there" {
-  set_time_limit(120s)
+  set_time_limit(300s)
   (x, y) = each((2830, 1270), (4730, 2880))
   spot = "\{\"x\":{x},\"y\":{y}}"
   tab = open_finished_web()

@@ -73,7 +73,8 @@ data Code { counts: List<Int>, symbols: List<Int> }
 fn Code.new(lengths: [Int]) -> Code {
   Code {
     counts: List.filled_by(16, length => lengths.count(it => it == length)),
-    symbols: List.filled_by(lengths.size, i => i)
+    symbols: List
+      .filled_by(lengths.size, i => i)
       .filter(i => lengths[i] > 0)
       .sorted_by(i => lengths[i]),
   }
