@@ -47,6 +47,18 @@ pub const sample_save: Str = embed "samples/eleven_nights.json"
 
 pub fn sample_nights() -> List<Night> { json.decode<Diary>(sample_save).kept() }
 
+// Replaces just the first of them.
+pub fn spoil(save: Str, right: Str, wrong: Str) -> Text {
+  (before, some(after)) = save.cut_text(right) else panic("the save has that text")
+  "{before}{wrong}{after}"
+}
+
+pub fn with_night_2_spoiled(save: Str) -> Text { spoil(save, `"x":4052`, `"x":"?"`) }
+
+pub fn with_night_11_spoiled(save: Str) -> Text {
+  spoil(save, `"beetle","point":{"x":3026`, `"wasp","point":{"x":3026`)
+}
+
 // What's saved during the last of these nights.
 pub fn save_of(nights: [Night], phase: Phase) -> Text {
   json.encode(Diary { past: nights[..nights.size - 1], tonight: nights[nights.size - 1], phase })

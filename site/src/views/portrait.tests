@@ -19,7 +19,7 @@ fn pixel(place: Vector, width: F64) -> Vector {
   (place + Vector { x: 250.0, y: 250.0 }) * (width / 6500.0)
 }
 
-fn shows_web(tab: BrowserTab, canvas: Str, nights: [Night]) -> Bool {
+pub fn shows_web(tab: BrowserTab, canvas: Str, nights: [Night]) -> Bool {
   width = tab.bounding_box(css(canvas)).width
   is_web_of(nights, place => {
     spot = pixel(place, width)
@@ -51,7 +51,7 @@ fn is_web_of(nights: [Night], brightness: fn(Vector) -> Int) -> Bool {
   })
 }
 
-fn thumbnail(number: Int) -> Text { "[aria-label='Open night {number}'] canvas" }
+pub fn thumbnail(number: Int) -> Text { "[aria-label='Open night {number}'] canvas" }
 
 // Nights 8 and 11 have the same twigs, so only her memory tells their webs apart.
 test "the web that she has at night is the one that's kept at dawn, and after the next night" {
