@@ -1,4 +1,5 @@
 // What she remembers of the nights that have gone by.
+import json { Json }
 import ./insects { Insect, Outcome, Strike }
 import ./sector { Sector }
 import ./twigs { Twigs }
@@ -7,6 +8,7 @@ pub const insects_a_night = 5
 pub const nights_remembered = 6
 
 pub data Night { twigs: Twigs, strikes: List<Strike> = [] } where strikes.size <= insects_a_night
+pub Night is Json
 
 // How many nights have ended since something happened. It's 0 for last night.
 pub type Age = Int where 0 <= it < nights_remembered
