@@ -138,9 +138,18 @@ h2 { font-size: 1.375rem; }
 .gallery button:hover { filter: brightness(1.2); }
 .portrait { display: block; width: 100%; height: auto; border-radius: 4px; }
 
+.portrait.damaged {
+  display: grid;
+  place-items: center;
+  aspect-ratio: 13 / 12;
+  border: 1px dashed #59627a;
+  color: var(--muted-foreground);
+}
+
 .viewer { width: min(100vw - 1rem, max(22rem, (100dvh - 11rem) * 13 / 12)); max-width: none; padding: 1rem; background: #131826; }
 .viewer[open] { display: grid; gap: 0.5rem; }
 .viewer > * { margin: 0; }
+.viewer h2 { margin-inline-end: auto; }
 .viewer input { width: 100%; }
 
 @media (max-width: 56rem) {

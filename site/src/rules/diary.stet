@@ -11,7 +11,7 @@ pub type Diary {
   pub readonly past: List<Night>,
   pub readonly tonight: Night,
   pub readonly phase: Phase,
-} where phase != :dusk or tonight.strikes.is_empty()
+} where not tonight.is_damaged and (phase != :dusk or tonight.strikes.is_empty())
   // A night that has begun has room for a web. A save that breaks this can't be read.
   claim @phase == :dusk or @tonight.twigs.hub() is not none
 

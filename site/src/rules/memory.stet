@@ -7,8 +7,13 @@ import ./twigs { Twigs }
 pub const insects_a_night = 5
 pub const nights_remembered = 6
 
-pub data Night { twigs: Twigs, strikes: List<Strike> = [] } where strikes.size <= insects_a_night
+// A damaged night only keeps its place in the diary, and she has nothing to remember of it.
+pub data Night { twigs: Twigs, strikes: List<Strike> = [], is_damaged: Bool = false }
+  where strikes.size <= insects_a_night and (not is_damaged or strikes.is_empty())
+
 pub Night is Json
+
+pub const damaged_night = Night { twigs: Twigs { tips: [] }, is_damaged: true }
 
 // How many nights have ended since something happened. It's 0 for last night.
 pub type Age = Int where 0 <= it < nights_remembered

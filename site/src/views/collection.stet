@@ -33,12 +33,15 @@ pub view Collection() {
           <button
             class="plain"
             aria-label="Open night {keepsake.number}"
+            aria-description={if keepsake.night.is_damaged { "Couldn’t be read" } else { none }}
             on.click={@opened = keepsake.number - 1}
           >
             <Portrait keepsake={keepsake} width={468}/>
           </button>
           <div>"Night {keepsake.number}"</div>
-          <small class="muted">{tally(keepsake.night.strikes)}</small>
+          if not keepsake.night.is_damaged {
+            <small class="muted">{tally(keepsake.night.strikes)}</small>
+          }
         </li>
       }
     </ol>
@@ -73,7 +76,9 @@ view Viewer(index: Size, on.turn: Size, on.close) {
   <dialog.Dialog class="viewer" aria-label="Night {keepsake.number}" on.close={on.close()}>
     <div class="row">
       <h2>"Night {keepsake.number}"</h2>
-      <button class="end" on.click={await save_picture(keepsake)}>"Save picture"</button>
+      if not keepsake.night.is_damaged {
+        <button on.click={await save_picture(keepsake)}>"Save picture"</button>
+      }
       <button on.click={on.close()}>"Close"</button>
     </div>
     <Zoomable label="The web" most={3.0} index={index} count={count} on.swipe={on.turn(value)}>
@@ -90,6 +95,12 @@ view Viewer(index: Size, on.turn: Size, on.close) {
         on.input={on.turn(value)}
       />
     }
-    <p class="muted">{tally(keepsake.night.strikes)}</p>
+    <p class="muted">
+      if keepsake.night.is_damaged {
+        "She remembers nothing of this night."
+      } else {
+        {tally(keepsake.night.strikes)}
+      }
+    </p>
   </dialog.Dialog>
 }

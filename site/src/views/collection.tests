@@ -1,8 +1,9 @@
 import json
 import test_tabs { BrowserTab, becomes_true, css }
-import ../rules/diary { Diary }
+import ../rules/diary { Diary, sample_nights, save_of }
 import ../rules/geometry { Point }
 import ../rules/insects { Strike }
+import ../rules/memory { damaged_night }
 import ./visitor { color_at, open_finished_web, open_saved, release }
 
 with test_tabs
@@ -72,4 +73,19 @@ test "a portrait shows the night's catch and its hole" {
   portrait = ".stage .portrait"
   expect 5.all_below(i => color_at(tab, 1970 + 15 * i, 2555, canvas: portrait).b > 170)
   expect 50.all_below(i => color_at(tab, 4120 + 6 * i, 2640, canvas: portrait).b < 140)
+}
+
+test "a damaged night keeps its place, and has no picture to show or save" {
+  set_time_limit(120s)
+  nights = sample_nights()
+  tab = open_saved(save_of([nights[5], damaged_night, nights[10]], :dawn))
+  expect tab.texts(css(".gallery li"))
+    == ["Night 1 No insects", "Couldn’t be read Night 2", "Night 3 1 tore a hole"]
+  expect tab.is_visible("3 dawns") and tab.count(css(".gallery canvas")) == 2
+  tab.click("Open night 2")
+  expect tab.has_text(css(".viewer"), "Couldn’t be read")
+  expect tab.count(css(".viewer canvas")) == 0 and not tab.is_visible("Save picture")
+  tab.type("Leaf through the nights", "2")
+  expect not tab.has_text(css(".viewer"), "Couldn’t be read")
+  expect tab.count(css(".viewer canvas")) == 1 and tab.is_visible("Save picture")
 }

@@ -6,6 +6,11 @@ import ../rules/diary { Keepsake }
 // A canvas is painted once, so another night gets a new one. Its number won't do as the key, since
 // another tab may have started over.
 pub view Portrait(keepsake: Keepsake, width: Int) {
+  if keepsake.night.is_damaged {
+    <span class="portrait damaged">"Couldn’t be read"</span>
+    return
+  }
+
   <canvas
     key={keepsake}
     class="portrait"
