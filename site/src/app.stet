@@ -5,6 +5,7 @@ import ./views/collection { Collection }
 import ./views/lessons { Lessons }
 import ./views/panel { Panel }
 import ./views/stage { Stage }
+import ./views/words
 
 // Starting over throws the collection away, so it only happens after a yes.
 claim before nights.start_over() { dialog.confirm returned true }
@@ -24,6 +25,9 @@ view Page() {
         <p class="alert warning" role="alert">
           "Your saved nights couldn’t be read, so a new spider has moved in."
         </p>
+      }
+      if nights.opened is some(reading) and words.tell_damage(reading) is some(damage) {
+        <p class="alert warning" role="alert">{damage}</p>
       }
       <Panel/>
       <Lessons/>

@@ -124,12 +124,12 @@ test "a damaged save is reported" {
   expect tab.is_visible("Your saved nights couldn’t be read, so a new spider has moved in.")
 }
 
-test "a save at night with no twigs is reported, and the new spider can be fed until dawn" {
+test "a save at night with no twigs is reported, and that night can be begun again until dawn" {
   set_time_limit(120s)
   damaged = save_with("", :night)
   tab = open_saved(damaged)
-  expect tab.is_visible("Your saved nights couldn’t be read, so a new spider has moved in.")
-  tab.click("Skip ahead")
+  expect tab.is_visible("Night 1 was damaged, so it begins again at dusk.")
+  spin_at_once(tab)
   release(tab, "Fly", 3800, 1800)
   tab.click("Wait for dawn")
   expect tab.texts(css(".gallery li")) == ["Night 1 1 caught"]

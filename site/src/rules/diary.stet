@@ -1,11 +1,12 @@
 // All that's saved: each night's twigs and strikes. Every web can be spun again from these.
 import json { Json }
 import ./insects { Strike }
-import ./memory { Memory, Night, insects_a_night, recall }
+import ./memory { Memory, Night, damaged_night, insects_a_night, recall }
 import ./twigs { Twigs, first_twigs }
 
 // Twigs are set at dusk, insects are released at night, and the web is kept at dawn.
 pub type Phase = dusk | night | dawn
+pub Phase is Json
 
 pub type Diary {
   pub readonly past: List<Night>,
@@ -22,6 +23,49 @@ pub fn Diary.new() -> Diary {
   var diary = Diary { past: [], tonight: Night { twigs: first_twigs }, phase: :dusk }
   diary.begin_night()
   diary
+}
+
+// What tonight lost to damage. An earlier night is marked in the diary itself.
+pub type Loss = nothing | time_of_day | everything
+
+pub data Reading { diary: Diary, loss: Loss = :nothing }
+
+// Makes a diary from the parts of a damaged one. Those that couldn't be read are none.
+pub fn mend(past: [Night?], tonight: Night?, phase: Phase?) -> Reading {
+  // Each earlier night is kept under its own number, whatever has happened to the others.
+  claim result.diary.past.size == past.size
+  claim every i, read in past {
+    if read is some(night) {
+      result.diary.past[i] == night
+    } else {
+      result.diary.past[i].is_damaged
+    }
+  }
+
+  // Tonight is kept too, if it can be read and has room for a web. Otherwise it may begin again.
+  claim if tonight is some(night) and not night.is_damaged and night.twigs.hub() is not none {
+    result.loss != :everything
+  }
+
+  claim if result.loss == :everything {
+    result.diary.tonight == Night { twigs: first_twigs } and result.diary.phase == :dusk
+  } else {
+    result.diary.tonight == tonight and (result.loss == :nothing) == (result.diary.phase == phase)
+  }
+
+  nights = past.map(night => night else damaged_night)
+  if tonight is some(night) and not night.is_damaged {
+    // If the time of day is lost, it's the earliest that fits tonight's insects.
+    earliest = if night.strikes.is_empty() { Phase.dusk } else { Phase.night }
+    time = if phase is some(read) and read != :dusk { read } else { earliest }
+    if time == :dusk or night.twigs.hub() is not none {
+      loss = if time == phase { Loss.nothing } else { Loss.time_of_day }
+      return Reading { diary: Diary { past: nights, tonight: night, phase: time }, loss }
+    }
+  }
+
+  diary = Diary { past: nights, tonight: Night { twigs: first_twigs }, phase: :dusk }
+  Reading { diary, loss: :everything }
 }
 
 // The nights that have reached their dawn, oldest first.

@@ -1,4 +1,4 @@
-import ./diary { Phase, sample_nights, spoil }
+import ./diary { Phase, sample_nights, save_with, spoil }
 import ./memory { Night, recall }
 import ./twigs { first_twigs }
 
@@ -46,12 +46,18 @@ fn expect_only_lost(save: Str, nights: [Night], lost: [Int]) {
   last = nights.size - 1
   expect diary.past.size == last
   for i, night in diary.past {
-    if lost.has(i) { expect recall([night]).lessons.is_empty() } else { expect night == nights[i] }
+    if lost.has(i) {
+      expect night.is_damaged and recall([night]).lessons.is_empty()
+    } else {
+      expect night == nights[i]
+    }
   }
 
   if lost.has(last) {
+    expect reading?.loss == :everything
     expect diary.tonight == Night { twigs: first_twigs } and diary.phase == :dusk
   } else {
+    expect reading?.loss == :nothing
     expect diary.tonight == nights[last] and diary.phase == :dawn
   }
 }
@@ -71,4 +77,38 @@ test "whichever nights are damaged, and however, the others are kept under their
   }
 
   expect_only_lost(save_from(texts, "dawn"), nights, lost)
+}
+
+test "a night that has begun with no room for a web begins again, and one at dusk is left alone" {
+  phase = each(Phase.all)
+  reading = read_diary(save_with("", phase, past: "3")) else panic("the nights can be told apart")
+  expect reading.diary.past.size == 1 and reading.diary.phase == :dusk
+  expect reading.diary.tonight.twigs.tips.size == if phase == :dusk { 0 } else { 5 }
+  expect (reading.loss == :everything) == (phase != :dusk)
+}
+
+test "if just the time of day is wrong, tonight keeps its twigs and its insects" {
+  (index, wrong, phase) =
+    each((10, "noon", Phase.night), (10, "dusk", Phase.night), (5, "", Phase.dusk))
+  night = sample_nights()[index]
+  reading = read_diary(save_from([json.encode(night)], wrong)) else panic("there's a night")
+  expect reading.diary.tonight == night and reading.diary.phase == phase
+  expect reading.loss == :time_of_day
+}
+
+test "a text with no nights to tell apart isn't a diary" {
+  night = json.encode(sample_nights()[0])
+  expect read_diary(
+    each(
+      "",
+      "hello",
+      `{}`,
+      `{"past":3}`,
+      `{"past":["tense"],"future":[]}`,
+      `{"moons":[1,2],"phase":"night"}`,
+      night,
+      "[{night}]",
+      `{"past":3,"tonight":` + night + `,"phase":"dawn"}`,
+    )
+  ) is none
 }

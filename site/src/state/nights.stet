@@ -1,31 +1,50 @@
 // The diary, which is saved in the browser, and tonight's web, which follows from it.
 import storage
-import ../rules/diary { Diary, keepsakes }
+import ../rules/diary { Diary, Reading, keepsakes }
 import ../rules/hunt { left_whole }
 import ../rules/insects { Strike }
 import ../rules/memory { recall }
+import ../rules/reading { read_diary }
 import ../rules/twigs { Twigs }
 import ../rules/weaver { spin }
 import ./aiming
 import ./feeding
 import ./spinning
 
-live saved = storage.slot("window-spider", Diary(), on.outside_change: interrupt())
+const slot_name = "window-spider"
 
-pub live is_first_visit = @saved.found is none
-pub live is_unreadable = @saved.is_unreadable
-pub live phase = @saved.value.phase
-pub live number = @saved.value.past.size + 1
-pub live twigs = @saved.value.tonight.twigs
-pub live strikes = @saved.value.tonight.strikes
-pub live last_strikes = @saved.value.past.last()?.strikes else []
+// The slot only reads a save that's whole, so that it puts any other aside before it overwrites it.
+live saved = storage.slot(slot_name, Diary(), on.outside_change: interrupt())
+live other_tabs = storage.watch(slot_name, on.outside_change: look_for_damage())
 
-live kept = @saved.value.kept()
+// What could be read of a damaged save. It stands in for the slot's value until a step is taken.
+var salvage = read_damaged_save()
+var has_taken_step = false
+
+live stand_in = if @saved.has_failed { none } else { @salvage?.diary }
+pub live current = @stand_in else @saved.value
+
+// The diary as it was opened, for as long as the page should warn of any damage in it.
+pub live opened = if @salvage is none and not @has_taken_step {
+  Reading { diary: @current }
+} else {
+  @salvage
+}
+
+pub live is_first_visit = @saved.found is none and @salvage is none
+pub live is_unreadable = @saved.is_unreadable and @salvage is none
+pub live phase = @current.phase
+pub live number = @current.past.size + 1
+pub live twigs = @current.tonight.twigs
+pub live strikes = @current.tonight.strikes
+pub live last_strikes = @current.past.last()?.strikes else []
+
+live kept = @current.kept()
 pub live collection = keepsakes(@kept)
 
 // What she remembered as this evening began, and what she will as the next one does.
-pub live memory = recall(@saved.value.past)
-pub live next_memory = recall(@saved.value.past + [@saved.value.tonight])
+pub live memory = recall(@current.past)
+pub live next_memory = recall(@current.past + [@current.tonight])
 
 pub live orb = if @phase == :dusk { none } else { spin(@twigs, @memory) }
 pub live whole_strands = @orb.map(it => left_whole(it.web, @strikes)) else []
@@ -53,12 +72,36 @@ pub fn start_over() {
 // A step is meant for the diary that this tab shows. If another tab has saved since, the step is
 // dropped, this tab catches up, and the result is false.
 fn change(step: pure fn(edit Diary)) -> ignorable Bool {
-  shown = @saved.value
-  @saved.change(diary => {
+  shown = @current
+  look_for_damage()
+  if @stand_in is some(mended) {
+    if mended != shown { return false }
+    @saved.set(mended)
+  }
+
+  is_taken = @saved.change(diary => {
     if diary != shown { return false }
     step(edit diary)
     true
   })
+
+  if not @saved.is_unreadable { @salvage = none }
+  if is_taken { @has_taken_step = true }
+  is_taken
+}
+
+fn read_damaged_save() -> Reading? {
+  if @saved.is_unreadable { read_diary(try Storage.get(:local, slot_name)) } else { none }
+}
+
+fn look_for_damage() {
+  // After a failed save, the slot holds steps that the saved text doesn't have.
+  if @saved.has_failed { return }
+  @saved.read_again()
+  latest = read_damaged_save()
+  if latest == @salvage { return }
+  @salvage = latest
+  interrupt()
 }
 
 // Ends whatever is under way, since it may belong to a night that's no longer this one.

@@ -1,8 +1,11 @@
 // These open saves that have been damaged.
-import test_tabs { BrowserTab, css, role }
-import ../rules/diary { sample_nights, sample_save, with_night_11_spoiled, with_night_2_spoiled }
+import test_tabs { BrowserTab, css, role, wait }
+import ../rules/diary {
+  sample_nights, sample_save, save_of, spoil, with_night_11_spoiled, with_night_2_spoiled,
+}
+import ../rules/memory { Night }
 import ./portrait { shows_web, thumbnail }
-import ./visitor { open_saved }
+import ./visitor { click_at, open_saved, open_window, spin_at_once }
 import ./words { tally }
 
 with test_tabs
@@ -57,4 +60,50 @@ test "a save with no nights in it gets a new spider, and is put aside at the nex
   expect tab.stored(:local, "window-spider") == "hello"
   tab.click("Wait for dawn")
   expect tab.is_visible("1 dawn") and tab.stored(:local, "window-spider.unread") == "hello"
+}
+
+test "the warning names every night that was damaged" {
+  set_time_limit(120s)
+  damaged = spoil(with_night_11_spoiled(with_night_2_spoiled(sample_save)), "2115", "-1")
+  expect open_saved(damaged).texts(role(:alert)) == [
+    "Nights 2 and 6 were damaged, and couldn’t be read. "
+      + "Night 11 was damaged, so it begins again at dusk.",
+  ]
+}
+
+test "a damaged save outlasts full storage, and is put aside once there's room" {
+  set_time_limit(120s)
+  damaged = with_night_2_spoiled(sample_save)
+  tab = open_saved(damaged)
+  tab.set_storage_full(true)
+  tab.click("Next evening")
+  spin_at_once(tab)
+  expect tab.is_visible("Night 12: feed her") and tab.stored(:local, "window-spider") == damaged
+  tab.set_storage_full(false)
+  tab.click("Wait for dawn")
+  tab.reload()
+  expect tab.is_visible("12 dawns") and tab.stored(:local, "window-spider.unread") == damaged
+}
+
+test "starting over from a damaged save puts it aside, and clears the window in every tab" {
+  set_time_limit(120s)
+  damaged = with_night_2_spoiled(sample_save)
+  tab = open_saved(damaged)
+  other = open_window()
+  expect other.is_visible("11 dawns")
+  for button in ["Start over", "Clear the window"] { tab.click(button) }
+  tab.reload()
+  expect tab.is_visible("0 dawns") and other.is_visible("0 dawns")
+  expect other.count(role(:alert)) == 0 and tab.stored(:local, "window-spider.unread") == damaged
+}
+
+test "a tab that was open or asleep catches up with a damaged save, and doesn't overwrite it" {
+  set_time_limit(120s)
+  tab = open_saved(save_of([Night { twigs: sample_nights()[0].twigs }], :night))
+  damaged = with_night_2_spoiled(sample_save)
+  click_at(tab, 3800, 1800)
+  tab.store(:local, "window-spider", damaged, is_heard: each(true, false))
+  wait(2s)
+  expect tab.is_visible("Dawn 11") and tab.stored(:local, "window-spider") == damaged
+  expect tab.texts(role(:alert)) == ["Night 2 was damaged, and couldn’t be read."]
 }

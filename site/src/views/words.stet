@@ -1,4 +1,5 @@
 // Figures and events, as the page tells them.
+import ../rules/diary { Reading }
 import ../rules/insects { Outcome, Strike }
 import ../rules/sector { Sector }
 
@@ -31,8 +32,31 @@ pub fn tally(strikes: [Strike]) -> Text {
   parts.join(", ")
 }
 
-pub fn list_sectors(sectors: [Sector]) -> Text {
-  labels = sectors.map(sector => sector.label)
+// It's none if no night was damaged.
+pub fn tell_damage(reading: Reading) -> Text? {
+  var numbers = List<Text>(), sentences = List<Text>()
+  for i, night in reading.diary.past {
+    if night.is_damaged { numbers.push("{i + 1}") }
+  }
+
+  if not numbers.is_empty() {
+    (noun, verb) = if numbers.size == 1 { ("Night", "was") } else { ("Nights", "were") }
+    sentences.push("{noun} {list(numbers)} {verb} damaged, and couldn’t be read.")
+  }
+
+  tonight = "Night {reading.diary.past.size + 1}"
+  match reading.loss {
+    :nothing => {}
+    :time_of_day => sentences.push("{tonight} was damaged, but only lost its time of day.")
+    :everything => sentences.push("{tonight} was damaged, so it begins again at dusk.")
+  }
+
+  if sentences.is_empty() { none } else { sentences.join(" ") }
+}
+
+pub fn list_sectors(sectors: [Sector]) -> Text { list(sectors.map(sector => sector.label)) }
+
+fn list(labels: [Text]) -> Text {
   if labels.size < 2 { return labels.join("") }
   "{labels[..labels.size - 1].join(", ")} and {labels[labels.size - 1]}"
 }
