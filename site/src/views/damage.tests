@@ -29,7 +29,7 @@ fn expect_only_night_2_lost(tab: BrowserTab) {
 
 test "one spoiled number costs just its own night, then and after a reload" {
   set_time_limit(300s)
-  damaged = with_night_2_spoiled(sample_save)
+  damaged = each(with_night_2_spoiled(sample_save), spoil(sample_save, "4052", "?"))
   tab = open_saved(damaged)
   expect tab.is_visible("Dawn 11") and tab.stored(:local, "window-spider") == damaged
   expect_only_night_2_lost(tab)
