@@ -2,7 +2,7 @@ import ./diary { Phase, sample_nights, save_with, spoil }
 import ./memory { Night, recall }
 import ./twigs { first_twigs }
 
-// Ways to damage a night that leave the save as JSON.
+// Ways to damage a night. After the last four, the save is no longer JSON.
 type Damage =
   | text_for_number
   | outside_the_window
@@ -14,6 +14,10 @@ type Damage =
   | number_for_night
   | null_for_night
   | empty_object
+  | bare_word
+  | lost_quote
+  | lost_brace
+  | extra_bracket
 
 fn damaged_text(night: Night, damage: Damage) -> Text {
   text = json.encode(night)
@@ -30,6 +34,10 @@ fn damaged_text(night: Night, damage: Damage) -> Text {
     :number_for_night => "3"
     :null_for_night => "null"
     :empty_object => `{}`
+    :bare_word => spoil(text, `"x":`, `"x":?`)
+    :lost_quote => spoil(text, `"twigs"`, `"twigs`)
+    :lost_brace => text[..text.size - 1]
+    :extra_bracket => spoil(text, `},`, `}]},`)
   }
 }
 
@@ -77,6 +85,61 @@ test "whichever nights are damaged, and however, the others are kept under their
   }
 
   expect_only_lost(save_from(texts, "dawn"), nights, lost)
+}
+
+// Some slips change nothing, or leave another night that can be read.
+fn expect_others_kept(nights: [Night], index: Int, spoiled: Str) {
+  var texts = nights.map(night => json.encode(night))
+  texts[index] = spoiled
+  diary = read_diary(save_from(texts, "dawn"))?.diary else panic("no diary with {spoiled}")
+  expect diary.past.size == nights.size - 1
+  for i, night in diary.past + [diary.tonight] { expect i == index or night == nights[i] }
+
+  // A night is never quietly read as less than it was.
+  if json.try_decode<Night>(spoiled) is none {
+    night = (diary.past + [diary.tonight])[index]
+    expect night == nights[index] or night.is_damaged or diary.phase == :dusk
+  }
+}
+
+fn four_nights() -> List<Night> { [7, 5, 4, 10].map(i => sample_nights()[i]) }
+
+test "no slip of one character, anywhere in a night, costs another night" {
+  set_time_limit(120s)
+  (nights, index) = (four_nights(), each(0..4))
+  text = json.encode(nights[index])
+  slip = each("", "?", ",", `"`, `{`, `}`, "[", "]")
+  for at in 0..text.size {
+    expect_others_kept(nights, index, text[..at] + slip + text[at + 1..])
+    if at > 0 {
+      expect_others_kept(nights, index, text[..at] + slip + text[at..])
+    }
+  }
+}
+
+test "nor does any stretch of a night that's lost or overwritten" (
+  from: u16,
+  size: u16,
+  junk: Text,
+) {
+  (nights, index) = (four_nights(), each(0..4))
+  text = json.encode(nights[index])
+  start = from % text.size
+  end = min(start + size, text.size)
+  expect_others_kept(nights, index, text[..start] + junk + text[end..])
+  expect_others_kept(nights, index, "?" + junk)
+}
+
+test "a save that's cut short keeps the nights before the cut" {
+  set_time_limit(120s)
+  nights = four_nights()
+  save = save_from(nights.map(night => json.encode(night)), "dawn")
+  for size in 0..save.size {
+    whole = nights.filter(night => save[..size].contains(json.encode(night)))
+    diary = read_diary(save[..size])?.diary
+    read = diary.map(it => it.past + [it.tonight]) else []
+    expect read.size >= whole.size and read[..whole.size] == whole
+  }
 }
 
 test "a night that has begun with no room for a web begins again, and one at dusk is left alone" {
