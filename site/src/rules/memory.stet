@@ -8,7 +8,8 @@ pub const insects_a_night = 5
 pub const nights_remembered = 6
 
 // A damaged night only keeps its place in the diary, and she has nothing to remember of it.
-pub data Night { twigs: Twigs, strikes: List<Strike> = [], is_damaged: Bool = false }
+// parts.stet relies on `twigs` being the first field that's saved, and `strikes` the last.
+pub data Night { twigs: Twigs, is_damaged: Bool = false, strikes: List<Strike> = [] }
   where strikes.size <= insects_a_night and (not is_damaged or strikes.is_empty())
 
 pub Night is Json

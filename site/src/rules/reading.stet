@@ -1,17 +1,15 @@
 // Reads a diary from a text that may be damaged. Each night is read by itself.
-import json { Json, RawJson }
+import json
 import ./diary { Diary, Phase, Reading, mend }
 import ./memory { Night }
-
-// The text of each part of a save.
-data Parts { past: List<Text>, tonight: Text, phase: Text }
+import ./parts { parts_of }
 
 // It's none if the text isn't a diary, or its nights can't be told apart.
 pub fn read_diary(text: Str) -> Reading? {
   claim if json.try_decode<Diary>(text) is some(diary) { result == Reading { diary } }
 
   if json.try_decode<Diary>(text) is some(diary) { return Reading { diary } }
-  parts = try parts_of_json(text)
+  parts = try parts_of(text)
   past = parts.past.map(night => json.try_decode<Night>(night))
   tonight = json.try_decode<Night>(parts.tonight)
   phase = json.try_decode<Phase>(parts.phase)
@@ -19,15 +17,4 @@ pub fn read_diary(text: Str) -> Reading? {
   // Some other file may happen to have a list with the same name.
   if past.all(night => night is none) and tonight is none and phase is none { return none }
   mend(past, tonight, phase)
-}
-
-data Outline is Json { past: List<RawJson>, tonight: RawJson? = none, phase: RawJson? = none }
-
-fn parts_of_json(text: Str) -> Parts? {
-  outline = try json.try_decode<Outline>(text)
-  Parts {
-    past: outline.past.map(night => night.json()),
-    tonight: outline.tonight?.json() else "",
-    phase: outline.phase?.json() else "",
-  }
 }

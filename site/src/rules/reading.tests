@@ -120,14 +120,31 @@ test "no slip of one character, anywhere in a night, costs another night" {
 test "nor does any stretch of a night that's lost or overwritten" (
   from: u16,
   size: u16,
-  junk: Text,
+  text_drawn: Text,
 ) {
+  // Junk with a field's name or commas, such as `1,2`, can be the very text of two damaged nights.
+  junk = text_drawn.upper_ascii().replace(",", ";")
   (nights, index) = (four_nights(), each(0..4))
   text = json.encode(nights[index])
   start = from % text.size
   end = min(start + size, text.size)
-  expect_others_kept(nights, index, text[..start] + junk + text[end..])
   expect_others_kept(nights, index, "?" + junk)
+  expect_others_kept(nights, index, text[..start] + junk + text[end..])
+}
+
+test "nor does a night that has lost its beginning or its end" {
+  set_time_limit(120s)
+  (nights, index) = (four_nights(), each(0..4))
+  text = json.encode(nights[index])
+  for at in 0..text.size {
+    for spoiled in [text[..at], text[at..]] { expect_others_kept(nights, index, spoiled) }
+  }
+}
+
+test "a scrap of a night isn't counted as another, though it's JSON by itself" {
+  nights = four_nights()
+  text = json.encode(nights[0])
+  expect_others_kept(nights, 0, text[..5] + text[48..])
 }
 
 test "a save that's cut short keeps the nights before the cut" {
