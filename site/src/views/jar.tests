@@ -1,4 +1,4 @@
-import test_tabs { css, wait }
+import test_tabs { BrowserTab, css, wait }
 import ./visitor {
   click_at, color_at, go_to_dusk, open_finished_web, open_window, release, spin_at_once,
   threads_across,
@@ -87,4 +87,37 @@ test "a fly goes through the hole that a beetle has left" {
   release(tab, "Fly", 4275, 2555)
   expect tab.texts(css(".strikes li"))
     == ["Beetle tore a hole at the right", "Fly missed at the right"]
+}
+
+// Nothing else in a web is as broad and solid as a wrapped fly.
+fn shows_bundle(tab: BrowserTab, canvas: Str) -> Bool {
+  5.all_below(i => color_at(tab, 4002 + 15 * i, 2555, canvas: canvas).b > 170)
+}
+
+test "a catch falls into the hole that takes its last thread, and still counts" {
+  set_time_limit(120s)
+  (beetle_x, stays) = each((4032, false), (4332, true))
+  tab = open_finished_web()
+  release(tab, "Fly", 4032, 2555)
+  wait(3s)
+  expect shows_bundle(tab, "#window")
+  release(tab, "Beetle", beetle_x, 2555)
+  wait(3s)
+  expect shows_bundle(tab, "#window") == stays
+  tab.click("Wait for dawn")
+  expect shows_bundle(tab, ".stage .portrait") == stays
+  expect tab.texts(css(".gallery li")) == ["Night 1 1 caught, 1 tore a hole"]
+  expect tab.texts(css(".lessons .caught dd")) == ["right +2.9 cm"]
+}
+
+// Her body is the only thing that would be painted at this spot, between two turns of the spiral.
+test "she doesn't go on to wrap a catch that has fallen" {
+  set_time_limit(120s)
+  (beetle_x, stays) = each((4032, false), (4332, true))
+  tab = open_finished_web()
+  click_at(tab, 4032, 2555)
+  tab.click("Beetle")
+  click_at(tab, beetle_x, 2555)
+  wait(2s)
+  expect (color_at(tab, 3760, 2555).a == 255) == stays
 }
