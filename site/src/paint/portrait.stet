@@ -1,7 +1,7 @@
 // A night's web, as it was at dawn.
 import ../motion/pose { Pose }
 import ../rules/diary { Keepsake }
-import ../rules/hunt { left_whole }
+import ../rules/hunt { left_hanging, left_whole }
 import ../rules/vector { Vector }
 import ../rules/weaver { spin }
 import ./brush { Brush }
@@ -27,8 +27,8 @@ pub fn paint_portrait(brush: Brush, keepsake: Keepsake) {
   paint_threads(brush, whole, _ => Vector {})
   paint_tatters(brush, orb.web.strands, night.strikes)
   paint_dew(brush, whole, light)
-  for strike in night.strikes {
-    if strike.outcome == :caught { paint_bundle(brush, strike.insect, Vector.of(strike.point)) }
+  for prey in left_hanging(orb.web, orb.plan.hub, night.strikes) {
+    paint_bundle(brush, prey.insect, Vector.of(prey.point))
   }
 
   paint_spider(brush, Pose { place: Vector.of(orb.plan.hub) })

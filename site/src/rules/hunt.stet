@@ -38,8 +38,8 @@ pub fn strike(insect: Insect, point: Point, hub: Point, strands: [Strand]) -> St
   // Only sticky silk stops an insect.
   claim result.outcome == :missed or any strand in strands { strand.material == :sticky }
 
-  offsets = sticky_offsets(point, hub, strands)
-  touched = offsets.count(offset => offset <= F64(insect.span) / 2.0)
+  offsets = strands.filter_map(strand => sticky_offset(point, hub, strand))
+  touched = offsets.count(offset => lies_across(insect, offset))
   outcome = if touched >= insect.grip {
     Outcome.caught
   } else if touched == 0 and offsets.all(offset => offset > near_miss) {
@@ -53,17 +53,46 @@ pub fn strike(insect: Insect, point: Point, hub: Point, strands: [Strand]) -> St
   Strike { insect, point, sector: Sector.at((Vector.of(point) - Vector.of(hub)).angle()), outcome }
 }
 
-// Follows a ray from the hub through the point, and gives the distance from the point to each
-// sticky thread that crosses it.
-fn sticky_offsets(point: Point, hub: Point, strands: [Strand]) -> List<F64> {
-  ray = Line { from: hub, to: point }
-  outward = Vector.of(point) - Vector.of(hub)
-  radius = outward.length()
+// The catches that are still in the web after these strikes.
+pub fn left_hanging(web: Web, hub: Point, strikes: [Strike]) -> List<Strike> {
+  claim every prey in result { prey.outcome == :caught and strikes.has(prey) }
+
+  // No catch hangs where all its threads have been torn away.
+  claim every prey in result {
+    every thread in web.strands {
+      not holds(thread, prey, hub)
+        or any other in web.strands { holds(other, prey, hub) and not is_torn(other, strikes) }
+    }
+  }
+
+  // A catch stays while one of its threads is left, and only a tear can bring it down.
+  claim every prey in strikes {
+    if prey.outcome == :caught and not result.has(prey) {
+      (any it in strikes { it.outcome == :tore })
+        and every thread in web.strands { not holds(thread, prey, hub) or is_torn(thread, strikes) }
+    }
+  }
+
+  strikes.filter(prey => prey.outcome == :caught)
+}
+
+fn holds(thread: Strand, prey: Strike, hub: Point) -> Bool {
+  sticky_offset(prey.point, hub, thread) is some(offset) and lies_across(prey.insect, offset)
+}
+
+fn lies_across(insect: Insect, offset: F64) -> Bool { offset <= F64(insect.span) / 2.0 }
+
+// Follows a ray from the hub through the point. If the strand is a sticky thread that crosses it,
+// this gives the distance from the point to there.
+fn sticky_offset(point: Point, hub: Point, strand: Strand) -> F64? {
+  (ray, line) = (Line { from: hub, to: point }, strand.line)
 
   // The spiral runs clockwise. Where two threads meet on the ray, only the first one counts.
-  crossing = strands.filter(it => {
-    it.material == :sticky and ray.side_of(it.line.from) < 0 and ray.side_of(it.line.to) >= 0
-  })
+  if strand.material != :sticky or ray.side_of(line.from) >= 0 or ray.side_of(line.to) < 0 {
+    return none
+  }
 
-  crossing.map(it => (vector.distance_to(it.line, hub, outward / radius) - radius).abs())
+  outward = Vector.of(point) - Vector.of(hub)
+  radius = outward.length()
+  (vector.distance_to(line, hub, outward / radius) - radius).abs()
 }

@@ -1,3 +1,4 @@
+import random
 import ./diary { keepsakes, sample_nights }
 import ./weaver { spin }
 
@@ -101,4 +102,44 @@ test "the insects of a saved diary meet the same fates if they're released again
       expect strike(saved.insect, saved.point, orb.plan.hub, whole) == saved
     }
   }
+}
+
+// Whether a thread crosses the line from the hub within half an insect's width of its middle.
+fn is_under(prey: Strike, hub: Point, thread: Strand) -> Bool {
+  (from, to) = (Vector.of(thread.line.from), Vector.of(thread.line.to))
+  outward = Vector.of(prey.point) - Vector.of(hub)
+  (before, after) = (outward.cross(from - Vector.of(hub)), outward.cross(to - Vector.of(hub)))
+  if thread.material != :sticky or before >= 0.0 or after < 0.0 { return false }
+  crossing = from.mix(to, before / (before - after))
+  (crossing - Vector.of(prey.point)).length() <= F64(prey.insect.span) / 2.0 + 0.000001
+}
+
+// Five insects strike close together, so that their holes and their threads overlap.
+test "a catch hangs for just as long as one of the threads that caught it is left" {
+  set_time_limit(120s)
+  keepsake = keepsakes(sample_nights())[each(0, 3, 9)]
+  orb = spin(keepsake.night.twigs, keepsake.memory) else panic("the night had room for a web")
+  var rng = random.new(keepsake.number), fallen = 0, hanging_by_one = 0
+  for _ in 0..150 {
+    (x, y) = (1600 + rng.below(2400), 1200 + rng.below(2400))
+    var strikes = List<Strike>(), catches = List<(Strike, List<Strand>)>()
+    for _ in 0..5 {
+      (insect, point) =
+        (Insect.all[rng.below(4)], Point { x: x + rng.below(400), y: y + rng.below(400) })
+      before = left_whole(orb.web, strikes)
+      hit = strike(insect, point, orb.plan.hub, before)
+      strikes.push(hit)
+      if hit.outcome == :caught {
+        catches.push((hit, before.filter(thread => is_under(hit, orb.plan.hub, thread))))
+      }
+
+      whole = left_whole(orb.web, strikes)
+      held = catches.filter(((_, threads)) => threads.any(thread => whole.has(thread)))
+      expect left_hanging(orb.web, orb.plan.hub, strikes) == held.map(it => it.0)
+      fallen += catches.size - held.size
+      hanging_by_one += held.count(((_, threads)) => threads.count(it => whole.has(it)) == 1)
+    }
+  }
+
+  expect fallen > 0 and hanging_by_one > 0
 }

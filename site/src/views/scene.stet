@@ -73,9 +73,8 @@ fn paint_feeding(brush: Brush, orb: Orb, clock: F64) {
   struggling = feeding.hunter?.unwrapped else []
   paint_threads(brush, nights.whole_strands, place => quiver(place, struggling, clock))
   paint_tatters(brush, orb.web.strands, nights.strikes)
-  for strike in nights.strikes {
+  for strike in nights.catches {
     place = Vector.of(strike.point)
-    if strike.outcome != :caught { continue }
     if struggling.has(strike.point) {
       brush.place(
         place,
