@@ -1,5 +1,6 @@
 // She runs out to each catch in turn, wraps it, and goes back to the hub.
 import ../rules/geometry { Point }
+import ../rules/insects { Strike }
 import ../rules/vector { Vector }
 import ./pose { Pose, head_down }
 
@@ -9,7 +10,7 @@ const seconds_to_wrap = 1.1
 // She stands this far short of a catch, to hold it in her front legs.
 const leg_reach = 230.0
 
-pub data Hunter { pose: Pose, unwrapped: List<Point> = [], seconds_wrapping: F64 = 0.0 }
+pub data Hunter { pose: Pose, unwrapped: List<Strike> = [], seconds_wrapping: F64 = 0.0 }
 
 pub fn Hunter.advance(edit self, hub: Point, seconds: F64) {
   prey = @unwrapped.first() else {
@@ -17,13 +18,21 @@ pub fn Hunter.advance(edit self, hub: Point, seconds: F64) {
     return
   }
 
-  if not @approach(prey, leg_reach, seconds) { return }
+  if not @approach(prey.point, leg_reach, seconds) { return }
   @pose.stride += 30.0 * seconds
   @seconds_wrapping += seconds
   if @seconds_wrapping >= seconds_to_wrap {
     @unwrapped.remove(0)
     @seconds_wrapping = 0.0
   }
+}
+
+// She gives up on any catch that isn't one of these, since it has fallen.
+pub fn Hunter.keep_to(edit self, catches: [Strike]) {
+  claim @unwrapped == (old @unwrapped).filter(prey => catches.has(prey))
+
+  if @unwrapped.first() is some(prey) and not catches.has(prey) { @seconds_wrapping = 0.0 }
+  @unwrapped.retain(prey => catches.has(prey))
 }
 
 // Returns true once she's there.
@@ -39,7 +48,9 @@ test "she wraps every catch, and ends up at the hub" {
   hub = Point { x: 3000, y: 3000 }
   var hunter = Hunter {
     pose: Pose { place: Vector.of(hub) },
-    unwrapped: [Point { x: 4000, y: 3000 }, hub],
+    unwrapped: [Point { x: 4000, y: 3000 }, hub].map(point => {
+      Strike { insect: :fly, point, sector: :right, outcome: :caught }
+    }),
   }
 
   for _ in 0..10 { hunter.advance(hub, 0.1) }

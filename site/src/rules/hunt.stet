@@ -73,7 +73,14 @@ pub fn left_hanging(web: Web, hub: Point, strikes: [Strike]) -> List<Strike> {
     }
   }
 
-  strikes.filter(prey => prey.outcome == :caught)
+  strikes.filter(prey => prey.outcome == :caught and not has_fallen(prey, web, hub, strikes))
+}
+
+// A web that's spun again after a damaged night may have no thread where a catch was recorded. No
+// tear has brought that one down, so it stays.
+fn has_fallen(prey: Strike, web: Web, hub: Point, strikes: [Strike]) -> Bool {
+  threads = web.strands.filter(thread => holds(thread, prey, hub))
+  not threads.is_empty() and threads.all(thread => is_torn(thread, strikes))
 }
 
 fn holds(thread: Strand, prey: Strike, hub: Point) -> Bool {

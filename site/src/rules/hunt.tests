@@ -143,3 +143,10 @@ test "a catch hangs for just as long as one of the threads that caught it is lef
 
   expect fallen > 0 and hanging_by_one > 0
 }
+
+test "a recorded catch stays, though its web has been spun again with no thread there" {
+  keepsake = keepsakes(sample_nights())[0]
+  orb = spin(keepsake.night.twigs, keepsake.memory) else panic("the night had room for a web")
+  fly = Strike { insect: :fly, point: Point { x: 4900, y: 2555 }, sector: :right, outcome: :caught }
+  expect left_hanging(orb.web, orb.plan.hub, [fly, keepsake.night.strikes[3]]) == [fly]
+}

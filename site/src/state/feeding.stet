@@ -52,7 +52,12 @@ pub fn advance(seconds: F64) {
 
   if edit @hunter is some(spider) { spider.advance(orb.plan.hub, seconds) }
   for edit flight in @flights { flight.seconds += seconds }
-  while land_next(orb.plan.hub) is some(strike) { nights.record(strike) }
+  while land_next(orb.plan.hub) is some(strike) {
+    nights.record(strike)
+    catches = nights.catches
+    if edit @hunter is some(spider) { spider.keep_to(catches) }
+  }
+
   @flights.retain(flight => flight.gone() < 1.0)
 }
 
@@ -62,7 +67,7 @@ fn land_next(hub: Point) -> Strike? {
   strike = hunt.strike(@flights[index].insect, @flights[index].target, hub, nights.whole_strands)
   @flights[index].outcome = strike.outcome
   if strike.outcome == :caught and edit @hunter is some(spider) {
-    spider.unwrapped.push(strike.point)
+    spider.unwrapped.push(strike)
   }
 
   strike

@@ -2,12 +2,14 @@
 import test_tabs { BrowserTab, becomes_true, css, wait }
 import ../paint/silk { hanging_point }
 import ../rules/diary { sample_nights, sample_save, save_of }
+import ../rules/geometry { Point }
 import ../rules/hunt { is_torn }
+import ../rules/insects { Strike }
 import ../rules/memory { Night, recall }
 import ../rules/vector { Vector }
 import ../rules/weaver { spin }
 import ./png
-import ./visitor { click_at, open_saved, spin_at_once }
+import ./visitor { click_at, color_at, open_saved, spin_at_once }
 
 with test_tabs
 
@@ -111,4 +113,23 @@ test "the pictures follow a save that has other nights under the same numbers" {
   for canvas in [".stage .portrait", ".viewer canvas", thumbnail(2)] {
     expect shows_web(tab, canvas, others)
   }
+}
+
+test "a picture that's already kept has no catch in its hole, in the gallery, the viewer or a file" {
+  set_time_limit(300s)
+  fly = Strike { insect: :fly, point: Point { x: 4032, y: 2555 }, sector: :right, outcome: :caught }
+  safe = Strike { ..fly, point: Point { x: 2032, y: 2555 }, sector: :left }
+  beetle = Strike { ..fly, insect: :beetle, outcome: :tore }
+  night = Night { twigs: sample_nights()[0].twigs, strikes: [fly, safe, beetle] }
+  tab = open_saved(save_of([night, Night { twigs: night.twigs }], :dusk))
+  tab.click("Open night 1")
+  for canvas in [thumbnail(1), ".viewer canvas"] {
+    expect color_at(tab, 2032, 2600, canvas: canvas).b > 170
+    expect color_at(tab, 4032, 2600, canvas: canvas).b < 140
+  }
+
+  tab.click("Save picture")
+  expect becomes_true(5m, () => not tab.downloads().is_empty())
+  picture = png.decode(tab.downloads()[0].body)
+  expect picture.blue_at(913, 1140) > 170 and picture.blue_at(1713, 1140) < 140
 }

@@ -70,7 +70,7 @@ fn paint_spinning(brush: Brush, playback: Playback) {
 }
 
 fn paint_feeding(brush: Brush, orb: Orb, clock: F64) {
-  struggling = feeding.hunter?.unwrapped else []
+  struggling = feeding.hunter?.unwrapped.map(prey => prey.point) else []
   paint_threads(brush, nights.whole_strands, place => quiver(place, struggling, clock))
   paint_tatters(brush, orb.web.strands, nights.strikes)
   for strike in nights.catches {
