@@ -1,5 +1,6 @@
 // The Window Spider: feed an orb weaver, and watch your habits turn into her architecture.
 import widgets/dialog
+import widgets/toasts
 import ./state/nights
 import ./views/collection { Collection }
 import ./views/lessons { Lessons }
@@ -34,5 +35,6 @@ view Page() {
     </div>
     <Collection/>
     <dialog.ConfirmDialog/>
+    <toasts.ToastList/>
   </main>
 }

@@ -14,7 +14,7 @@ import ./spinning
 const slot_name = "window-spider"
 
 // The slot only reads a save that's whole, so that it puts any other aside before it overwrites it.
-live saved = storage.slot(slot_name, Diary(), on.outside_change: interrupt())
+live saved = storage.slot(slot_name, Diary(), shows_notice: false, on.outside_change: interrupt())
 live other_tabs = storage.watch(slot_name, on.outside_change: look_for_damage())
 
 // What could be read of a damaged save. It stands in for the slot's value until a step is taken.
@@ -33,6 +33,7 @@ pub live opened = if @salvage is none and not @has_taken_step {
 
 pub live is_first_visit = @saved.found is none and @salvage is none
 pub live is_unreadable = @saved.is_unreadable and @salvage is none
+pub live has_failed = @saved.has_failed
 pub live phase = @current.phase
 pub live number = @current.past.size + 1
 pub live twigs = @current.tonight.twigs

@@ -2,6 +2,7 @@
 import extra/zoomable { Zoomable }
 import widgets/dialog
 import ../state/nights
+import ./backup { Backup }
 import ./portrait { Portrait, save_picture }
 import ./words { tally }
 
@@ -20,7 +21,10 @@ pub view Collection() {
       if @first > 0 {
         <button on.click={@shown += batch}>"Show earlier webs"</button>
       }
-      <button class="ghost end" on.click={await ask_to_start_over()}>"Start over"</button>
+      <div class="row end">
+        <Backup/>
+        <button class="ghost" on.click={await ask_to_start_over()}>"Start over"</button>
+      </div>
     </header>
     if nights.collection.is_empty() {
       <p class="empty">
