@@ -8,8 +8,9 @@ import ./views/panel { Panel }
 import ./views/stage { Stage }
 import ./views/words
 
-// Starting over throws the collection away, so it only happens after a yes.
+// Starting over and restoring both replace the collection, so they only happen after a yes.
 claim before nights.start_over() { dialog.confirm returned true }
+claim before nights.restore(_, _) { last dialog.confirm returned true }
 
 // Nothing is saved without checking that this tab was showing the latest diary.
 claim never uses Storage.set except [nights.change]

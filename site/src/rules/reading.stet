@@ -18,3 +18,13 @@ pub fn read_diary(text: Str) -> Reading? {
   if past.all(night => night is none) and tonight is none and phase is none { return none }
   mend(past, tonight, phase)
 }
+
+pub fn backup_of(diary: Diary) -> Text {
+  // It reads back as just the same nights, and so gives the same webs and the same memory.
+  claim read_diary(result) == Reading { diary }
+
+  json.encode(diary)
+}
+
+// A byte that isn't UTF-8 only damages the night that it's in.
+pub fn read_backup(file: [u8]) -> Reading? { read_diary(file.utf8_lossy()) }

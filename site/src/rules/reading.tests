@@ -1,4 +1,4 @@
-import ./diary { Phase, sample_nights, save_with, spoil }
+import ./diary { Phase, sample_nights, sample_save, save_with, spoil, with_night_2_spoiled }
 import ./memory { Night, recall }
 import ./twigs { first_twigs }
 
@@ -191,4 +191,22 @@ test "a text with no nights to tell apart isn't a diary" {
       `{"past":3,"tonight":` + night + `,"phase":"dawn"}`,
     )
   ) is none
+}
+
+test "a backup reads back as the diary that it was made from" (
+  past: List<Night?>,
+  tonight: Night?,
+) {
+  diary = mend(past, tonight, each(Phase.all)).diary
+  expect read_backup(backup_of(diary)) == Reading { diary }
+}
+
+test "a backup that an editor has marked as UTF-8 reads the same" {
+  expect read_backup(concat([[0xef, 0xbb, 0xbf], sample_save])) == read_diary(sample_save)
+}
+
+test "a byte that isn't text costs just its own night of a backup" {
+  var file = sample_save.bytes.list()
+  file[file.find_bytes("4052") else panic("night 2 has that number")] = 0xff
+  expect read_backup(file) == read_diary(with_night_2_spoiled(sample_save))
 }

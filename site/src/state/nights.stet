@@ -3,7 +3,7 @@ import storage
 import ../rules/diary { Diary, Reading, keepsakes }
 import ../rules/hunt { left_hanging, left_whole }
 import ../rules/insects { Strike }
-import ../rules/memory { recall }
+import ../rules/memory { Night, recall }
 import ../rules/reading { read_diary }
 import ../rules/twigs { Twigs }
 import ../rules/weaver { spin }
@@ -69,6 +69,13 @@ pub fn begin_evening() { change(diary => diary.begin_evening()) }
 pub fn start_over() {
   interrupt()
   if change(diary => diary = Diary()) { spinning.start() }
+}
+
+// It's false, and replaces nothing, unless the dawns are still those that the yes was given for.
+pub fn restore(backup: Diary, replaced: [Night]) -> Bool {
+  if @kept != replaced { return false }
+  interrupt()
+  change(diary => diary = backup)
 }
 
 // A step is meant for the diary that this tab shows. If another tab has saved since, the step is

@@ -1,8 +1,11 @@
 // The diary as a file.
 import browser
-import json
+import uploads
+import widgets/dialog
 import widgets/toasts
+import ../rules/reading { backup_of, read_backup }
 import ../state/nights
+import ./words
 
 pub view Backup() {
   task warn_of_failed_save {
@@ -16,9 +19,38 @@ pub view Backup() {
   }
 
   <button on.click={save_backup()}>"Save a backup"</button>
+  <uploads.FileButton
+    accept=".json,application/json"
+    multiple={false}
+    on.files={for file in value { ask_to_restore(file) }}
+  >
+    "Restore a backup"
+  </uploads.FileButton>
 }
 
 fn save_backup() {
   name = "window-spider-backup-night-{nights.number}.json"
-  Files.download(File([json.encode(nights.current)], name, type: "application/json"))
+  Files.download(File([backup_of(nights.current)], name, type: "application/json"))
+}
+
+action ask_to_restore(file: File) {
+  restart if running
+
+  backup = read_backup(await Files.read_bytes(file) else []) else {
+    refusal = "That file couldn’t be read as a backup of the Window Spider, so nothing has changed."
+    return toasts.show(refusal, kind: :error, duration: 10s)
+  }
+
+  // Another tab may change the dawns while the question is open, and then it's asked afresh.
+  loop {
+    replaced = nights.current.kept()
+    is_sure = await dialog.confirm(
+      "Restore this backup?",
+      detail: words.tell_restoring(backup, replaced.size),
+      accept: "Restore",
+      is_destructive: true,
+    )
+
+    if not is_sure or nights.restore(backup.diary, replaced) { return }
+  }
 }

@@ -1,6 +1,10 @@
-import test_tabs { BrowserTab, css }
-import ../rules/diary { Diary, sample_nights, sample_save }
-import ./visitor { open_finished_web, open_saved, release }
+import json
+import test_tabs { BrowserTab, becomes_true, css, open_tab, wait }
+import ../rules/diary {
+  Diary, sample_nights, sample_save, save_of, with_night_11_spoiled, with_night_2_spoiled,
+}
+import ./portrait { shows_web, thumbnail }
+import ./visitor { click_at, open_finished_web, open_saved, open_window, release, spin_at_once }
 
 with test_tabs
 
@@ -38,4 +42,119 @@ test "the notice of a failed save goes once a save works" {
   tab.set_storage_full(false)
   tab.click("Next evening")
   expect tab.count(css(".toast")) == 0
+}
+
+fn saved(tab: BrowserTab) -> Text { tab.stored(:local, "window-spider") else "" }
+
+fn choose(tab: BrowserTab, file: [u8]) {
+  tab.add_file("backup.json", "application/json", file)
+  tab.type(css("input[type=file]"), "backup.json")
+  expect becomes_true(1m, () => tab.count(css("dialog.confirm, .toast")) > 0)
+}
+
+fn question(tab: BrowserTab) -> Text { tab.texts(css("dialog.confirm p")).join(" ") }
+
+test "a backup brings back the nights, the web and the strikes, but only after a yes" {
+  set_time_limit(300s)
+  tab = open_saved(sample_save)
+  tab.click("Next evening")
+  spin_at_once(tab)
+  release(tab, "Fly", 3800, 1800)
+  release(tab, "Beetle", 3030, 3600)
+  (before, told) = (saved(tab), tab.texts(css(".strikes li, .lessons dd, .silk")))
+  tab.click("Save a backup")
+  for button in ["Start over", "Clear the window"] { tab.click(button) }
+  cleared = saved(tab)
+
+  choose(tab, latest_download(tab))
+  expect question(tab) == "The file has 11 dawns. It would replace tonight, but no dawns."
+  tab.click("Cancel")
+  expect saved(tab) == cleared and tab.is_visible("0 dawns") and tab.is_visible("She’s spinning")
+
+  other = open_window()
+  choose(tab, latest_download(tab))
+  tab.click("Restore")
+  expect saved(tab) == before
+  for window in [tab, other] {
+    expect window.is_visible("Night 12: feed her") and window.is_visible("3 left tonight.")
+    expect window.texts(css(".strikes li, .lessons dd, .silk")) == told
+  }
+
+  other.close()
+  wait(500ms)
+  nights = sample_nights() + [json.decode<Diary>(before).tonight]
+  expect shows_web(tab, "#window", nights)
+  tab.click("Show earlier webs")
+  for number in 1..=11 { expect shows_web(tab, thumbnail(number), nights[..number]) }
+}
+
+test "any other file is refused with no question" {
+  set_time_limit(300s)
+  tab = open_saved(sample_save)
+  tab.click("Open night 11")
+  tab.click("Save picture")
+  expect becomes_true(5m, () => not tab.downloads().is_empty())
+  tab.click("Close")
+  for file in [tab.downloads()[0].body, [], `{}`.bytes.list()] {
+    choose(tab, file)
+    expect tab.has_text(css(".toast"), "That file couldn’t be read as a backup")
+    expect tab.count(css("dialog.confirm")) == 0
+    expect saved(tab) == sample_save and tab.is_visible("11 dawns")
+    tab.click("Dismiss")
+  }
+}
+
+test "a dawn that failed to save can be restored in another browser" {
+  set_time_limit(120s)
+  tab = open_finished_web()
+  release(tab, "Fly", 3800, 1800)
+  tab.set_storage_full(true)
+  tab.click("Wait for dawn")
+  tab.click("Save a backup")
+  elsewhere = open_tab("/", browser: "laptop")
+  elsewhere.set_frame_rate(4)
+  choose(elsewhere, latest_download(tab))
+  elsewhere.click("Restore")
+  elsewhere.reload()
+  expect elsewhere.is_visible("Dawn 1")
+  expect elsewhere.texts(css(".gallery li")) == ["Night 1 1 caught"]
+}
+
+test "the question names a file's damaged nights, and the rest are restored" {
+  set_time_limit(120s)
+  tab = open_saved(save_of(sample_nights()[..1], :dawn))
+  choose(tab, with_night_11_spoiled(with_night_2_spoiled(sample_save)))
+  expect question(tab)
+    == "The file has 10 dawns. Night 2 was damaged, and couldn’t be read. "
+      + "Night 11 was damaged, so it begins again at dusk. "
+      + "It would replace tonight, and the 1 dawn here."
+  tab.click("Restore")
+  expect tab.is_visible("Dusk 11: set the twigs") and tab.is_visible("10 dawns")
+  expect tab.texts(css(".gallery li"))[1] == "Couldn’t be read Night 2"
+}
+
+test "insects in the air don't land in the restored night, in this tab or another" {
+  set_time_limit(120s)
+  backup = save_of(sample_nights(), :night)
+  (tab, other) = (open_finished_web(), open_finished_web())
+  for window in [tab, other] { click_at(window, 3800, 1800) }
+  choose(tab, backup)
+  expect tab.count(css(".strikes li")) == 0
+  tab.click("Restore")
+  wait(3s)
+  expect saved(tab) == backup
+  for window in [tab, other] { expect window.is_visible("4 left tonight.") }
+}
+
+test "a yes doesn't replace dawns that the question didn't count" {
+  set_time_limit(120s)
+  tab = open_finished_web()
+  choose(tab, sample_save)
+  later = save_of(sample_nights()[..2], :dawn)
+  tab.store(:local, "window-spider", later, is_heard: each(true, false))
+  tab.click("Restore")
+  expect saved(tab) == later and question(tab).ends_with("the 2 dawns here.")
+  wait(1s)
+  tab.click("Restore")
+  expect tab.is_visible("11 dawns")
 }
