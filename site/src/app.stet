@@ -10,7 +10,7 @@ import ./views/words
 
 // Starting over and restoring both replace the collection, so they only happen after a yes.
 claim before nights.start_over() { dialog.confirm returned true }
-claim before nights.restore(_, _) { last dialog.confirm returned true }
+claim before nights.restore(_, _) { dialog.confirm returned true }
 
 // Nothing is saved without checking that this tab was showing the latest diary.
 claim never uses Storage.set except [nights.change]

@@ -155,6 +155,7 @@ test "a yes doesn't replace dawns that the question didn't count" {
   tab.click("Restore")
   expect saved(tab) == later and question(tab).ends_with("the 2 dawns here.")
   wait(1s)
-  tab.click("Restore")
-  expect tab.is_visible("11 dawns")
+  (answer, count) = each(("Restore", "11 dawns"), ("Cancel", "2 dawns"))
+  tab.click(answer)
+  expect tab.is_visible(count) and tab.count(css("dialog.confirm")) == 0
 }
