@@ -137,14 +137,7 @@ h2 { font-size: 1.375rem; }
 .gallery button { display: block; width: 100%; margin-bottom: 0.4rem; padding: 0; }
 .gallery button:hover { filter: brightness(1.2); }
 .portrait { display: block; width: 100%; height: auto; border-radius: 4px; }
-
-.portrait.damaged {
-  display: grid;
-  place-items: center;
-  aspect-ratio: 13 / 12;
-  border: 1px dashed #59627a;
-  color: var(--muted-foreground);
-}
+.portrait.damaged { background: #ffffff0c; fill: var(--muted-foreground); font-size: 15px; text-anchor: middle; }
 
 .viewer { width: min(100vw - 1rem, max(22rem, (100dvh - 11rem) * 13 / 12)); max-width: none; padding: 1rem; background: #131826; }
 .viewer[open] { display: grid; gap: 0.5rem; }

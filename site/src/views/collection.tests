@@ -85,7 +85,11 @@ test "a damaged night keeps its place, and has no picture to show or save" {
   tab.click("Open night 2")
   expect tab.has_text(css(".viewer"), "Couldn’t be read")
   expect tab.count(css(".viewer canvas")) == 0 and not tab.is_visible("Save picture")
+
+  // The slider stays under the pointer.
+  slider = tab.bounding_box("Leaf through the nights")
   tab.type("Leaf through the nights", "2")
+  expect (tab.bounding_box("Leaf through the nights").y - slider.y).abs() < 1.0
   expect not tab.has_text(css(".viewer"), "Couldn’t be read")
   expect tab.count(css(".viewer canvas")) == 1 and tab.is_visible("Save picture")
 }

@@ -7,7 +7,9 @@ import ../rules/diary { Keepsake }
 // another tab may have started over.
 pub view Portrait(keepsake: Keepsake, width: Int) {
   if keepsake.night.is_damaged {
-    <span class="portrait damaged">"Couldn’t be read"</span>
+    <svg class="portrait damaged" width={width} height={width * 12 / 13} viewBox="0 0 260 240">
+      <text x="130" y="125">"Couldn’t be read"</text>
+    </svg>
     return
   }
 
