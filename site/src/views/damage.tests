@@ -79,6 +79,7 @@ test "a damaged save outlasts full storage, and is put aside once there's room" 
   tab.click("Next evening")
   spin_at_once(tab)
   expect tab.is_visible("Night 12: feed her") and tab.stored(:local, "window-spider") == damaged
+  expect not tab.is_visible("Night 2 was damaged, and couldn’t be read.")
   tab.set_storage_full(false)
   tab.click("Wait for dawn")
   tab.reload()
@@ -99,7 +100,8 @@ test "starting over from a damaged save puts it aside, and clears the window in 
 
 test "a tab that was open or asleep catches up with a damaged save, and doesn't overwrite it" {
   set_time_limit(120s)
-  tab = open_saved(save_of([Night { twigs: sample_nights()[0].twigs }], :night))
+  tab = open_saved(save_of([Night { twigs: sample_nights()[0].twigs }], :dusk))
+  spin_at_once(tab)
   damaged = with_night_2_spoiled(sample_save)
   click_at(tab, 3800, 1800)
   tab.store(:local, "window-spider", damaged, is_heard: each(true, false))
