@@ -125,9 +125,9 @@ test "the question names a file's damaged nights, and the rest are restored" {
   tab = open_saved(save_of(sample_nights()[..1], :dawn))
   choose(tab, with_night_11_spoiled(with_night_2_spoiled(sample_save)))
   expect question(tab)
-    == "The file has 10 dawns. Night 2 was damaged, and couldn’t be read. "
-      + "Night 11 was damaged, so it begins again at dusk. "
-      + "It would replace tonight, and the 1 dawn here."
+    == "The file has 10 dawns. It would replace tonight, and the 1 dawn here. "
+      + "Night 2 was damaged, and couldn’t be read. "
+      + "Night 11 was damaged, so it begins again at dusk."
   tab.click("Restore")
   expect tab.is_visible("Dusk 11: set the twigs") and tab.is_visible("10 dawns")
   expect tab.texts(css(".gallery li"))[1] == "Couldn’t be read Night 2"

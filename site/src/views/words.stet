@@ -58,7 +58,7 @@ pub fn tell_restoring(backup: Reading, replaced: Int) -> Text {
   in_file = backup.diary.kept().size.with_noun("dawn")
   damage = tell_damage(backup).map(it => " {it}") else ""
   lost = if replaced == 0 { "but no dawns" } else { "and the {replaced.with_noun("dawn")} here" }
-  "The file has {in_file}.{damage} It would replace tonight, {lost}."
+  "The file has {in_file}. It would replace tonight, {lost}.{damage}"
 }
 
 pub fn list_sectors(sectors: [Sector]) -> Text { list(sectors.map(sector => sector.label)) }
