@@ -66,7 +66,7 @@ pub fn save_of(nights: [Night], phase: Phase) -> Text {
 
 // How many strands a web has, how many are torn, its silk, and a hash of just where each one lies.
 // Her route is left out, since no picture shows it.
-fn fingerprint(keepsake: Keepsake) -> Text {
+pub fn fingerprint(keepsake: Keepsake) -> Text {
   orb = spin(keepsake.night.twigs, keepsake.memory) else panic("the night had room for a web")
   (strands, strikes) = (orb.web.strands, keepsake.night.strikes)
   rows = strands.map(it => {

@@ -1,4 +1,6 @@
-import ./diary { Phase, sample_nights, sample_save, save_with, spoil, with_night_2_spoiled }
+import ./diary {
+  Phase, fingerprint, keepsakes, sample_nights, sample_save, save_with, spoil, with_night_2_spoiled,
+}
 import ./memory { Night, recall }
 import ./twigs { first_twigs }
 
@@ -85,6 +87,18 @@ test "whichever nights are damaged, and however, the others are kept under their
   }
 
   expect_only_lost(save_from(texts, "dawn"), nights, lost)
+}
+
+test "only the six webs after a damaged night change, to what they'd be if it had had no insects" {
+  diary = read_diary(with_night_2_spoiled(sample_save))?.diary else panic("it's a diary")
+  var unfed = sample_nights()
+  unfed[1].strikes.clear()
+  (now, before, without) = (keepsakes(diary.kept()), keepsakes(sample_nights()), keepsakes(unfed))
+  for i in [0, 8, 9, 10] { expect fingerprint(now[i]) == fingerprint(before[i]) }
+  for i in 2..8 {
+    expect fingerprint(now[i]) == fingerprint(without[i]) and now[i].night == before[i].night
+    expect now[i].memory != before[i].memory
+  }
 }
 
 // Some slips change nothing, or leave another night that can be read.
