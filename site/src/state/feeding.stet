@@ -66,9 +66,7 @@ fn land_next(hub: Point) -> Strike? {
   index = try @flights.find_where(flight => flight.is_striking())
   strike = hunt.strike(@flights[index].insect, @flights[index].target, hub, nights.whole_strands)
   @flights[index].outcome = strike.outcome
-  if strike.outcome == :caught and edit @hunter is some(spider) {
-    spider.unwrapped.push(strike)
-  }
+  if strike.outcome == :caught and edit @hunter is some(spider) { spider.unwrapped.push(strike) }
 
   strike
 }

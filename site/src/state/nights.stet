@@ -25,7 +25,11 @@ live stand_in = if @saved.has_failed { none } else { @salvage?.diary }
 pub live current = @stand_in else @saved.value
 
 // The diary as it was opened, for as long as the page should warn of any damage in it.
-pub live opened = if @has_taken_step { none } else { some(@salvage else Reading { diary: @current }) }
+pub live opened = if @has_taken_step {
+  none
+} else {
+  some(@salvage else Reading { diary: @current })
+}
 
 pub live is_first_visit = @saved.found is none and @salvage is none
 pub live is_unreadable = @saved.is_unreadable and @salvage is none
