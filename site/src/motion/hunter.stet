@@ -1,6 +1,6 @@
 // She runs out to each catch in turn, wraps it, and goes back to the hub.
 import ../rules/geometry { Point }
-import ../rules/insects { Strike }
+import ../rules/hunt { Catch }
 import ../rules/vector { Vector }
 import ./pose { Pose, head_down }
 
@@ -10,7 +10,7 @@ const seconds_to_wrap = 1.1
 // She stands this far short of a catch, to hold it in her front legs.
 const leg_reach = 230.0
 
-pub data Hunter { pose: Pose, unwrapped: List<Strike> = [], seconds_wrapping: F64 = 0.0 }
+pub data Hunter { pose: Pose, unwrapped: List<Catch> = [], seconds_wrapping: F64 = 0.0 }
 
 pub fn Hunter.advance(edit self, hub: Point, seconds: F64) {
   prey = @unwrapped.first() else {
@@ -28,7 +28,7 @@ pub fn Hunter.advance(edit self, hub: Point, seconds: F64) {
 }
 
 // She gives up on any catch that isn't one of these, since it has fallen.
-pub fn Hunter.keep_to(edit self, catches: [Strike]) {
+pub fn Hunter.keep_to(edit self, catches: [Catch]) {
   claim @unwrapped == (old @unwrapped).filter(prey => catches.has(prey))
 
   if @unwrapped.first() is some(prey) and not catches.has(prey) { @seconds_wrapping = 0.0 }
@@ -49,7 +49,7 @@ test "she wraps every catch, and ends up at the hub" {
   var hunter = Hunter {
     pose: Pose { place: Vector.of(hub) },
     unwrapped: [Point { x: 4000, y: 3000 }, hub].map(point => {
-      Strike { insect: :fly, point, sector: :right, outcome: :caught }
+      Catch { insect: :fly, point, laid: 0 }
     }),
   }
 

@@ -1,7 +1,7 @@
 // A night's web, as it was at dawn.
 import ../motion/pose { Pose }
 import ../rules/diary { Keepsake }
-import ../rules/hunt { left_hanging, left_whole }
+import ../rules/hunt { Hunt }
 import ../rules/vector { Vector }
 import ../rules/weaver { spin }
 import ./brush { Brush }
@@ -23,13 +23,10 @@ pub fn paint_portrait(brush: Brush, keepsake: Keepsake) {
   for tip in night.twigs.tips { paint_twig(brush, tip) }
 
   orb = spin(night.twigs, keepsake.memory) else return
-  whole = left_whole(orb.web, night.strikes)
-  paint_threads(brush, whole, _ => Vector {})
-  paint_tatters(brush, orb.web.strands, night.strikes)
-  paint_dew(brush, whole, light)
-  for prey in left_hanging(orb.web, orb.plan.hub, night.strikes) {
-    paint_bundle(brush, prey.insect, Vector.of(prey.point))
-  }
-
+  hunt = Hunt(orb, night.strikes)
+  paint_threads(brush, hunt.web.strands, _ => Vector {})
+  paint_tatters(brush, hunt.web.strands)
+  paint_dew(brush, hunt.web.whole(), light)
+  for prey in hunt.hanging() { paint_bundle(brush, prey.insect, Vector.of(prey.point)) }
   paint_spider(brush, Pose { place: Vector.of(orb.plan.hub) })
 }

@@ -1,6 +1,4 @@
 // The threads of a web.
-import ../rules/hunt { is_torn }
-import ../rules/insects { Strike }
 import ../rules/vector { Vector, along, scatter }
 import ../rules/web { Material, Strand }
 import ./brush { Brush, at }
@@ -18,7 +16,7 @@ table weight(material: Material) -> (F64, F64) {
 pub fn paint_threads(brush: Brush, strands: [Strand], quiver: fn(Vector) -> Vector) {
   for material in [Material.frame, Material.spoke, Material.hub, Material.sticky] {
     for strand in strands {
-      if strand.material != material { continue }
+      if strand.material != material or not strand.is_whole() { continue }
       var pull = along(strand.line, 0.5) + at(0.0, 2.0 * sag(strand))
       if material == :sticky { pull += quiver(pull) }
       brush.curve(Vector.of(strand.line.from), pull, Vector.of(strand.line.to))
@@ -30,9 +28,9 @@ pub fn paint_threads(brush: Brush, strands: [Strand], quiver: fn(Vector) -> Vect
 }
 
 // Each torn thread leaves a wisp hanging from both its knots.
-pub fn paint_tatters(brush: Brush, strands: [Strand], strikes: [Strike]) {
+pub fn paint_tatters(brush: Brush, strands: [Strand]) {
   for i, strand in strands {
-    if not is_torn(strand, strikes) { continue }
+    if strand.is_whole() { continue }
     for end, share in [0.15, 0.85] {
       bend = along(strand.line, share)
       brush.curve(along(strand.line, F64(end)), bend, bend + at(0.0, 40.0 + 90.0 * scatter(i, end)))

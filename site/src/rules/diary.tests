@@ -1,8 +1,8 @@
 import codec
 import sha256 { sha256 }
 import ./geometry { Point }
-import ./hunt { is_torn }
-import ./weaver { spin }
+import ./hunt { Hunt }
+import ./weaver { Orb, spin }
 
 const meal = Strike {
   insect: :fly,
@@ -64,18 +64,28 @@ pub fn save_of(nights: [Night], phase: Phase) -> Text {
   json.encode(Diary { past: nights[..nights.size - 1], tonight: nights[nights.size - 1], phase })
 }
 
+pub fn orb_of(keepsake: Keepsake) -> Orb {
+  spin(keepsake.night.twigs, keepsake.memory) else panic("the night had room for a web")
+}
+
+// The web of the last of these nights, after all its strikes.
+pub fn hunt_of(nights: [Night]) -> Hunt {
+  keepsake = keepsakes(nights)[nights.size - 1]
+  Hunt(orb_of(keepsake), keepsake.night.strikes)
+}
+
 // How many strands a web has, how many are torn, its silk, and a hash of just where each one lies.
 // Her route is left out, since no picture shows it.
 pub fn fingerprint(keepsake: Keepsake) -> Text {
-  orb = spin(keepsake.night.twigs, keepsake.memory) else panic("the night had room for a web")
-  (strands, strikes) = (orb.web.strands, keepsake.night.strikes)
+  web = Hunt(orb_of(keepsake), keepsake.night.strikes).web
+  strands = web.strands
   rows = strands.map(it => {
     (from, to) = (it.line.from, it.line.to)
-    "{it.material.name} {from.x} {from.y} {to.x} {to.y} {is_torn(it, strikes)}"
+    "{it.material.name} {from.x} {from.y} {to.x} {to.y} {not it.is_whole()}"
   })
 
   hash = codec.hex(sha256(rows.join("\n"))[..8])
-  "{strands.size} strands, {strands.count(it => is_torn(it, strikes))} torn, {orb.web.used}, {hash}"
+  "{strands.size} strands, {strands.count(it => not it.is_whole())} torn, {web.used}, {hash}"
 }
 
 // If this fails, the change redraws the collections that people have saved. Don't paste in the new

@@ -3,30 +3,38 @@ import ./geometry { Line, Point }
 import ./insects { Insect, Outcome, Strike }
 import ./sector { Sector }
 import ./vector { Vector }
-import ./web { Strand, Web, are_joined }
-
-const hole_radius = 240
+import ./weaver { Orb }
+import ./web { Strand, Web }
 
 // An insect that's this close to a sticky thread is in the mesh, even if it touches nothing.
 const near_miss = 80.0
 
-pub fn is_torn(strand: Strand, strikes: [Strike]) -> Bool {
-  strand.material == :sticky
-    and strikes.any(it => it.outcome == :tore and strand.line.passes_within(hole_radius, it.point))
+// `laid` is how many strands there were when it struck. No later one holds it.
+pub data Catch { insect: Insect, point: Point, laid: Size }
+
+// A night's web, and what the insects have done to it so far.
+pub type Hunt { pub readonly web: Web, pub readonly hub: Point, catches: List<Catch> = [] }
+
+// The strikes are taken as they were recorded. So if the web has been spun again after a damaged
+// night, one may find no threads.
+pub fn Hunt.new(orb: Orb, strikes: [Strike]) -> Hunt {
+  var hunt = Hunt { web: orb.web, hub: orb.plan.hub }
+  for it in strikes { hunt.record(it) }
+  hunt
 }
 
-// What's left of a web after these strikes.
-pub fn left_whole(web: Web, strikes: [Strike]) -> List<Strand> {
-  // Both ends of every thread that's left are on wood, or on an earlier thread that's left too.
-  claim are_joined(result)
-  claim every strand in result { web.strands.has(strand) }
-
-  // Only sticky threads are ever lost, and only to a tear.
-  claim every strand in web.strands {
-    result.has(strand) or (strand.material == :sticky and any it in strikes { it.outcome == :tore })
+fn Hunt.record(edit self, hit: Strike) {
+  match hit.outcome {
+    :caught =>
+      @catches.push(Catch { insect: hit.insect, point: hit.point, laid: @web.strands.size })
+    :tore => @web.tear(hit.point)
+    :escaped | :missed => {}
   }
+}
 
-  web.strands.filter(strand => not is_torn(strand, strikes))
+// What would become of the next insect.
+pub fn Hunt.meet(self, insect: Insect, point: Point) -> Strike {
+  strike(insect, point, @hub, @web.whole())
 }
 
 // `strands` are those that are still whole.
@@ -53,37 +61,22 @@ pub fn strike(insect: Insect, point: Point, hub: Point, strands: [Strand]) -> St
   Strike { insect, point, sector: Sector.at((Vector.of(point) - Vector.of(hub)).angle()), outcome }
 }
 
-// The catches that are still in the web after these strikes.
-pub fn left_hanging(web: Web, hub: Point, strikes: [Strike]) -> List<Strike> {
-  claim every prey in result { prey.outcome == :caught and strikes.has(prey) }
-
-  // No catch hangs where all its threads have been torn away.
-  claim every prey in result {
-    every thread in web.strands {
-      not holds(thread, prey, hub)
-        or any other in web.strands { holds(other, prey, hub) and not is_torn(other, strikes) }
+// The catches that are still in the web.
+pub fn Hunt.hanging(self) -> List<Catch> {
+  // A catch hangs for just as long as one of the threads that caught it is left.
+  claim every prey in result { @catches.has(prey) }
+  claim every prey in @catches {
+    result.has(prey) == any i, thread in @web.strands {
+      i < prey.laid and thread.is_whole() and holds(thread, prey, @hub)
     }
   }
 
-  // A catch stays while one of its threads is left, and only a tear can bring it down.
-  claim every prey in strikes {
-    if prey.outcome == :caught and not result.has(prey) {
-      (any it in strikes { it.outcome == :tore })
-        and every thread in web.strands { not holds(thread, prey, hub) or is_torn(thread, strikes) }
-    }
-  }
-
-  strikes.filter(prey => prey.outcome == :caught and not has_fallen(prey, web, hub, strikes))
+  @catches.filter(prey => {
+    @web.strands[..prey.laid].any(thread => thread.is_whole() and holds(thread, prey, @hub))
+  })
 }
 
-// A web that's spun again after a damaged night may have no thread where a catch was recorded. No
-// tear has brought that one down, so it stays.
-fn has_fallen(prey: Strike, web: Web, hub: Point, strikes: [Strike]) -> Bool {
-  threads = web.strands.filter(thread => holds(thread, prey, hub))
-  not threads.is_empty() and threads.all(thread => is_torn(thread, strikes))
-}
-
-fn holds(thread: Strand, prey: Strike, hub: Point) -> Bool {
+fn holds(thread: Strand, prey: Catch, hub: Point) -> Bool {
   sticky_offset(prey.point, hub, thread) is some(offset) and lies_across(prey.insect, offset)
 }
 

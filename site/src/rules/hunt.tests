@@ -1,6 +1,5 @@
 import random
-import ./diary { keepsakes, sample_nights }
-import ./weaver { spin }
+import ./diary { keepsakes, orb_of, sample_nights }
 
 const middle = Point { x: 3000, y: 3000 }
 
@@ -43,10 +42,10 @@ test "dry silk holds nothing" {
 
 test "a tear leaves a hole that the next insect flies through" {
   tear = strike(:beetle, Point { x: 4360, y: 3000 }, middle, ladder(90))
-  whole = ladder(90).filter(strand => not is_torn(strand, [tear]))
+  whole = ladder(90).filter(strand => not strand.is_taken_by(tear.point))
   expect tear.sector == :right and whole.size == 5
   expect fate(:fly, 4360, whole) == :missed
-  expect not is_torn(Strand { ..ladder(90)[4], material: :spoke }, [tear])
+  expect not Strand { ..ladder(90)[4], material: :spoke }.is_taken_by(tear.point)
 }
 
 // An insect strikes at x = 4000, and there's a sticky thread at each of these distances from it.
@@ -89,17 +88,17 @@ test "a beetle that brushes one thread tears it" {
 test "only a tear makes a hole, and it takes the threads within 24 mm" {
   outcome = each(Outcome.all)
   hit = Strike { insect: :moth, point: Point { x: 4000, y: 3000 }, sector: :right, outcome }
-  expect is_torn(ladder(80)[3], [hit]) == (outcome == :tore)
-  expect not is_torn(ladder(80)[3], [Strike { ..hit, point: Point { x: 3999, y: 3000 } }])
+  web = Hunt(orb_of(keepsakes(sample_nights())[0]), [hit]).web
+  expect web.strands.any(it => not it.is_whole()) == (outcome == :tore)
+  expect ladder(80)[3].is_taken_by(hit.point)
+  expect not ladder(80)[3].is_taken_by(Point { x: 3999, y: 3000 })
 }
 
 test "the insects of a saved diary meet the same fates if they're released again" {
   for keepsake in keepsakes(sample_nights()) {
-    orb = spin(keepsake.night.twigs, keepsake.memory) else panic("the night had room for a web")
-    strikes = keepsake.night.strikes
+    (orb, strikes) = (orb_of(keepsake), keepsake.night.strikes)
     for i, saved in strikes {
-      whole = left_whole(orb.web, strikes[..i])
-      expect strike(saved.insect, saved.point, orb.plan.hub, whole) == saved
+      expect Hunt(orb, strikes[..i]).meet(saved.insect, saved.point) == saved
     }
   }
 }
@@ -118,24 +117,25 @@ fn is_under(prey: Strike, hub: Point, thread: Strand) -> Bool {
 test "a catch hangs for just as long as one of the threads that caught it is left" {
   set_time_limit(120s)
   keepsake = keepsakes(sample_nights())[each(0, 3, 9)]
-  orb = spin(keepsake.night.twigs, keepsake.memory) else panic("the night had room for a web")
+  orb = orb_of(keepsake)
   var rng = random.new(keepsake.number), fallen = 0, hanging_by_one = 0
   for _ in 0..150 {
     (x, y) = (1600 + rng.below(2400), 1200 + rng.below(2400))
-    var strikes = List<Strike>(), catches = List<(Strike, List<Strand>)>()
+    var hunt = Hunt(orb, []), catches = List<(Strike, List<Strand>)>()
     for _ in 0..5 {
       (insect, point) =
         (Insect.all[rng.below(4)], Point { x: x + rng.below(400), y: y + rng.below(400) })
-      before = left_whole(orb.web, strikes)
-      hit = strike(insect, point, orb.plan.hub, before)
-      strikes.push(hit)
+      before = hunt.web.whole()
+      hit = hunt.meet(insect, point)
+      hunt.record(hit)
       if hit.outcome == :caught {
         catches.push((hit, before.filter(thread => is_under(hit, orb.plan.hub, thread))))
       }
 
-      whole = left_whole(orb.web, strikes)
+      whole = hunt.web.whole()
       held = catches.filter(((_, threads)) => threads.any(thread => whole.has(thread)))
-      expect left_hanging(orb.web, orb.plan.hub, strikes) == held.map(it => it.0)
+      expect hunt.hanging().map(it => (it.insect, it.point))
+        == held.map(it => (it.0.insect, it.0.point))
       fallen += catches.size - held.size
       hanging_by_one += held.count(((_, threads)) => threads.count(it => whole.has(it)) == 1)
     }
@@ -144,9 +144,9 @@ test "a catch hangs for just as long as one of the threads that caught it is lef
   expect fallen > 0 and hanging_by_one > 0
 }
 
-test "a recorded catch stays, though its web has been spun again with no thread there" {
-  keepsake = keepsakes(sample_nights())[0]
-  orb = spin(keepsake.night.twigs, keepsake.memory) else panic("the night had room for a web")
+test "a recorded catch doesn't hang if its web has been spun again with no thread there" {
   fly = Strike { insect: :fly, point: Point { x: 4900, y: 2555 }, sector: :right, outcome: :caught }
-  expect left_hanging(orb.web, orb.plan.hub, [fly, keepsake.night.strikes[3]]) == [fly]
+  held = Strike { ..fly, point: Point { x: 4032, y: 2555 } }
+  hunt = Hunt(orb_of(keepsakes(sample_nights())[0]), [fly, held])
+  expect hunt.hanging().map(it => it.point) == [held.point]
 }

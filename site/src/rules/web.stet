@@ -1,12 +1,28 @@
 // A web, with the route that the spider took to build it. Other files can only change one by having
-// her walk, fasten and tie, so whatever they ask of her, the claims on Web hold.
+// her walk, fasten and tie, or by tearing it, so whatever they ask, the claims on Web hold.
 import ./geometry { Line, Point }
+
+const hole_radius = 240
 
 pub type Material = wood | frame | spoke | hub | sticky
 
 // A piece of wood, or a thread. `begun` and `tied` are the stops on her route at which she fixed a
-// thread's two ends. Wood is there from the start.
-pub data Strand { line: Line, material: Material, begun: Size = 0, tied: Size = 0 }
+// thread's two ends, and `torn` is the one that she had reached when it broke. Wood is there from
+// the start.
+pub data Strand {
+  line: Line,
+  material: Material,
+  begun: Size = 0,
+  tied: Size = 0,
+  torn: Size? = none,
+}
+
+pub fn Strand.is_whole(self) -> Bool { @torn is none }
+
+// Whether a tear at this point would take it.
+pub fn Strand.is_taken_by(self, tear: Point) -> Bool {
+  @material == :sticky and @is_whole() and @line.passes_within(hole_radius, tear)
+}
 
 pub fn Strand.silk(self) -> Int {
   if @material == :wood { 0 } else { @line.length() }
@@ -15,6 +31,7 @@ pub fn Strand.silk(self) -> Int {
 pub type Refusal = no_foothold | no_anchor | out_of_silk
 
 pub type Web {
+  // The wood, and all that she has laid, whether or not it has been torn since.
   pub readonly strands: List<Strand>,
   pub readonly route: List<Point>,
   pub readonly supply: Size,
@@ -33,10 +50,13 @@ pub type Web {
     strand.material == :wood
       or (is_anchored(strand.line.from, @strands, i) and is_anchored(strand.line.to, @strands, i))
   }
-  // Each leg of her route runs along one strand, which was there before she set out on that leg.
+  claim every strand in @strands { strand.is_whole() or strand.material == :sticky }
+  // Each leg of her route runs along one strand, which was there before she set out on that leg,
+  // and wasn't torn until she had finished it.
   claim every stop in 1..@route.size {
     any strand in @strands {
       strand.tied < stop
+        and (if strand.torn is some(torn) { stop <= torn })
         and strand.line.touches(@route[stop - 1])
         and strand.line.touches(@route[stop])
     }
@@ -49,7 +69,7 @@ pub type Web {
   }
   // She never stands on thin air.
   claim every point in @route { is_held(point, @strands, @strands.size) }
-  // All her threads together are no longer than her supply of silk.
+  // All her threads together, torn or not, are no longer than her supply of silk.
   claim @used == @strands.sum(strand => strand.silk()) and @used <= @supply
 
 // Whether the point is on one of the first `count` strands.
@@ -95,14 +115,39 @@ pub fn Web.new(wood: [Line], supply: Size) -> Web {
 
 pub fn Web.position(self) -> Point { @route[@route.size - 1] }
 
+// What's left of the web.
+pub fn Web.whole(self) -> List<Strand> {
+  // Both ends of every thread that's left are on wood, or on an earlier thread that's left too.
+  claim are_joined(result)
+  claim result == @strands.filter(strand => strand.torn is none)
+
+  @strands.filter(strand => strand.is_whole())
+}
+
+// Breaks the sticky threads near a point. Their silk isn't won back.
+pub fn Web.tear(edit self, point: Point) {
+  claim identical(self, Web { ..old self, strands: @strands })
+  claim @strands.size == old @strands.size and @wood() == old @wood()
+  claim every i, was in old @strands {
+    @strands[i]
+      == if was.is_taken_by(point) { Strand { ..was, torn: @route.size - 1 } } else { was }
+  }
+
+  stop = @route.size - 1
+  @strands =
+    @strands.map(it => if it.is_taken_by(point) { Strand { ..it, torn: stop } } else { it })
+}
+
 // Walks to a point, along the strand that has this index.
 pub fn Web.walk(edit self, along: Size, to: Point) {
   require along < @strands.size
   spec line = (old @strands)[along].line
-  claim succeeds == (line.touches(old @position()) and line.touches(to))
+  spec is_whole = (old @strands)[along].is_whole()
+  claim succeeds == (is_whole and line.touches(old @position()) and line.touches(to))
   claim if fails { identical(self, old self) } else { @route == old @route + [to] }
   claim identical(self, Web { ..old self, route: @route, underfoot: @underfoot })
 
+  if not @strands[along].is_whole() { fail Refusal.no_foothold }
   foothold = @strands[along].line
   if not (foothold.touches(@position()) and foothold.touches(to)) { fail Refusal.no_foothold }
   @route.push(to)

@@ -47,3 +47,11 @@ test "neither end of a thread can hang from a sticky one alone" {
     expect web.tie(:hub) succeeds
   }
 }
+
+test "a torn thread can't be walked, and its silk isn't won back" {
+  var web = round_the_corner(500)
+  web.tie(:sticky)
+  web.tear(corner)
+  expect web.whole() == web.strands[..2] and web.used == 500
+  expect web.walk(2, side) fails :no_foothold
+}

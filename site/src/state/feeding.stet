@@ -4,7 +4,6 @@ import ../motion/flight { Flight }
 import ../motion/hunter { Hunter }
 import ../motion/pose { Pose }
 import ../rules/geometry { Point }
-import ../rules/hunt
 import ../rules/insects { Insect, Strike }
 import ../rules/memory { insects_a_night }
 import ../rules/vector { Vector }
@@ -52,21 +51,22 @@ pub fn advance(seconds: F64) {
 
   if edit @hunter is some(spider) { spider.advance(orb.plan.hub, seconds) }
   for edit flight in @flights { flight.seconds += seconds }
-  while land_next(orb.plan.hub) is some(strike) {
+  while land_next() is some(strike) {
     nights.record(strike)
     catches = nights.catches
-    if edit @hunter is some(spider) { spider.keep_to(catches) }
+    if edit @hunter is some(spider) {
+      if strike.outcome == :caught and catches.last() is some(prey) { spider.unwrapped.push(prey) }
+      spider.keep_to(catches)
+    }
   }
 
   @flights.retain(flight => flight.gone() < 1.0)
 }
 
 // Strikes are taken one at a time, since saving one may bring another tab's news and call `stop`.
-fn land_next(hub: Point) -> Strike? {
+fn land_next() -> Strike? {
   index = try @flights.find_where(flight => flight.is_striking())
-  strike = hunt.strike(@flights[index].insect, @flights[index].target, hub, nights.whole_strands)
+  strike = try nights.hunt?.meet(@flights[index].insect, @flights[index].target)
   @flights[index].outcome = strike.outcome
-  if strike.outcome == :caught and edit @hunter is some(spider) { spider.unwrapped.push(strike) }
-
   strike
 }

@@ -1,7 +1,7 @@
 // The diary, which is saved in the browser, and tonight's web, which follows from it.
 import storage
 import ../rules/diary { Diary, Reading, keepsakes }
-import ../rules/hunt { left_hanging, left_whole }
+import ../rules/hunt { Hunt }
 import ../rules/insects { Strike }
 import ../rules/memory { Night, recall }
 import ../rules/reading { read_diary }
@@ -48,8 +48,8 @@ pub live memory = recall(@current.past)
 pub live next_memory = recall(@current.past + [@current.tonight])
 
 pub live orb = if @phase == :dusk { none } else { spin(@twigs, @memory) }
-pub live whole_strands = @orb.map(it => left_whole(it.web, @strikes)) else []
-pub live catches = @orb.map(it => left_hanging(it.web, it.plan.hub, @strikes)) else []
+pub live hunt = @orb.map(it => Hunt(it, @strikes))
+pub live catches = @hunt?.hanging() else []
 
 pub fn set_twigs(arranged: Twigs) { change(diary => diary.set_twigs(arranged)) }
 pub fn record(strike: Strike) { change(diary => diary.record(strike)) }

@@ -5,7 +5,9 @@ import ../rules/diary {
 }
 import ../rules/memory { Night }
 import ./portrait { shows_web, thumbnail }
-import ./visitor { click_at, open_saved, open_window, spin_at_once }
+import ./visitor {
+  click_at, color_at, go_to_dusk, open_finished_web, open_saved, open_window, release, spin_at_once,
+}
 import ./words { tally }
 
 with test_tabs
@@ -108,4 +110,25 @@ test "a tab that was open or asleep catches up with a damaged save, and doesn't 
   wait(2s)
   expect tab.is_visible("Dawn 11") and tab.stored(:local, "window-spider") == damaged
   expect tab.texts(role(:alert)) == ["Night 2 was damaged, and couldn’t be read."]
+}
+
+test "a catch that the web no longer reaches isn't drawn, and still counts" {
+  set_time_limit(120s)
+  tab = open_finished_web()
+  for _ in 0..5 { click_at(tab, 4032, 2555) }
+  wait(2s)
+  go_to_dusk(tab)
+  spin_at_once(tab)
+  release(tab, "Fly", 4982, 2555)
+  tab.reload()
+  wait(500ms)
+  expect color_at(tab, 4982, 2600).a == 255
+
+  save = tab.stored(:local, "window-spider") else panic("the nights were saved")
+  tab.store(:local, "window-spider", spoil(save, "4032", "?"))
+  wait(500ms)
+  expect color_at(tab, 4982, 2600).a == 0
+  tab.click("Wait for dawn")
+  expect color_at(tab, 4982, 2600, canvas: ".stage .portrait").b < 140
+  expect tab.texts(css(".gallery li")) == ["Couldn’t be read Night 1", "Night 2 1 caught"]
 }

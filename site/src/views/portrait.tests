@@ -1,13 +1,11 @@
 // These read a web's threads back from each place where it's shown.
 import test_tabs { BrowserTab, becomes_true, css, wait }
 import ../paint/silk { hanging_point }
-import ../rules/diary { sample_nights, sample_save, save_of }
+import ../rules/diary { hunt_of, sample_nights, sample_save, save_of }
 import ../rules/geometry { Point }
-import ../rules/hunt { is_torn }
 import ../rules/insects { Strike }
-import ../rules/memory { Night, recall }
+import ../rules/memory { Night }
 import ../rules/vector { Vector }
-import ../rules/weaver { spin }
 import ./png
 import ./visitor { click_at, color_at, open_saved, spin_at_once }
 
@@ -40,12 +38,11 @@ fn file_shows_web(picture: png.Picture, nights: [Night]) -> Bool {
 // Whether a picture shows the web of the last of these nights. Each thread round the edge of its
 // spiral has to be brighter than the open air just beyond it.
 fn is_web_of(nights: [Night], brightness: fn(Vector) -> Int) -> Bool {
-  night = nights[nights.size - 1]
-  orb = spin(night.twigs, recall(nights[..nights.size - 1])) else panic("the night had room")
-  edge = orb.web.strands.filter(it => it.material == :sticky)[..23]
-  edge.filter(it => not is_torn(it, night.strikes)).all(thread => {
+  hunt = hunt_of(nights)
+  edge = hunt.web.strands.filter(it => it.material == :sticky)[..23]
+  edge.filter(it => it.is_whole()).all(thread => {
     silk = hanging_point(thread, 0.25)
-    outward = Vector.toward((silk - Vector.of(orb.plan.hub)).angle())
+    outward = Vector.toward((silk - Vector.of(hunt.hub)).angle())
 
     // The ray of a glint may cross one of these two spots.
     air = min(brightness(silk + outward * 50.0), brightness(silk + outward * 70.0))

@@ -8,8 +8,8 @@ import ../paint/silk { paint_tatters, paint_threads, silk_color }
 import ../paint/spider { paint_spider }
 import ../paint/wood { paint_twig }
 import ../rules/geometry { Point }
+import ../rules/hunt { Hunt }
 import ../rules/vector { Vector }
-import ../rules/weaver { Orb }
 import ../state/aiming
 import ../state/arranging
 import ../state/feeding
@@ -54,8 +54,8 @@ fn paint(brush: Brush, clock: F64) {
     paint_dusk(brush)
   } else if spinning.playback is some(playback) {
     paint_spinning(brush, playback)
-  } else if nights.orb is some(orb) {
-    paint_feeding(brush, orb, clock)
+  } else if nights.hunt is some(hunt) {
+    paint_feeding(brush, hunt, clock)
   }
 }
 
@@ -69,21 +69,21 @@ fn paint_spinning(brush: Brush, playback: Playback) {
   paint_spider(brush, playback.pose)
 }
 
-fn paint_feeding(brush: Brush, orb: Orb, clock: F64) {
+fn paint_feeding(brush: Brush, hunt: Hunt, clock: F64) {
   struggling = feeding.hunter?.unwrapped.map(prey => prey.point) else []
-  paint_threads(brush, nights.whole_strands, place => quiver(place, struggling, clock))
-  paint_tatters(brush, orb.web.strands, nights.strikes)
-  for strike in nights.catches {
-    place = Vector.of(strike.point)
-    if struggling.has(strike.point) {
+  paint_threads(brush, hunt.web.strands, place => quiver(place, struggling, clock))
+  paint_tatters(brush, hunt.web.strands)
+  for prey in nights.catches {
+    place = Vector.of(prey.point)
+    if struggling.has(prey.point) {
       brush.place(
         place,
         0.4 * (clock * 17.0).sin() - 1.5,
         1.0,
-        () => paint_insect(brush, strike.insect, wingbeat(clock)),
+        () => paint_insect(brush, prey.insect, wingbeat(clock)),
       )
     } else {
-      paint_bundle(brush, strike.insect, place)
+      paint_bundle(brush, prey.insect, place)
     }
   }
 
