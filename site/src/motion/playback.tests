@@ -3,7 +3,7 @@ import ../rules/twigs { first_twigs }
 import ../rules/weaver { spin }
 
 test "she's only ever shown on a strand that's shown, and builds in a spider's order" {
-  orb = spin(first_twigs, Memory {}) else panic("there's room")
+  orb = spin(first_twigs, Memory {}, :mending) else panic("there's room")
   var playback = Playback(orb.web), order = List<Material>()
   while playback.next_thread() is some(thread) {
     if order.last() != thread.material { order.push(thread.material) }

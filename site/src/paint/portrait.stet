@@ -13,16 +13,18 @@ import ./spider { paint_spider }
 import ./wood { paint_twig }
 
 pub fn paint_portrait(brush: Brush, keepsake: Keepsake) {
-  // It spins just one web, from that night's own twigs and memory.
+  // It spins just one web, from that night's own twigs, memory and rules.
   claim spin.calls.size == 1
-  claim before spin(twigs, memory) { twigs == keepsake.night.twigs and memory == keepsake.memory }
+  claim before spin(twigs, memory, rules) {
+    twigs == keepsake.night.twigs and memory == keepsake.memory and rules == keepsake.night.rules
+  }
 
   night = keepsake.night
   light = dawn_light(keepsake.number)
   paint_garden(brush, light)
   for tip in night.twigs.tips { paint_twig(brush, tip) }
 
-  orb = spin(night.twigs, keepsake.memory) else return
+  orb = spin(night.twigs, keepsake.memory, night.rules) else return
   hunt = Hunt(orb, night.strikes)
   paint_threads(brush, hunt.web.strands, _ => Vector {})
   paint_tatters(brush, hunt.web.strands)

@@ -27,10 +27,11 @@ pub fn paint_threads(brush: Brush, strands: [Strand], quiver: fn(Vector) -> Vect
   }
 }
 
-// Each torn thread leaves a wisp hanging from both its knots.
+// Each torn thread leaves a wisp hanging from both its knots, until she lays it again.
 pub fn paint_tatters(brush: Brush, strands: [Strand]) {
   for i, strand in strands {
-    if strand.is_whole() { continue }
+    if strand.is_whole() or strand.is_scar() { continue }
+    if strands.any(it => it.replaces == i and it.is_whole()) { continue }
     for end, share in [0.15, 0.85] {
       bend = along(strand.line, share)
       brush.curve(along(strand.line, F64(end)), bend, bend + at(0.0, 40.0 + 90.0 * scatter(i, end)))

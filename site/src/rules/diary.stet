@@ -1,7 +1,7 @@
 // All that's saved: each night's twigs and strikes. Every web can be spun again from these.
 import json { Json }
 import ./insects { Strike }
-import ./memory { Memory, Night, damaged_night, insects_a_night, recall }
+import ./memory { Memory, Night, damaged_night, insects_a_night, latest_rules, recall }
 import ./twigs { Twigs, first_twigs }
 
 // Twigs are set at dusk, insects are released at night, and the web is kept at dawn.
@@ -101,11 +101,20 @@ pub fn Diary.set_twigs(edit self, twigs: Twigs) {
 
 pub fn Diary.begin_night(edit self) {
   claim @kept() == old @kept()
-  claim identical(self, Diary { ..old self, phase: @phase })
   spec can_begin = old @phase == :dusk and (old @tonight).twigs.hub() is not none
-  claim @phase == if can_begin { Phase.night } else { old @phase }
 
-  if @phase == :dusk and @tonight.twigs.hub() is not none { @phase = :night }
+  // Each night that she begins is one of mending, and one that has already begun keeps its rules.
+  claim if can_begin {
+    @phase == :night
+      and @past == old @past
+      and @tonight == Night { ..old @tonight, rules: :mending }
+  } else {
+    identical(self, old self)
+  }
+
+  if @phase != :dusk or @tonight.twigs.hub() is none { return }
+  @tonight.rules = latest_rules
+  @phase = :night
 }
 
 pub fn Diary.record(edit self, strike: Strike) {
@@ -113,6 +122,7 @@ pub fn Diary.record(edit self, strike: Strike) {
 
   // A strike changes nothing that tonight's web was spun from.
   claim @past == old @past and @tonight.twigs == old @tonight.twigs and @phase == old @phase
+  claim @tonight.rules == old @tonight.rules
   spec earlier = old @tonight.strikes
   claim @tonight.strikes
     == if @phase == :night and earlier.size < 5 { earlier + [strike] } else { earlier }

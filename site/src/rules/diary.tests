@@ -17,8 +17,9 @@ test "a night takes five insects, is kept once, and leaves its twigs for the nex
   for _ in 0..2 { diary.end_night() }
   for _ in 0..2 { diary.begin_evening() }
   diary.record(meal)
-  expect diary.kept() == [Night { twigs: first_twigs, strikes: List.filled(5, meal) }]
-  expect diary.tonight == Night { twigs: first_twigs } and diary.phase == :dusk
+  expect diary.kept()
+    == [Night { twigs: first_twigs, rules: :mending, strikes: List.filled(5, meal) }]
+  expect diary.tonight == Night { twigs: first_twigs, rules: :mending } and diary.phase == :dusk
 }
 
 test "night doesn't fall until there's room for a web" {
@@ -65,7 +66,8 @@ pub fn save_of(nights: [Night], phase: Phase) -> Text {
 }
 
 pub fn orb_of(keepsake: Keepsake) -> Orb {
-  spin(keepsake.night.twigs, keepsake.memory) else panic("the night had room for a web")
+  spin(keepsake.night.twigs, keepsake.memory, keepsake.night.rules)
+    else panic("the night had room for a web")
 }
 
 // The web of the last of these nights, after all its strikes.
@@ -104,6 +106,17 @@ test "a saved diary gives the very threads that it always has" {
     "620 strands, 44 torn, 198264, c053e321ece1d805",
     "647 strands, 15 torn, 214542, 67054f2b67e48bca",
   ]
+}
+
+test "a save from before she could mend keeps its rules until she next begins a night" {
+  phase = each(Phase.all)
+  var diary = json.decode<Diary>(save_with(roomy, phase))
+  diary.begin_night()
+  diary.record(meal)
+  diary.end_night()
+  diary.begin_evening()
+  diary.begin_night()
+  expect (diary.past[0].rules == :mending) == (phase == :dusk) and diary.tonight.rules == :mending
 }
 
 // These are written by hand, since no Diary could be made from some of them.

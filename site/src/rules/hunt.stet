@@ -1,6 +1,8 @@
 // What becomes of an insect. There's no luck in it: it depends on the threads where it strikes.
 import ./geometry { Line, Point }
 import ./insects { Insect, Outcome, Strike }
+import ./memory { Rules }
+import ./mending { Hole, mend_hole, patch_for }
 import ./sector { Sector }
 import ./vector { Vector }
 import ./weaver { Orb }
@@ -12,23 +14,36 @@ const near_miss = 80.0
 // `laid` is how many strands there were when it struck. No later one holds it.
 pub data Catch { insect: Insect, point: Point, laid: Size }
 
-// A night's web, and what the insects have done to it so far.
-pub type Hunt { pub readonly web: Web, pub readonly hub: Point, catches: List<Catch> = [] }
+// A night's web, and what the insects and her mends have done to it so far.
+pub type Hunt {
+  pub readonly web: Web,
+  pub readonly hub: Point,
+  rules: Rules,
+  catches: List<Catch> = [],
+
+  // Each tear's hole, by its place among the night's strikes.
+  pub readonly holes: Map<Int, Hole> = Map(),
+}
 
 // The strikes are taken as they were recorded. So if the web has been spun again after a damaged
 // night, one may find no threads.
 pub fn Hunt.new(orb: Orb, strikes: [Strike]) -> Hunt {
-  var hunt = Hunt { web: orb.web, hub: orb.plan.hub }
-  for it in strikes { hunt.record(it) }
+  var hunt = Hunt { web: orb.web, hub: orb.plan.hub, rules: orb.rules }
+  for i, hit in strikes { hunt.record(i, hit) }
   hunt
 }
 
-fn Hunt.record(edit self, hit: Strike) {
-  match hit.outcome {
-    :caught =>
-      @catches.push(Catch { insect: hit.insect, point: hit.point, laid: @web.strands.size })
-    :tore => @web.tear(hit.point)
-    :escaped | :missed => {}
+// A mend is settled along with its tear, so no fate depends on how fast the insects come.
+fn Hunt.record(edit self, index: Int, hit: Strike) {
+  if hit.outcome == :caught {
+    @catches.push(Catch { insect: hit.insect, point: hit.point, laid: @web.strands.size })
+  } else if hit.outcome == :tore {
+    patch = patch_for(@web, hit.point)
+    @web.tear(hit.point)
+    @holes[index] = match @rules {
+      :original => Hole { taken: patch.size }
+      :mending => mend_hole(edit @web, @hub, patch)
+    }
   }
 }
 

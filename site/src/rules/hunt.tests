@@ -116,18 +116,19 @@ fn is_under(prey: Strike, hub: Point, thread: Strand) -> Bool {
 // Five insects strike close together, so that their holes and their threads overlap.
 test "a catch hangs for just as long as one of the threads that caught it is left" {
   set_time_limit(120s)
-  keepsake = keepsakes(sample_nights())[each(0, 3, 9)]
+  var keepsake = copy keepsakes(sample_nights())[each(0, 3, 9)]
+  keepsake.night.rules = each(Rules.all)
   orb = orb_of(keepsake)
   var rng = random.new(keepsake.number), fallen = 0, hanging_by_one = 0
   for _ in 0..150 {
     (x, y) = (1600 + rng.below(2400), 1200 + rng.below(2400))
     var hunt = Hunt(orb, []), catches = List<(Strike, List<Strand>)>()
-    for _ in 0..5 {
+    for i in 0..5 {
       (insect, point) =
         (Insect.all[rng.below(4)], Point { x: x + rng.below(400), y: y + rng.below(400) })
       before = hunt.web.whole()
       hit = hunt.meet(insect, point)
-      hunt.record(hit)
+      hunt.record(i, hit)
       if hit.outcome == :caught {
         catches.push((hit, before.filter(thread => is_under(hit, orb.plan.hub, thread))))
       }

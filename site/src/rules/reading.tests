@@ -116,7 +116,11 @@ fn expect_others_kept(nights: [Night], index: Int, spoiled: Str) {
   }
 }
 
-fn four_nights() -> List<Night> { [7, 5, 4, 10].map(i => sample_nights()[i]) }
+fn four_nights() -> List<Night> {
+  var nights = [7, 5, 4, 10].map(i => sample_nights()[i])
+  for i in 2..4 { nights[i].rules = :mending }
+  nights
+}
 
 test "no slip of one character, anywhere in a night, costs another night" {
   set_time_limit(120s)

@@ -47,7 +47,7 @@ data Arrival { knot: Size, from: Size, along: Size?, walked: F64, estimate: F64 
 
 fn is_more_promising(a: Arrival, b: Arrival) -> Bool { a.estimate < b.estimate }
 
-// This is an A* search. It gives none if no strands lead there.
+// This is an A* search. It gives none if no whole strands lead there.
 pub fn Trails.way(edit self, from: Point, to: Point, strands: [Strand]) -> List<Leg>? {
   start = @mark(from, strands)
   goal = @mark(to, strands)
@@ -60,17 +60,17 @@ pub fn Trails.way(edit self, from: Point, to: Point, strands: [Strand]) -> List<
     if reached.has(arrival.knot) { continue }
     reached[arrival.knot] = arrival
     if arrival.knot == goal { return @retrace(reached, goal) }
-    @explore(arrival, goal, edit open)
+    @explore(arrival, goal, strands, edit open)
   }
 
   none
 }
 
-fn Trails.explore(self, arrival: Arrival, goal: Size, edit open: Heap<Arrival>) {
+fn Trails.explore(self, arrival: Arrival, goal: Size, strands: [Strand], edit open: Heap<Arrival>) {
   here = @knots[arrival.knot]
   for strand in here.strands {
     // Every knot on the strand that she came by has been offered already.
-    if arrival.along == strand { continue }
+    if arrival.along == strand or not strands[strand].is_whole() { continue }
     for knot in @knots_on[strand] {
       walked = arrival.walked + (@knots[knot].place - here.place).length()
       estimate = walked + (@knots[goal].place - @knots[knot].place).length()

@@ -2,23 +2,23 @@
 // other over what's already there, and ties it.
 import ./design
 import ./geometry { Line, Point }
-import ./memory { Memory }
+import ./memory { Memory, Rules }
 import ./plan { Plan, plan_web }
 import ./trails { Trails }
 import ./twigs { Twigs }
 import ./web { Refusal, Strand, Web }
 
-// One night's web, with the plan that it was woven from.
-pub data Orb { plan: Plan, web: Web }
+// One night's web, as she first spun it, with the plan that it was woven from.
+pub data Orb { plan: Plan, web: Web, rules: Rules }
 
 // It's none if the twigs leave too little room.
-pub fn spin(twigs: Twigs, memory: Memory) -> Orb? {
+pub fn spin(twigs: Twigs, memory: Memory, rules: Rules) -> Orb? {
   claim (result is none) == (twigs.hub() is none)
   claim if result is some(orb) { orb.web.used <= design.silk_supply(memory) }
   claim if result is some(orb) { orb.web.wood() == twigs.wood() }
 
   wanted = try plan_web(twigs, memory)
-  Orb { web: weave(twigs.wood(), wanted), plan: wanted }
+  Orb { web: weave(twigs.wood(), wanted), plan: wanted, rules }
 }
 
 // If a thread can't be laid she stops there, and what she has built so far is still a sound web.
@@ -34,19 +34,19 @@ fn weave(wood: [Line], plan: Plan) -> Web {
   web
 }
 
-fn lay(edit web: Web, edit trails: Trails, thread: Strand) {
+pub fn lay(edit web: Web, edit trails: Trails, thread: Strand) {
   claim web.supply == old web.supply and web.wood() == old web.wood()
 
-  trails.learn(web.strands)
   go(edit web, edit trails, thread.line.from)
   web.fasten()
   go(edit web, edit trails, thread.line.to)
-  web.tie(thread.material)
+  web.tie(thread.material, replaces: thread.replaces)
 }
 
-fn go(edit web: Web, edit trails: Trails, to: Point) {
+pub fn go(edit web: Web, edit trails: Trails, to: Point) {
   claim web.supply == old web.supply and web.wood() == old web.wood()
 
+  trails.learn(web.strands)
   way = trails.way(web.position(), to, web.strands) else fail Refusal.no_foothold
   for leg in way { web.walk(leg.along, leg.to) }
 }

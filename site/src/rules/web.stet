@@ -8,16 +8,18 @@ pub type Material = wood | frame | spoke | hub | sticky
 
 // A piece of wood, or a thread. `begun` and `tied` are the stops on her route at which she fixed a
 // thread's two ends, and `torn` is the one that she had reached when it broke. Wood is there from
-// the start.
+// the start. A scar `replaces` the thread of her first spinning that has that index.
 pub data Strand {
   line: Line,
   material: Material,
   begun: Size = 0,
   tied: Size = 0,
   torn: Size? = none,
+  replaces: Size? = none,
 }
 
 pub fn Strand.is_whole(self) -> Bool { @torn is none }
+pub fn Strand.is_scar(self) -> Bool { @replaces is not none }
 
 // Whether a tear at this point would take it.
 pub fn Strand.is_taken_by(self, tear: Point) -> Bool {
@@ -124,6 +126,8 @@ pub fn Web.whole(self) -> List<Strand> {
   @strands.filter(strand => strand.is_whole())
 }
 
+pub fn Web.mending_silk(self) -> Int { @strands.filter(it => it.is_scar()).sum(it => it.silk()) }
+
 // Breaks the sticky threads near a point. Their silk isn't won back.
 pub fn Web.tear(edit self, point: Point) {
   claim identical(self, Web { ..old self, strands: @strands })
@@ -162,7 +166,7 @@ pub fn Web.fasten(edit self) {
 }
 
 // Pulls the trailing thread taut, and ties it where she stands.
-pub fn Web.tie(edit self, material: Material) {
+pub fn Web.tie(edit self, material: Material, replaces: Size? = none) {
   require material != :wood
   spec from = (old @route)[old @fastened]
   spec length = geometry.distance(from, old @position())
@@ -175,7 +179,7 @@ pub fn Web.tie(edit self, material: Material) {
   line = Line { from: @route[@fastened], to: @position() }
   if not (@has_anchor_at(line.from) and @has_anchor_at(line.to)) { fail Refusal.no_anchor }
   if @used + line.length() > @supply { fail Refusal.out_of_silk }
-  @strands.push(Strand { line, material, begun: @fastened, tied: @route.size - 1 })
+  @strands.push(Strand { line, material, begun: @fastened, tied: @route.size - 1, replaces })
   @used += line.length()
   @fastened = @route.size - 1
 }

@@ -37,6 +37,7 @@ pub live has_failed = @saved.has_failed
 pub live phase = @current.phase
 pub live number = @current.past.size + 1
 pub live twigs = @current.tonight.twigs
+pub live rules = @current.tonight.rules
 pub live strikes = @current.tonight.strikes
 pub live last_strikes = @current.past.last()?.strikes else []
 
@@ -47,7 +48,7 @@ pub live collection = keepsakes(@kept)
 pub live memory = recall(@current.past)
 pub live next_memory = recall(@current.past + [@current.tonight])
 
-pub live orb = if @phase == :dusk { none } else { spin(@twigs, @memory) }
+pub live orb = if @phase == :dusk { none } else { spin(@twigs, @memory, @rules) }
 pub live hunt = @orb.map(it => Hunt(it, @strikes))
 pub live catches = @hunt?.hanging() else []
 

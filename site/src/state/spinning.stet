@@ -16,7 +16,7 @@ pub live material = @playback?.next_thread()?.material
 
 pub live silk_used = match @playback {
   some(playing) => playing.laid().sum(strand => strand.silk())
-  none => nights.orb?.web.used else 0
+  none => nights.hunt?.web.used else 0
 }
 
 pub fn set_pace(chosen: Pace) { @pace = chosen }

@@ -4,7 +4,7 @@ import ../rules/diary { Diary, sample_nights, save_of }
 import ../rules/geometry { Point }
 import ../rules/insects { Strike }
 import ../rules/memory { damaged_night }
-import ./visitor { color_at, open_finished_web, open_saved, release }
+import ./visitor { color_at, open_finished_web, open_old_night, open_saved, release }
 
 with test_tabs
 
@@ -64,9 +64,9 @@ test "a long collection shows its latest ten, and the rest when asked" {
   expect tab.count(css(".gallery li")) == 12
 }
 
-test "a portrait shows the night's catch and its hole" {
+test "a portrait shows the night's catch and its open hole" {
   set_time_limit(120s)
-  tab = open_finished_web()
+  tab = open_old_night()
   release(tab, "Fly", 2000, 2555)
   release(tab, "Beetle", 4275, 2555)
   tab.click("Wait for dawn")

@@ -1,7 +1,7 @@
 import test_tabs { BrowserTab, css, wait }
 import ./visitor {
-  click_at, color_at, go_to_dusk, open_finished_web, open_window, release, spin_at_once,
-  threads_across,
+  click_at, color_at, go_to_dusk, open_finished_web, open_old_night, open_window, release,
+  spin_at_once, threads_across,
 }
 
 with test_tabs
@@ -23,9 +23,10 @@ test "each insect's fate is listed, and is still there after a reload" {
   expect tab.is_visible("1 left tonight.")
 }
 
-test "a catch is wrapped where it struck, and a tear leaves a gap" {
+test "a catch is wrapped where it struck, and a tear leaves a gap unless she mends it" {
   set_time_limit(120s)
-  tab = open_finished_web()
+  is_mended = each(false, true)
+  tab = if is_mended { open_finished_web() } else { open_old_night() }
   wait(500ms)
 
   // This line is below the wisps that will hang from the spoke above.
@@ -33,7 +34,7 @@ test "a catch is wrapped where it struck, and a tear leaves a gap" {
   release(tab, "Beetle", 4275, 2557)
   release(tab, "Fly", 2000, 2557)
   wait(4s)
-  expect threads_across(tab, 4100, 4450, 2640) == 0
+  expect threads_across(tab, 4100, 4450, 2640) == if is_mended { 4 } else { 0 }
   expect color_at(tab, 2000, 2557).a == 255
 }
 
@@ -80,9 +81,9 @@ test "last night's insects can be sent again, but only once" {
     == ["Fly caught at the upper right", "Beetle tore a hole at the bottom"]
 }
 
-test "a fly goes through the hole that a beetle has left" {
+test "a fly goes through the hole that a beetle has left on an old night" {
   set_time_limit(120s)
-  tab = open_finished_web()
+  tab = open_old_night()
   release(tab, "Beetle", 4275, 2555)
   release(tab, "Fly", 4275, 2555)
   expect tab.texts(css(".strikes li"))
