@@ -8,7 +8,7 @@ import ./brush { Brush }
 import ./dew { paint_dew }
 import ./garden { dawn_light, paint_garden }
 import ./prey { paint_bundle }
-import ./silk { paint_tatters, paint_threads }
+import ./silk { paint_scars, paint_tatters, paint_threads }
 import ./spider { paint_spider }
 import ./wood { paint_twig }
 
@@ -29,6 +29,7 @@ pub fn paint_portrait(brush: Brush, keepsake: Keepsake) {
   paint_threads(brush, hunt.web.strands, _ => Vector {})
   paint_tatters(brush, hunt.web.strands)
   paint_dew(brush, hunt.web.whole(), light)
+  paint_scars(brush, hunt.web.strands, _ => Vector {})
   for prey in hunt.hanging() { paint_bundle(brush, prey.insect, Vector.of(prey.point)) }
   paint_spider(brush, Pose { place: Vector.of(orb.plan.hub) })
 }

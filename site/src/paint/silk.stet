@@ -4,6 +4,7 @@ import ../rules/web { Material, Strand }
 import ./brush { Brush, at }
 
 pub const silk_color = "#e9f1ff"
+const scar_color = "#ff7a66"
 
 // A thread's width and opacity.
 table weight(material: Material) -> (F64, F64) {
@@ -12,19 +13,34 @@ table weight(material: Material) -> (F64, F64) {
   :hub or :sticky => (7.0, 0.66)
 }
 
-// `quiver` says how far the slack threads near a place are shaken aside.
+// This leaves out the scars. `quiver` says how far the slack threads near a place are shaken aside.
 pub fn paint_threads(brush: Brush, strands: [Strand], quiver: fn(Vector) -> Vector) {
   for material in [Material.frame, Material.spoke, Material.hub, Material.sticky] {
     for strand in strands {
-      if strand.material != material or not strand.is_whole() { continue }
-      var pull = along(strand.line, 0.5) + at(0.0, 2.0 * sag(strand))
-      if material == :sticky { pull += quiver(pull) }
-      brush.curve(Vector.of(strand.line.from), pull, Vector.of(strand.line.to))
+      if strand.material == material and not strand.is_scar() { add_thread(brush, strand, quiver) }
     }
 
     (width, opacity) = weight(material)
     brush.stroke(silk_color, width, opacity: opacity)
   }
+}
+
+// The dark edge sets a scar off from a red sky, even in the gallery's small pictures.
+pub fn paint_scars(brush: Brush, strands: [Strand], quiver: fn(Vector) -> Vector) {
+  for (color, width, opacity) in [("#2a0612", 60.0, 0.6), (scar_color, 24.0, 1.0)] {
+    for strand in strands {
+      if strand.is_scar() { add_thread(brush, strand, quiver) }
+    }
+
+    brush.stroke(color, width, opacity: opacity)
+  }
+}
+
+fn add_thread(brush: Brush, strand: Strand, quiver: fn(Vector) -> Vector) {
+  if not strand.is_whole() { return }
+  var pull = along(strand.line, 0.5) + at(0.0, 2.0 * sag(strand))
+  if strand.material == :sticky { pull += quiver(pull) }
+  brush.curve(Vector.of(strand.line.from), pull, Vector.of(strand.line.to))
 }
 
 // Each torn thread leaves a wisp hanging from both its knots, until she lays it again.

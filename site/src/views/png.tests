@@ -3,6 +3,7 @@
 // Each pixel is four bytes: red, green, blue and opacity.
 pub data Picture { width: Int, height: Int, bytes: List<u8> }
 
+pub fn Picture.red_at(self, x: Int, y: Int) -> Int { @bytes[4 * (y * @width + x)] }
 pub fn Picture.blue_at(self, x: Int, y: Int) -> Int { @bytes[4 * (y * @width + x) + 2] }
 
 pub fn decode(file: [u8]) -> Picture {
