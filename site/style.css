@@ -91,6 +91,7 @@ h2 { font-size: 1.375rem; }
 .caught { --mark: var(--gold); }
 .escaped { --mark: var(--ice); }
 .tore { --mark: var(--coral); }
+.mends { min-height: 1lh; color: var(--coral); }
 
 .notes { margin: 0; padding: 0 0 0 1.1rem; list-style: disc; }
 .notes:empty { position: absolute; }
@@ -139,7 +140,7 @@ h2 { font-size: 1.375rem; }
 .portrait { display: block; width: 100%; height: auto; border-radius: 4px; }
 .portrait.damaged { background: #ffffff0c; fill: var(--muted-foreground); font-size: 15px; text-anchor: middle; }
 
-.viewer { width: min(100vw - 1rem, max(22rem, (100dvh - 11rem) * 13 / 12)); max-width: none; padding: 1rem; background: #131826; }
+.viewer { width: min(100vw - 1rem, max(22rem, (100dvh - 13rem) * 13 / 12)); max-width: none; padding: 1rem; background: #131826; }
 .viewer[open] { display: grid; gap: 0.5rem; }
 .viewer > * { margin: 0; }
 .viewer h2 { margin-inline-end: auto; }

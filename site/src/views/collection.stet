@@ -1,10 +1,13 @@
 // Every dawn's web, in a gallery and one at a time.
 import extra/zoomable { Zoomable }
 import widgets/dialog
+import ../rules/diary { Keepsake }
+import ../rules/hunt { Hunt }
+import ../rules/weaver { spin }
 import ../state/nights
 import ./backup { Backup }
 import ./portrait { Portrait, save_picture }
-import ./words { tally }
+import ./words { tally, tell_mends }
 
 // Each picture is spun afresh, so a long collection is shown a batch at a time.
 const batch = 10
@@ -106,5 +109,16 @@ view Viewer(index: Size, on.turn: Size, on.close) {
         {tally(keepsake.night.strikes)}
       }
     </p>
+    <p class="mends">
+      if silk_on_mends(keepsake) is some(silk) { {tell_mends(silk)} }
+    </p>
   </dialog.Dialog>
+}
+
+// It's none if nothing tore a hole. Only a night of mending has to be spun again to find out.
+fn silk_on_mends(keepsake: Keepsake) -> Int? {
+  night = keepsake.night
+  if night.strikes.all(strike => strike.outcome != :tore) { return none }
+  if night.rules == :original { return 0 }
+  Hunt(try spin(night.twigs, keepsake.memory, night.rules), night.strikes).web.mending_silk()
 }

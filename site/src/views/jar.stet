@@ -69,7 +69,7 @@ fn paint_icon(canvas: HTMLCanvasElement, insect: Insect) {
 pub view Strikes(strikes: [Strike]) {
   <ul class="notes strikes" aria-live="polite">
     for i, strike in strikes key i {
-      <li class={strike.outcome.name}>{words.tell_strike(strike)}</li>
+      <li class={strike.outcome.name}>{words.tell_strike(strike, nights.hunt?.holes.get(i))}</li>
     }
   </ul>
 }

@@ -17,7 +17,7 @@ test "each insect's fate is listed, and is still there after a reload" {
   expect tab.texts(css(".strikes li")) == [
     "Fly caught at the upper right",
     "Gnat escaped at the left",
-    "Beetle tore a hole at the bottom",
+    "Beetle tore a hole at the bottom, mended",
     "Moth missed at the upper left",
   ]
   expect tab.is_visible("1 left tonight.")
@@ -78,7 +78,7 @@ test "last night's insects can be sent again, but only once" {
   tab.double_click("Same as last night")
   wait(2s)
   expect tab.texts(css(".strikes li"))
-    == ["Fly caught at the upper right", "Beetle tore a hole at the bottom"]
+    == ["Fly caught at the upper right", "Beetle tore a hole at the bottom, mended"]
 }
 
 test "a fly goes through the hole that a beetle has left on an old night" {
@@ -87,7 +87,7 @@ test "a fly goes through the hole that a beetle has left on an old night" {
   release(tab, "Beetle", 4275, 2555)
   release(tab, "Fly", 4275, 2555)
   expect tab.texts(css(".strikes li"))
-    == ["Beetle tore a hole at the right", "Fly missed at the right"]
+    == ["Beetle tore a hole at the right, left open", "Fly missed at the right"]
 }
 
 // Nothing else in a web is as broad and solid as a wrapped fly.

@@ -4,7 +4,7 @@ import ../state/nights
 import ../state/spinning { Pace }
 import ./dusk { Dusk }
 import ./jar { Jar }
-import ./words { meters, tally }
+import ./words { meters, tally, tell_mends }
 
 pub view Panel() {
   <section class="panel stack" aria-label="Tonight" tabindex="-1">
@@ -44,6 +44,9 @@ view Spinning() {
 view Dawn() {
   <h2>"Dawn {nights.number}"</h2>
   <p class="lead">"{tally(nights.strikes)}. The dew has settled, and this web is yours to keep."</p>
+  if nights.hunt is some(hunt) and not hunt.holes.is_empty() {
+    <p class="mends">{tell_mends(hunt.web.mending_silk())}</p>
+  }
   <div class="row">
     <a href="#collection">"See the collection"</a>
     <button class="primary end" on.click={nights.begin_evening()}>"Next evening"</button>

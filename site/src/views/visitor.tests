@@ -65,12 +65,13 @@ pub fn color_at(tab: BrowserTab, x: Int, y: Int, canvas: Str = "#window") -> Tes
   tab.color_at(css(canvas), pixel(tab, canvas, x), pixel(tab, canvas, y))
 }
 
-// Counts the threads that are painted across a level line.
+// Counts the threads that are painted across a level line. A scar's dark edge isn't one.
 pub fn threads_across(tab: BrowserTab, from_x: Int, to_x: Int, y: Int) -> Int {
   (row, end) = (pixel(tab, "#window", y), pixel(tab, "#window", to_x))
   var column = pixel(tab, "#window", from_x), count = 0, was_silk = false
   while column < end {
-    is_silk = tab.color_at(css("#window"), column, row).a > 40
+    color = tab.color_at(css("#window"), column, row)
+    is_silk = color.a > 40 and color.r > 128
     if is_silk and not was_silk { count += 1 }
     was_silk = is_silk
     column += 0.6

@@ -1,6 +1,7 @@
 // Figures and events, as the page tells them.
 import ../rules/diary { Reading }
 import ../rules/insects { Outcome, Strike }
+import ../rules/mending { Hole }
 import ../rules/sector { Sector }
 
 // Lengths are given in tenths of a millimeter.
@@ -17,8 +18,18 @@ pub table fate(outcome: Outcome) -> Str {
   :missed  => "missed"
 }
 
-pub fn tell_strike(strike: Strike) -> Text {
-  "{strike.insect.label} {fate(strike.outcome)} at the {strike.sector.label}"
+pub fn tell_strike(strike: Strike, hole: Hole?) -> Text {
+  told = "{strike.insect.label} {fate(strike.outcome)} at the {strike.sector.label}"
+  if hole is some(torn) and torn.taken > 0 { "{told}, {state_of(torn)}" } else { told }
+}
+
+fn state_of(hole: Hole) -> Str {
+  if hole.mended == 0 { return "left open" }
+  if hole.mended < hole.taken { "partly mended" } else { "mended" }
+}
+
+pub fn tell_mends(silk: Int) -> Text {
+  if silk == 0 { "No silk went on mends." } else { "{centimeters(silk)} of silk went on mends." }
 }
 
 pub fn tally(strikes: [Strike]) -> Text {
