@@ -1,4 +1,6 @@
+import ../rules/diary { hunt_of }
 import ../rules/memory { Memory }
+import ../rules/mending { beetles, play }
 import ../rules/twigs { first_twigs }
 import ../rules/weaver { spin }
 
@@ -13,4 +15,27 @@ test "she's only ever shown on a strand that's shown, and builds in a spider's o
 
   expect playback.is_over()
   expect order == [Material.frame, :spoke, :hub, :sticky]
+}
+
+// She starts at the hub, or beside a catch that's just beyond the hole.
+test "a mend takes three seconds, on strands that are shown whole, and ends at the hub" {
+  count = each(1..=4)
+  (x, y) = each((3032.0, 2555.0), (4400.0, 2600.0))
+  hunt = hunt_of([play([], beetles(count))])
+  hole = hunt.holes.get(count - 1) else panic("each beetle tears a hole")
+  var mend = Playback.of_mend(hunt.web, hole.set_out, Pose { place: Vector { x, y } }), frames = 0
+  expect mend.laid().size == hunt.web.strands.size - hole.mended
+  while not mend.is_over() {
+    before = mend.pose.place
+    mend.advance(0.01)
+    frames += 1
+    expect (mend.pose.place - before).length() < 100.0
+
+    // Her first few steps are across the mesh, to the nearest spoke.
+    expect (x > 4000.0 and (mend.pose.place - Vector { x, y }).length() < 180.0)
+      or mend.laid().any(it => it.is_whole() and it.line.passes_within(3, mend.pose.place.point()))
+  }
+
+  expect 300 <= frames <= 301 and mend.pose.place.point() == hunt.hub
+  expect mend.laid() == hunt.web.strands
 }

@@ -7,16 +7,20 @@ import ./twigs { Twigs }
 pub const insects_a_night = 5
 pub const nights_remembered = 6
 
-// A night gets its rules as it begins, and keeps them. A save that doesn't name them is from before she
-// could mend.
+// A night gets its rules as it begins, and keeps them. A save that doesn't name them is from before
+// she could mend.
 pub type Rules = original | mending
 
 pub const latest_rules = Rules.mending
 
 // A damaged night only keeps its place in the diary, and she has nothing to remember of it.
 // parts.stet relies on `twigs` being the first field that's saved, and `strikes` the last.
-pub data Night { twigs: Twigs, is_damaged: Bool = false, rules: Rules = :original, strikes: List<Strike> = [] }
-  where strikes.size <= insects_a_night and (not is_damaged or strikes.is_empty())
+pub data Night {
+  twigs: Twigs,
+  is_damaged: Bool = false,
+  rules: Rules = :original,
+  strikes: List<Strike> = [],
+} where strikes.size <= insects_a_night and (not is_damaged or strikes.is_empty())
 
 pub Night is Json
 

@@ -26,6 +26,11 @@ pub fn along(line: Line, share: F64) -> Vector {
   Vector.of(line.from).mix(Vector.of(line.to), share)
 }
 
+pub fn nearest_on(line: Line, place: Vector) -> Vector {
+  (way, offset) = (Vector.of(line.to) - Vector.of(line.from), place - Vector.of(line.from))
+  along(line, ((way.x * offset.x + way.y * offset.y) / way.length().powi(2)).clamp(0.0, 1.0))
+}
+
 // How far it is from `start`, along a heading of length 1, to where the line would be crossed from
 // its right to its left if it went on forever. It's infinite for a heading that goes the other way.
 pub fn distance_to(line: Line, start: Point, heading: Vector) -> F64 {

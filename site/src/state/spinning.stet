@@ -1,5 +1,6 @@
 // Watching her spin. The web is settled before she starts, so skipping this changes nothing.
 import ../motion/playback { Playback }
+import ./feeding
 import ./nights
 
 pub table Pace | label: Str | rate: F64 {
@@ -14,7 +15,7 @@ pub var playback: Playback? = none
 pub live is_under_way = @playback is not none
 pub live material = @playback?.next_thread()?.material
 
-pub live silk_used = match @playback {
+pub live silk_used = match @playback else feeding.mend {
   some(playing) => playing.laid().sum(strand => strand.silk())
   none => nights.hunt?.web.used else 0
 }

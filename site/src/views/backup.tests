@@ -61,6 +61,7 @@ test "a backup brings back the nights, the web and the strikes, but only after a
   spin_at_once(tab)
   release(tab, "Fly", 3800, 1800)
   release(tab, "Beetle", 3030, 3600)
+  wait(3s)
   (before, told) = (saved(tab), tab.texts(css(".strikes li, .lessons dd, .silk")))
   tab.click("Save a backup")
   for button in ["Start over", "Clear the window"] { tab.click(button) }

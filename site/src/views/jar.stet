@@ -69,7 +69,10 @@ fn paint_icon(canvas: HTMLCanvasElement, insect: Insect) {
 pub view Strikes(strikes: [Strike]) {
   <ul class="notes strikes" aria-live="polite">
     for i, strike in strikes key i {
-      <li class={strike.outcome.name}>{words.tell_strike(strike, nights.hunt?.holes.get(i))}</li>
+      is_under_way = feeding.mend is not none and i == strikes.size - 1
+      <li class={strike.outcome.name}>
+        {words.tell_strike(strike, nights.hunt?.holes.get(i), is_under_way)}
+      </li>
     }
   </ul>
 }

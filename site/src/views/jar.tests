@@ -13,6 +13,7 @@ test "each insect's fate is listed, and is still there after a reload" {
   release(tab, "Gnat", 2000, 2557)
   release(tab, "Beetle", 3030, 3600)
   release(tab, "Moth", 500, 500)
+  wait(3s)
   tab.reload()
   expect tab.texts(css(".strikes li")) == [
     "Fly caught at the upper right",
@@ -76,7 +77,7 @@ test "last night's insects can be sent again, but only once" {
   go_to_dusk(tab)
   spin_at_once(tab)
   tab.double_click("Same as last night")
-  wait(2s)
+  wait(5s)
   expect tab.texts(css(".strikes li"))
     == ["Fly caught at the upper right", "Beetle tore a hole at the bottom, mended"]
 }
@@ -119,6 +120,8 @@ test "she doesn't go on to wrap a catch that has fallen" {
   click_at(tab, 4032, 2555)
   tab.click("Beetle")
   click_at(tab, beetle_x, 2555)
-  wait(2s)
+
+  // She mends the hole first.
+  wait(5s)
   expect (color_at(tab, 3760, 2555).a == 255) == stays
 }

@@ -1,5 +1,5 @@
 // These follow her mends through the page.
-import test_tabs { BrowserTab, becomes_true, css, wait }
+import test_tabs { BrowserTab, becomes_true, css, open_blank_tab, wait }
 import ../paint/silk { hanging_point }
 import ../rules/diary { hunt_of, save_of }
 import ../rules/geometry { Point }
@@ -9,7 +9,7 @@ import ../rules/mending { beetles, play, right }
 import ../rules/vector { Vector }
 import ./png
 import ./portrait { thumbnail }
-import ./visitor { color_at, open_finished_web, open_old_night, open_saved, release }
+import ./visitor { click_at, color_at, open_finished_web, open_old_night, open_saved, release }
 
 with test_tabs
 
@@ -54,8 +54,7 @@ test "a mended hole catches a fly, and dawn and the viewer say what the mend cos
   tab = open_finished_web()
   release(tab, "Beetle", 4032, 2555)
   wait(3s)
-  expect tab.texts(css(".strikes li, .silk"))
-    == ["Beetle tore a hole at the right, mended", "Silk 17.1 m of 18.0 m"]
+  expect strikes_and_silk(tab) == just_mended
   release(tab, "Fly", 4032, 2555)
   tab.click("Wait for dawn")
   expect tab.texts(css(".gallery li")) == ["Night 1 1 caught, 1 tore a hole"]
@@ -69,7 +68,7 @@ test "a night from before she could mend leaves its hole open, also after a relo
   tab = open_old_night()
   release(tab, "Beetle", 4032, 2555)
   for _ in 0..2 {
-    expect tab.texts(css(".strikes li, .silk"))
+    expect strikes_and_silk(tab)
       == ["Beetle tore a hole at the right, left open", "Silk 16.7 m of 18.0 m"]
     tab.reload()
   }
@@ -85,4 +84,118 @@ test "a tear where the web no longer reaches is told with no hole" {
   night = play([fed], [(Insect.beetle, Point { x: 5082, y: 2555 })])
   tab = open_saved(save_of([damaged_night, night], :night))
   expect tab.texts(css(".strikes li")) == ["Beetle tore a hole at the right"]
+}
+
+fn strikes_and_silk(tab: BrowserTab) -> List<Text> { tab.texts(css(".strikes li, .silk")) }
+
+const just_mended: List<Text> = ["Beetle tore a hole at the right, mended", "Silk 17.1 m of 18.0 m"]
+
+test "the scar and the silk meter follow her for three seconds, while a fly hovers" {
+  set_time_limit(120s)
+  nights = [play([], beetles(1))]
+  tab = open_finished_web()
+  tab.click("Beetle")
+  click_at(tab, 4032, 2555)
+  release(tab, "Fly", 4032, 2555)
+  expect strikes_and_silk(tab)
+    == ["Beetle tore a hole at the right, being mended", "Silk 16.7 m of 18.0 m"]
+  expect scars_shown(tab, "#window", nights) == 0
+  wait(1250ms)
+  expect 0 < scars_shown(tab, "#window", nights) < 15
+  expect tab.texts(css(".silk")) == ["Silk 16.9 m of 18.0 m"]
+  wait(1s)
+  expect tab.count(css(".strikes li")) == 1 and tab.is_disabled("Wait for dawn")
+  wait(1s)
+  expect strikes_and_silk(tab) == [just_mended[0], "Fly caught at the right", just_mended[1]]
+}
+
+type Haste = all_at_once | after_each_mend | reloading
+
+test "five beetles end the same way, however fast they come and whenever the page is reloaded" {
+  set_time_limit(300s)
+  haste = each(Haste.all)
+  tab = open_finished_web()
+  for _ in 0..5 {
+    tab.click("Beetle")
+    click_at(tab, 4032, 2555)
+    match haste {
+      :all_at_once => {}
+      :after_each_mend => wait(5s)
+      :reloading => {
+        wait(2500ms)
+        tab.reload()
+        tab.set_frame_rate(4)
+      }
+    }
+  }
+
+  if haste == :all_at_once { wait(15s) }
+  expect tab.texts(css(".strikes li"))
+    == ["mended", "mended", "mended", "partly mended", "left open"].map(
+      state => "Beetle tore a hole at the right, {state}"
+    )
+  expect tab.texts(css(".silk")) == ["Silk 18.0 m of 18.0 m"]
+  tab.click("Wait for dawn")
+  nights = [play([], beetles(5))]
+  expect tab.stored(:local, "window-spider") == save_of(nights, :dawn)
+  expect tab.texts(css(".mends")) == ["130.4 cm of silk went on mends."]
+  expect scars_shown(tab, ".stage .portrait", [play([], beetles(1))]) == 0
+}
+
+test "dawn, a reload or another tab shows the mend finished" {
+  set_time_limit(120s)
+  nights = [play([], beetles(1))]
+  (tab, other) = (open_finished_web(), open_finished_web())
+  release(tab, "Beetle", 4032, 2555)
+  expect strikes_and_silk(tab) != just_mended and strikes_and_silk(other) == just_mended
+  other.close()
+  if each(false, true) {
+    tab.reload()
+    wait(250ms)
+    expect strikes_and_silk(tab) == just_mended and scars_shown(tab, "#window", nights) == 15
+  } else {
+    tab.click("Wait for dawn")
+    expect tab.texts(css(".silk")) == just_mended[1..]
+    expect scars_shown(tab, ".stage .portrait", nights) == 15
+  }
+}
+
+test "two tabs that send beetles at once agree on the mends" {
+  set_time_limit(120s)
+  (first, second) = (open_finished_web(), open_finished_web())
+  for tab in [first, second] {
+    tab.click("Beetle")
+    for _ in 0..2 { click_at(tab, 4032, 2555) }
+  }
+
+  wait(8s)
+  expect strikes_and_silk(first) == strikes_and_silk(second)
+  count = first.count(css(".strikes li"))
+  expect count >= 2
+    and first.stored(:local, "window-spider") == save_of([play([], beetles(count))], :night)
+}
+
+// Last night's moth is sent before the gnat, but sets off late enough to arrive after it.
+test "insects that hover strike in the order that they arrived" {
+  set_time_limit(120s)
+  corner = Point { x: 500, y: 500 }
+  last = play([], [(Insect.beetle, right), (Insect.fly, corner), (Insect.moth, corner)])
+  tab = open_saved(save_of([last, Night { ..last, strikes: [] }], :night))
+  tab.click("Gnat")
+  tab.click("Same as last night")
+  wait(500ms)
+  click_at(tab, 500, 500)
+  wait(5s)
+  expect tab.texts(css(".strikes li")).map(it => Text(it.cut(' ').0))
+    == ["Beetle", "Fly", "Gnat", "Moth"]
+}
+
+test "someone who has asked for less motion gets the finished mend" {
+  set_time_limit(120s)
+  tab = open_blank_tab()
+  tab.set_reduced_motion(true)
+  tab.visit("/")
+  tab.set_frame_rate(4)
+  release(tab, "Beetle", 4032, 2555)
+  expect strikes_and_silk(tab) == just_mended
 }

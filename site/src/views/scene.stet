@@ -8,8 +8,8 @@ import ../paint/silk { paint_scars, paint_tatters, paint_threads, silk_color }
 import ../paint/spider { paint_spider }
 import ../paint/wood { paint_twig }
 import ../rules/geometry { Point }
-import ../rules/hunt { Hunt }
 import ../rules/vector { Vector }
+import ../rules/web { Strand }
 import ../state/aiming
 import ../state/arranging
 import ../state/feeding
@@ -55,25 +55,26 @@ fn paint(brush: Brush, clock: F64) {
   } else if spinning.playback is some(playback) {
     paint_spinning(brush, playback)
   } else if nights.hunt is some(hunt) {
-    paint_feeding(brush, hunt, clock)
+    paint_feeding(brush, feeding.mend?.laid() else hunt.web.strands, clock)
   }
 }
 
 fn paint_spinning(brush: Brush, playback: Playback) {
   paint_threads(brush, playback.laid(), _ => Vector {})
-  if playback.dragline() is some(fastened) {
-    brush.line(fastened, playback.pose.place)
-    brush.stroke(silk_color, 10.0)
-  }
-
+  paint_dragline(brush, playback)
   paint_spider(brush, playback.pose)
 }
 
-fn paint_feeding(brush: Brush, hunt: Hunt, clock: F64) {
+fn paint_dragline(brush: Brush, playback: Playback) {
+  brush.line(playback.dragline() else return, playback.pose.place)
+  brush.stroke(silk_color, 10.0)
+}
+
+fn paint_feeding(brush: Brush, strands: [Strand], clock: F64) {
   struggling = feeding.hunter?.unwrapped.map(prey => prey.point) else []
-  paint_threads(brush, hunt.web.strands, place => quiver(place, struggling, clock))
-  paint_scars(brush, hunt.web.strands, place => quiver(place, struggling, clock))
-  paint_tatters(brush, hunt.web.strands)
+  paint_threads(brush, strands, place => quiver(place, struggling, clock))
+  paint_scars(brush, strands, place => quiver(place, struggling, clock))
+  paint_tatters(brush, strands)
   for prey in nights.catches {
     place = Vector.of(prey.point)
     if struggling.has(prey.point) {
@@ -88,6 +89,7 @@ fn paint_feeding(brush: Brush, hunt: Hunt, clock: F64) {
     }
   }
 
+  if feeding.mend is some(mend) { paint_dragline(brush, mend) }
   if feeding.hunter is some(hunter) { paint_spider(brush, hunter.pose) }
   for flight in feeding.flights { paint_flight(brush, flight, clock) }
   if feeding.can_release and aiming.aim is some(aim) {

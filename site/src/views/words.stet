@@ -18,8 +18,9 @@ pub table fate(outcome: Outcome) -> Str {
   :missed  => "missed"
 }
 
-pub fn tell_strike(strike: Strike, hole: Hole?) -> Text {
+pub fn tell_strike(strike: Strike, hole: Hole?, is_being_mended: Bool) -> Text {
   told = "{strike.insect.label} {fate(strike.outcome)} at the {strike.sector.label}"
+  if is_being_mended { return "{told}, being mended" }
   if hole is some(torn) and torn.taken > 0 { "{told}, {state_of(torn)}" } else { told }
 }
 
