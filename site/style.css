@@ -110,7 +110,8 @@ h2 { font-size: 1.375rem; }
 
 .lessons { display: grid; grid-template-columns: 9rem 1fr; align-items: center; gap: 0.5rem 1rem; }
 .lessons > * { margin: 0; }
-.lessons :is(h2, small) { grid-column: 1 / -1; }
+.lessons :is(h2, p, small) { grid-column: 1 / -1; }
+.lessons p { color: #c3c9d8; font-size: 0.8125rem; }
 .lessons dl { display: grid; grid-template-columns: 1fr; gap: 0.4rem; }
 .lessons dl div { display: block; }
 .lessons dd span { white-space: nowrap; }

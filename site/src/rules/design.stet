@@ -1,6 +1,6 @@
 // The web that she'd like to build. It's worked out from her memory, and from nothing else.
 import ./insects { Outcome }
-import ./memory { Lesson, Memory }
+import ./memory { Lesson, Memory, Rules }
 import ./sector { Sector }
 
 // How far the spiral reaches from the hub, the gap between its turns, and how many spokes carry it.
@@ -10,6 +10,8 @@ pub data Design { reach: Int, gap: Int, spokes: Int }
 pub const plain = Design { reach: 1650, gap: 90, spokes: 3 }
 
 const least_silk = 180_000
+const reserve_for_a_tear = 4000
+const largest_reserve = 20_000
 
 pub fn design_of(memory: Memory, sector: Sector) -> Design {
   claim if memory.lessons.is_empty() { result == plain }
@@ -54,6 +56,15 @@ pub fn silk_supply(memory: Memory) -> Size {
   claim if memory.meals() > 0 { result > 180_000 } else { result == 180_000 }
 
   least_silk + ease(memory.meals(), 160_000, 200)
+}
+
+// How much of that she keeps out of her first spinning, for mends.
+pub fn silk_reserve(memory: Memory, rules: Rules) -> Size {
+  spec tears = memory.lessons.filter(it => it.outcome == :tore).size
+  claim result == if rules == :original { 0 } else if tears >= 5 { 20_000 } else { 4000 * tears }
+
+  if rules == :original { return 0 }
+  min(memory.lessons.count(it => it.outcome == :tore) * reserve_for_a_tear, largest_reserve)
 }
 
 // Rises from 0 toward `most` as a feeling grows, and is halfway there at `halfway`.

@@ -65,3 +65,17 @@ test "each strike counts once, under its own outcome and sector" {
   expect remembered.felt(:tore, :top) == 6 and remembered.felt(:escaped, :top) == 0
   expect remembered.meals() == 5 + 3 * 24
 }
+
+test "she keeps back 40 cm for each tear until she forgets it, and 2 m at most" {
+  var nights = List<Night>()
+  for reserve in [4000, 8000, 12_000, 16_000, 20_000, 20_000] {
+    nights.push(night_with(:moth, :tore))
+    expect silk_reserve(recall(nights), :mending) == reserve
+    expect silk_reserve(recall(nights), :original) == 0
+  }
+
+  for reserve in [20_000, 16_000, 12_000, 8000, 4000, 0] {
+    nights.push(night_with(:gnat, :escaped))
+    expect silk_reserve(recall(nights), :mending) == reserve
+  }
+}

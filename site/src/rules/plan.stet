@@ -1,8 +1,8 @@
 // Fits her design between the twigs, as a list of threads to lay. It's only a proposal, since a Web
 // decides whether each thread can be laid.
-import ./design { Design, design_of, silk_supply }
+import ./design { Design, design_of, silk_reserve, silk_supply }
 import ./geometry { Line, Point }
-import ./memory { Memory }
+import ./memory { Memory, Rules }
 import ./sector { Sector, sector_angle }
 import ./spiral { Band }
 import ./twigs { Twigs, sides }
@@ -18,7 +18,10 @@ const usable_share = 0.95
 pub data Plan {
   hub: Point,
   threads: List<Strand>,
+
+  // The silk that she has for these threads, and what she keeps back for mends.
   supply: Size,
+  reserve: Size,
 
   // The spiral's size, as a percentage. It's under 100 if she can't afford the whole design.
   scale: Int,
@@ -28,10 +31,11 @@ pub data Plan {
 }
 
 // It's none if the twigs leave too little room.
-pub fn plan_web(twigs: Twigs, memory: Memory) -> Plan? {
+pub fn plan_web(twigs: Twigs, memory: Memory, rules: Rules) -> Plan? {
   hub = try twigs.hub()
   designs = Sector.all.map(sector => design_of(memory, sector))
-  supply = silk_supply(memory)
+  reserve = silk_reserve(memory, rules)
+  supply = silk_supply(memory) - reserve
 
   frame = sides(twigs.outline())
   braces = corner_braces(frame)
@@ -57,7 +61,7 @@ pub fn plan_web(twigs: Twigs, memory: Memory) -> Plan? {
     fans[Int(sector)][1..].any(spoke => wanted_on(spoke, designs, it => it.reach) > room_on(spoke))
   })
 
-  Plan { hub, threads: dry + made_of(:sticky, sticky), supply, scale, cramped }
+  Plan { hub, threads: dry + made_of(:sticky, sticky), supply, reserve, scale, cramped }
 }
 
 // Where the spiral's edge would be, if she had all the room and silk that she wanted.

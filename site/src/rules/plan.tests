@@ -10,7 +10,7 @@ pub fn taught(count: Size, insect: Insect, outcome: Outcome, sector: Sector) -> 
 }
 
 pub fn first_plan(memory: Memory) -> Plan {
-  plan_web(first_twigs, memory) else panic("the first twigs leave room for a web")
+  plan_web(first_twigs, memory, :mending) else panic("the first twigs leave room for a web")
 }
 
 // Where a sector's threads of one material end. A wedge may share a knot, which is listed once.
@@ -76,8 +76,10 @@ fn reaches_inside(plan: Plan, sector: Sector) -> List<Int> {
 test "a sector is cramped if its spokes are, though a corner of the frame lies between them" {
   tips = [(2684, 5064), (1228, 694), (1723, 632), (1347, 1300), (5655, 2124)]
   twigs = Twigs { tips: tips.map(((x, y)) => Point { x, y }) }
-  before = plan_web(twigs, taught(3, :fly, :caught, :upper_left)) else panic("there's room")
-  after = plan_web(twigs, taught(4, :fly, :caught, :upper_left)) else panic("there's room")
+  before =
+    plan_web(twigs, taught(3, :fly, :caught, :upper_left), :mending) else panic("there's room")
+  after =
+    plan_web(twigs, taught(4, :fly, :caught, :upper_left), :mending) else panic("there's room")
   expect reaches_inside(after, :upper_left).max() == reaches_inside(before, :upper_left).max()
   expect after.cramped.has(:upper_left)
 }
@@ -90,10 +92,11 @@ test "a catch enlarges its sector along every spoke, unless she's short of room 
     var twigs = Twigs { tips: [] }
     for _ in 0..3 + rng.below(4) { twigs.add(any_point(edit rng)) }
     (sector, meals) = (Sector.all[rng.below(8)], rng.below(5))
-    after = plan_web(twigs, taught(meals + 1, :fly, :caught, sector)) else continue
+    after = plan_web(twigs, taught(meals + 1, :fly, :caught, sector), :mending) else continue
     if after.cramped.has(sector) or after.scale < 100 { continue }
     unwarned += 1
-    before = plan_web(twigs, taught(meals, :fly, :caught, sector)) else panic("there's room")
+    before =
+      plan_web(twigs, taught(meals, :fly, :caught, sector), :mending) else panic("there's room")
     (was, now) = (reaches_inside(before, sector), reaches_inside(after, sector))
     expect now.size == 2 and now[0] > was[0] and now[1] > was[1]
   }

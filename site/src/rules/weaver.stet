@@ -14,23 +14,29 @@ pub data Orb { plan: Plan, web: Web, rules: Rules }
 // It's none if the twigs leave too little room.
 pub fn spin(twigs: Twigs, memory: Memory, rules: Rules) -> Orb? {
   claim (result is none) == (twigs.hub() is none)
-  claim if result is some(orb) { orb.web.used <= design.silk_supply(memory) }
+  claim if result is some(orb) { orb.web.supply == design.silk_supply(memory) }
+  claim if result is some(orb) {
+    orb.web.used + design.silk_reserve(memory, rules) <= orb.web.supply
+  }
+
   claim if result is some(orb) { orb.web.wood() == twigs.wood() }
 
-  wanted = try plan_web(twigs, memory)
+  wanted = try plan_web(twigs, memory, rules)
   Orb { web: weave(twigs.wood(), wanted), plan: wanted, rules }
 }
 
 // If a thread can't be laid she stops there, and what she has built so far is still a sound web.
 fn weave(wood: [Line], plan: Plan) -> Web {
   require not wood.is_empty()
-  claim result.supply == plan.supply and result.wood() == wood
+  claim result.used <= plan.supply and result.supply == plan.supply + plan.reserve
+  claim result.wood() == wood
 
   var web = Web(wood, plan.supply), trails = Trails()
   for thread in plan.threads {
     lay(edit web, edit trails, thread) catch _ { break }
   }
 
+  web.release_silk(plan.reserve)
   web
 }
 

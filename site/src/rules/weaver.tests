@@ -2,11 +2,13 @@ import random
 import ./hunt
 import ./insects { Insect }
 import ./memory { Night, recall }
+import ./plan { taught }
+import ./sector { Sector }
 import ./twigs { first_twigs }
 
 // The claims on Web would be true of a spider who built nothing, so this checks that she finishes.
-fn expect_whole_web(twigs: Twigs, memory: Memory) {
-  wanted = plan_web(twigs, memory) else return
+fn expect_whole_web(twigs: Twigs, memory: Memory, rules: Rules = :mending) {
+  wanted = plan_web(twigs, memory, rules) else return
   built = weave(twigs.wood(), wanted)
   laid = built.strands.filter(it => it.material != :wood)
   expect laid.size == wanted.threads.size
@@ -15,7 +17,7 @@ fn expect_whole_web(twigs: Twigs, memory: Memory) {
 }
 
 test "she lays the whole of her first web" {
-  expect plan_web(first_twigs, Memory {}) is not none
+  expect plan_web(first_twigs, Memory {}, :mending) is not none
   expect_whole_web(first_twigs, Memory {})
 }
 
@@ -23,15 +25,16 @@ test "she lays every thread that she plans, for any twigs and memory" (
   kept: u8,
   added: List<Point>,
   memory: Memory,
+  rules: Rules,
 ) {
   set_time_limit(120s)
   var twigs = Twigs { tips: first_twigs.tips[..kept % 6] }
   for point in added { twigs.add(point) }
-  expect_whole_web(twigs, memory)
+  expect_whole_web(twigs, memory, rules: rules)
 }
 
 test "she carries her first thread down one twig, along the window frame and up the next" {
-  wanted = plan_web(first_twigs, Memory {}) else panic("there's room")
+  wanted = plan_web(first_twigs, Memory {}, :mending) else panic("there's room")
   wood = first_twigs.wood()
   built = weave(wood, wanted)
   bridge = built.strands[wood.size]
@@ -65,8 +68,8 @@ test "she finishes every web of a long, changeable summer" {
   while nights.size < 200 {
     var night = Night { twigs: Twigs { tips: [] } }
     for _ in 0..3 + rng.below(7) { night.twigs.add(any_point(edit rng)) }
-    wanted = plan_web(night.twigs, recall(nights)) else continue
-    expect_whole_web(night.twigs, recall(nights))
+    wanted = plan_web(night.twigs, recall(nights), :mending) else continue
+    for rules in Rules.all { expect_whole_web(night.twigs, recall(nights), rules: rules) }
     while night.strikes.size < 5 {
       insect = Insect.all[rng.below(4)]
       strike = hunt.strike(insect, any_point(edit rng), wanted.hub, wanted.threads)
@@ -75,4 +78,14 @@ test "she finishes every web of a long, changeable summer" {
 
     nights.push(night)
   }
+}
+
+// The frame and 48 spokes take more than the 16 m that's left for her first spinning.
+test "she keeps her reserve even if that leaves no silk for a spiral" {
+  corners = [(200, 200), (5800, 200), (5800, 5200), (200, 5200)]
+  twigs = Twigs { tips: corners.map(((x, y)) => Point { x, y }) }
+  memory = Memory { lessons: Sector.all.flat_map(it => taught(2, :beetle, :tore, it).lessons) }
+  orb = spin(twigs, memory, :mending) else panic("there's room")
+  expect orb.plan.scale == 0 and orb.web.strands.all(it => it.material != :sticky)
+  expect 155_000 < orb.web.used <= 160_000 and orb.web.supply == 180_000
 }

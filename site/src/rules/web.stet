@@ -117,6 +117,13 @@ pub fn Web.new(wood: [Line], supply: Size) -> Web {
 
 pub fn Web.position(self) -> Point { @route[@route.size - 1] }
 
+// Lets her use the silk that she has kept back.
+pub fn Web.release_silk(edit self, reserve: Size) {
+  claim identical(self, Web { ..old self, supply: @supply }) and @supply == old @supply + reserve
+
+  @supply += reserve
+}
+
 // What's left of the web.
 pub fn Web.whole(self) -> List<Strand> {
   // Both ends of every thread that's left are on wood, or on an earlier thread that's left too.

@@ -1,5 +1,6 @@
 // Adding, moving and removing twigs. Nothing is saved until a twig is let go.
 import ../rules/geometry { Point, distance }
+import ../rules/memory { latest_rules }
 import ../rules/plan { plan_web }
 import ../rules/twigs { Twigs, nearest_tip }
 import ./nights
@@ -18,7 +19,7 @@ pub live is_holding = @grip is not none
 
 // The twigs as they'd be if the one in hand were let go, and the web that she'd fit between them.
 pub live draft = if @grip is some(grip) { with_grip(nights.twigs, grip) } else { nights.twigs }
-pub live draft_plan = plan_web(@draft, nights.memory)
+pub live draft_plan = plan_web(@draft, nights.memory, latest_rules)
 
 fn with_grip(take arranged: Twigs, held: Grip) -> Twigs {
   if held.taken is some(tip) {

@@ -1,7 +1,8 @@
 import json
 import test_tabs { BrowserTab, becomes_true, css, open_tab, wait }
 import ../rules/diary {
-  Diary, sample_nights, sample_save, save_of, with_night_11_spoiled, with_night_2_spoiled,
+  Diary, fingerprint, hunt_of, keepsakes, sample_nights, sample_save, save_of,
+  with_night_11_spoiled, with_night_2_spoiled,
 }
 import ./portrait { shows_web, thumbnail }
 import ./visitor { click_at, open_finished_web, open_saved, open_window, release, spin_at_once }
@@ -159,4 +160,26 @@ test "a yes doesn't replace dawns that the question didn't count" {
   (answer, count) = each(("Restore", "11 dawns"), ("Cancel", "2 dawns"))
   tab.click(answer)
   expect tab.is_visible(count) and tab.count(css("dialog.confirm")) == 0
+}
+
+test "a backup at dawn 12 restores the eleven old webs and the mended one" {
+  set_time_limit(300s)
+  tab = open_saved(sample_save)
+  tab.click("Next evening")
+  expect tab.is_visible("She keeps back 2.0 m of her silk for mends.")
+  spin_at_once(tab)
+  release(tab, "Beetle", 4032, 3300)
+  tab.click("Wait for dawn")
+  (before, told) = (saved(tab), tab.texts(css(".mends, .silk")))
+  tab.click("Save a backup")
+  for button in ["Start over", "Clear the window"] { tab.click(button) }
+  choose(tab, latest_download(tab))
+  tab.click("Restore")
+  expect saved(tab) == before and tab.texts(css(".mends, .silk")) == told
+
+  nights = json.decode<Diary>(saved(tab)).kept()
+  expect keepsakes(nights[..11]).map(fingerprint) == keepsakes(sample_nights()).map(fingerprint)
+  expect keepsakes(nights)[11].memory.lessons.count(it => it.outcome == :tore) == 6
+  expect hunt_of(nights).holes.get(0) is some(hole) and hole.mended == hole.taken > 0
+  expect shows_web(tab, thumbnail(12), nights)
 }

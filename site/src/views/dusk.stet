@@ -36,6 +36,9 @@ pub view Dusk() {
       if draft.scale < 100 {
         <li>
           "She’s short of silk, and will shrink the spiral to {draft.scale}%. Meals give her more."
+          if draft.reserve > 0 {
+            " She’s keeping {words.round_length(draft.reserve)} for mends."
+          }
         </li>
       }
     } else {

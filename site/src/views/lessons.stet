@@ -1,19 +1,19 @@
 // Shows how her memory has changed her design, as a diagram and in words.
-import ../rules/design { Design, design_of, plain }
+import ../rules/design { Design, design_of, plain, silk_reserve }
 import ../rules/insects { Outcome }
-import ../rules/memory { nights_remembered }
+import ../rules/memory { latest_rules, nights_remembered }
 import ../rules/sector { Sector, sector_angle }
 import ../rules/vector { Vector }
 import ../state/nights
 import ../state/spinning
-import ./words { centimeters, millimeters }
+import ./words { centimeters, millimeters, round_length }
 
 // Once the web is finished, this looks ahead, so that each insect's effect shows as it strikes.
 live looks_ahead = nights.phase != :dusk and not spinning.is_under_way
 
-live designs = Sector.all.map(sector => {
-  design_of(if @looks_ahead { nights.next_memory } else { nights.memory }, sector)
-})
+live remembered = if @looks_ahead { nights.next_memory } else { nights.memory }
+live designs = Sector.all.map(sector => design_of(@remembered, sector))
+live reserve = silk_reserve(@remembered, latest_rules)
 
 pub view Lessons() {
   <section class="panel lessons">
@@ -26,6 +26,9 @@ pub view Lessons() {
       <Changes outcome={:escaped} title="Escapes tighten the mesh"/>
       <Changes outcome={:tore} title="Tears add spokes"/>
     </dl>
+    if @reserve > 0 {
+      <p class="reserve">"She keeps back {round_length(@reserve)} of her silk for mends."</p>
+    }
     <small class="muted">"Each memory fades away over {nights_remembered} nights."</small>
   </section>
 }

@@ -9,7 +9,10 @@ import ../rules/mending { beetles, play, right }
 import ../rules/vector { Vector }
 import ./png
 import ./portrait { thumbnail }
-import ./visitor { click_at, color_at, open_finished_web, open_old_night, open_saved, release }
+import ./visitor {
+  click_at, color_at, go_to_dusk, open_finished_web, open_old_night, open_saved, release,
+  spin_at_once,
+}
 
 with test_tabs
 
@@ -63,7 +66,7 @@ test "a mended hole catches a fly, and dawn and the viewer say what the mend cos
   expect tab.texts(css(".viewer .mends")) == ["38.6 cm of silk went on mends."]
 }
 
-test "a night from before she could mend leaves its hole open, also after a reload" {
+test "a night from before she could mend leaves its hole open, and the next night mends" {
   set_time_limit(120s)
   tab = open_old_night()
   release(tab, "Beetle", 4032, 2555)
@@ -76,6 +79,13 @@ test "a night from before she could mend leaves its hole open, also after a relo
   tab.click("Wait for dawn")
   tab.click("Open night 1")
   expect tab.texts(css(".mends")) == List.filled(2, "No silk went on mends.")
+
+  for button in ["Close", "Next evening"] { tab.click(button) }
+  expect tab.is_visible("She keeps back 40 cm of her silk for mends.")
+  spin_at_once(tab)
+  release(tab, "Beetle", 2232, 2555)
+  wait(3s)
+  expect tab.texts(css(".strikes li")) == ["Beetle tore a hole at the left, mended"]
 }
 
 test "a tear where the web no longer reaches is told with no hole" {
@@ -198,4 +208,19 @@ test "someone who has asked for less motion gets the finished mend" {
   tab.set_frame_rate(4)
   release(tab, "Beetle", 4032, 2555)
   expect strikes_and_silk(tab) == just_mended
+}
+
+test "after two tears she keeps back 80 cm, and dusk warns that the rest is short" {
+  set_time_limit(120s)
+  tab = open_finished_web()
+  expect tab.count(css(".reserve")) == 0
+  for _ in 0..2 { release(tab, "Beetle", 4032, 2555) }
+  wait(3s)
+  go_to_dusk(tab)
+  expect tab.texts(css(".lessons .tore dd, .reserve"))
+    == ["right +3", "She keeps back 80 cm of her silk for mends."]
+  expect tab.has_text(css(".advice"), "She’s short of silk, and will shrink the spiral")
+  expect tab.has_text(css(".advice"), "She’s keeping 80 cm for mends.")
+  spin_at_once(tab)
+  expect tab.texts(css(".silk")) == ["Silk 16.6 m of 18.0 m"]
 }

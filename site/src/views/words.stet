@@ -9,6 +9,11 @@ pub fn meters(length: Int) -> Text { "{(F64(length) / 10_000.0).to_fixed(1)} m" 
 pub fn centimeters(length: Int) -> Text { "{(F64(length) / 100.0).to_fixed(1)} cm" }
 pub fn millimeters(length: Int) -> Text { "{(F64(length) / 10.0).to_fixed(1)} mm" }
 
+// This is exact for a whole number of decimeters.
+pub fn round_length(length: Int) -> Text {
+  if length < 10_000 { "{length / 100} cm" } else { meters(length) }
+}
+
 expect meters(166_736) == "16.7 m"
 
 pub table fate(outcome: Outcome) -> Str {
