@@ -1,5 +1,5 @@
 // The web that she'd like to build. It's worked out from her memory, and from nothing else.
-import ./insects { Outcome }
+import ./insects { Insect, Outcome }
 import ./memory { Lesson, Memory, Rules }
 import ./sector { Sector }
 
@@ -48,6 +48,24 @@ pub fn design_of(memory: Memory, sector: Sector) -> Design {
     gap: plain.gap - ease(memory.felt(:escaped, sector), 54, 12),
     spokes: plain.spokes + min(memory.felt(:tore, sector).ceil_div(5), 3),
   }
+}
+
+// How many sticky threads it takes to hold an insect. Extra spokes take the strain of a heavy one.
+pub fn threads_to_hold(insect: Insect, sector: Sector, memory: Memory, rules: Rules) -> Int {
+  spec extra = if rules == :original { 0 } else { design_of(memory, sector).spokes - 3 }
+  claim result == match insect {
+    :gnat | :fly => 2
+    :moth => max(4 - extra, 2)
+    :beetle => 7 - extra
+  }
+
+  // Her lesson does some good, and never makes an insect harder to hold.
+  claim 2 <= result <= insect.grip
+  claim (result < insect.grip)
+    == (rules == :mending and insect.is_heavy and memory.felt(:tore, sector) > 0)
+
+  if rules == :original or not insect.is_heavy { return insect.grip }
+  max(insect.grip - (design_of(memory, sector).spokes - plain.spokes), 2)
 }
 
 // Her silk for one night. She makes more of it when she has eaten well.

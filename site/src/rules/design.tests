@@ -79,3 +79,18 @@ test "she keeps back 40 cm for each tear until she forgets it, and 2 m at most" 
     expect silk_reserve(recall(nights), :mending) == reserve
   }
 }
+
+test "each extra spoke saves a thread against a moth or a beetle, down to two" {
+  torn = night_with(:beetle, :tore)
+  (nights, grips) = each(
+    (List<Night>(), [2, 2, 4, 7]),
+    ([torn, night_with(:gnat, :escaped)].list(), [2, 2, 3, 6]),
+    ([torn].list(), [2, 2, 2, 5]),
+    ([torn, torn].list(), [2, 2, 2, 4]),
+  )
+
+  memory = recall(nights)
+  expect Insect.all.map(it => threads_to_hold(it, :top, memory, :mending)) == grips
+  expect Insect.all.map(it => threads_to_hold(it, :left, memory, :mending)) == [2, 2, 4, 7]
+  expect Insect.all.map(it => threads_to_hold(it, :top, memory, :original)) == [2, 2, 4, 7]
+}

@@ -1,7 +1,8 @@
 // What becomes of an insect. There's no luck in it: it depends on the threads where it strikes.
+import ./design { threads_to_hold }
 import ./geometry { Line, Point }
 import ./insects { Insect, Outcome, Strike }
-import ./memory { Rules }
+import ./memory { Memory, Rules }
 import ./mending { Hole, mend_hole, patch_for }
 import ./sector { Sector }
 import ./vector { Vector }
@@ -18,6 +19,7 @@ pub data Catch { insect: Insect, point: Point, laid: Size }
 pub type Hunt {
   pub readonly web: Web,
   pub readonly hub: Point,
+  memory: Memory,
   rules: Rules,
   catches: List<Catch> = [],
 
@@ -28,7 +30,7 @@ pub type Hunt {
 // The strikes are taken as they were recorded. So if the web has been spun again after a damaged
 // night, one may find no threads.
 pub fn Hunt.new(orb: Orb, strikes: [Strike]) -> Hunt {
-  var hunt = Hunt { web: orb.web, hub: orb.plan.hub, rules: orb.rules }
+  var hunt = Hunt { web: orb.web, hub: orb.plan.hub, memory: orb.memory, rules: orb.rules }
   for i, hit in strikes { hunt.record(i, hit) }
   hunt
 }
@@ -49,11 +51,17 @@ fn Hunt.record(edit self, index: Int, hit: Strike) {
 
 // What would become of the next insect.
 pub fn Hunt.meet(self, insect: Insect, point: Point) -> Strike {
-  strike(insect, point, @hub, @web.whole())
+  grip = threads_to_hold(insect, sector_of(point, @hub), @memory, @rules)
+  strike(insect, point, @hub, @web.whole(), grip)
 }
 
-// `strands` are those that are still whole.
-pub fn strike(insect: Insect, point: Point, hub: Point, strands: [Strand]) -> Strike {
+fn sector_of(point: Point, hub: Point) -> Sector {
+  Sector.at((Vector.of(point) - Vector.of(hub)).angle())
+}
+
+// `strands` are those that are still whole, and it takes `grip` of them to hold the insect.
+pub fn strike(insect: Insect, point: Point, hub: Point, strands: [Strand], grip: Int) -> Strike {
+  require grip >= 2
   claim result.insect == insect and result.point == point
   claim if result.outcome == :escaped { insect is :gnat | :fly }
   claim if result.outcome == :tore { insect is :moth | :beetle }
@@ -63,7 +71,7 @@ pub fn strike(insect: Insect, point: Point, hub: Point, strands: [Strand]) -> St
 
   offsets = strands.filter_map(strand => sticky_offset(point, hub, strand))
   touched = offsets.count(offset => lies_across(insect, offset))
-  outcome = if touched >= insect.grip {
+  outcome = if touched >= grip {
     Outcome.caught
   } else if touched == 0 and offsets.all(offset => offset > near_miss) {
     Outcome.missed
@@ -73,7 +81,7 @@ pub fn strike(insect: Insect, point: Point, hub: Point, strands: [Strand]) -> St
     Outcome.escaped
   }
 
-  Strike { insect, point, sector: Sector.at((Vector.of(point) - Vector.of(hub)).angle()), outcome }
+  Strike { insect, point, sector: sector_of(point, hub), outcome }
 }
 
 // The catches that are still in the web.

@@ -1,5 +1,7 @@
 import random
-import ./diary { keepsakes, orb_of, sample_nights }
+import ./diary { hunt_of, keepsakes, orb_of, sample_nights }
+import ./memory { Night }
+import ./mending { beetles, play, right }
 
 const middle = Point { x: 3000, y: 3000 }
 
@@ -15,7 +17,7 @@ fn ladder(gap: Int) -> List<Strand> {
 }
 
 fn fate(insect: Insect, x: geometry.X, strands: [Strand]) -> Outcome {
-  strike(insect, Point { x, y: 3000 }, middle, strands).outcome
+  strike(insect, Point { x, y: 3000 }, middle, strands, insect.grip).outcome
 }
 
 test "a wide mesh holds a fly, lets a gnat through and is torn by a beetle" {
@@ -41,7 +43,7 @@ test "dry silk holds nothing" {
 }
 
 test "a tear leaves a hole that the next insect flies through" {
-  tear = strike(:beetle, Point { x: 4360, y: 3000 }, middle, ladder(90))
+  tear = strike(:beetle, Point { x: 4360, y: 3000 }, middle, ladder(90), 7)
   whole = ladder(90).filter(strand => not strand.is_taken_by(tear.point))
   expect tear.sector == :right and whole.size == 5
   expect fate(:fly, 4360, whole) == :missed
@@ -150,4 +152,16 @@ test "a recorded catch doesn't hang if its web has been spun again with no threa
   held = Strike { ..fly, point: Point { x: 4032, y: 2555 } }
   hunt = Hunt(orb_of(keepsakes(sample_nights())[0]), [fly, held])
   expect hunt.hanging().map(it => it.point) == [held.point]
+}
+
+test "four threads hold a beetle where she has three extra spokes, unless the night is an old one" {
+  first = play([], beetles(2))
+  rules = each(Rules.all)
+  hunt = hunt_of([first, Night { twigs: first.twigs, rules }])
+  (braced, bare) = (hunt.meet(:beetle, right), hunt.meet(:beetle, Point { x: 2232, y: 2555 }))
+  expect first.strikes.all(it => it.outcome == :tore) and bare.outcome == :tore
+  expect (braced.outcome == :caught) == (rules == :mending)
+  for hit in [braced, bare] {
+    expect hunt.web.strands.count(thread => is_under(hit, hunt.hub, thread)) == 4
+  }
 }

@@ -8,8 +8,8 @@ import ./trails { Trails }
 import ./twigs { Twigs }
 import ./web { Refusal, Strand, Web }
 
-// One night's web, as she first spun it, with the plan that it was woven from.
-pub data Orb { plan: Plan, web: Web, rules: Rules }
+// One night's web, as she first spun it, with all that it was woven from.
+pub data Orb { plan: Plan, web: Web, memory: Memory, rules: Rules }
 
 // It's none if the twigs leave too little room.
 pub fn spin(twigs: Twigs, memory: Memory, rules: Rules) -> Orb? {
@@ -22,7 +22,7 @@ pub fn spin(twigs: Twigs, memory: Memory, rules: Rules) -> Orb? {
   claim if result is some(orb) { orb.web.wood() == twigs.wood() }
 
   wanted = try plan_web(twigs, memory, rules)
-  Orb { web: weave(twigs.wood(), wanted), plan: wanted, rules }
+  Orb { web: weave(twigs.wood(), wanted), plan: wanted, memory, rules }
 }
 
 // If a thread can't be laid she stops there, and what she has built so far is still a sound web.

@@ -72,7 +72,7 @@ test "she finishes every web of a long, changeable summer" {
     for rules in Rules.all { expect_whole_web(night.twigs, recall(nights), rules: rules) }
     while night.strikes.size < 5 {
       insect = Insect.all[rng.below(4)]
-      strike = hunt.strike(insect, any_point(edit rng), wanted.hub, wanted.threads)
+      strike = hunt.strike(insect, any_point(edit rng), wanted.hub, wanted.threads, insect.grip)
       if strike.outcome != :missed { night.strikes.push(strike) }
     }
 

@@ -2,7 +2,9 @@
 import browser
 import ../paint/brush { Brush, pane }
 import ../paint/prey { paint_insect }
+import ../rules/design { threads_to_hold }
 import ../rules/insects { Insect, Strike }
+import ../rules/sector { Sector }
 import ../state/feeding
 import ../state/nights
 import ./words
@@ -11,7 +13,24 @@ table nature_of(insect: Insect) -> Str {
   :gnat   => "A gnat slips through unless the mesh is fine."
   :fly    => "A fly is an easy meal for any mesh."
   :moth   => "A moth is a feast, but may tear free."
-  :beetle => "A beetle smashes all but the finest mesh."
+  :beetle => "A beetle smashes all but the strongest mesh."
+}
+
+// How tonight's extra spokes help against a heavy insect.
+fn tell_strain(insect: Insect) -> Text {
+  rule = "It takes {insect.grip} threads to hold, and one fewer for each extra spoke"
+  var places = List<Text>()
+  for grip in 2..insect.grip {
+    sectors =
+      Sector.all.filter(it => threads_to_hold(insect, it, nights.memory, nights.rules) == grip)
+    if not sectors.is_empty() { places.push("{grip} at the {words.list_sectors(sectors)}") }
+  }
+
+  if places.is_empty() {
+    "{rule}. She has none tonight."
+  } else {
+    "{rule}: tonight, {places.join("; ")}."
+  }
 }
 
 pub view Jar() {
@@ -42,6 +61,9 @@ pub view Jar() {
       </button>
     }
   </div>
+  if feeding.can_release and feeding.chosen.is_heavy and nights.rules == :mending {
+    <small class="muted strain">{tell_strain(feeding.chosen)}</small>
+  }
   <div class="row">
     if not nights.last_strikes.is_empty() {
       <button disabled={not feeding.can_repeat} on.click={feeding.repeat_last_night()}>

@@ -26,8 +26,12 @@ pub view Lessons() {
       <Changes outcome={:escaped} title="Escapes tighten the mesh"/>
       <Changes outcome={:tore} title="Tears add spokes"/>
     </dl>
+    <p>
+      "For each extra spoke, it takes one thread fewer to hold a moth or a beetle there, down to two."
+    </p>
     if @reserve > 0 {
-      <p class="reserve">"She keeps back {round_length(@reserve)} of her silk for mends."</p>
+      keeps = if @looks_ahead { "She’ll keep" } else { "She keeps" }
+      <p class="reserve">"{keeps} back {round_length(@reserve)} of her silk for mends."</p>
     }
     <small class="muted">"Each memory fades away over {nights_remembered} nights."</small>
   </section>

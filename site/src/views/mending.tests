@@ -70,6 +70,7 @@ test "a night from before she could mend leaves its hole open, and the next nigh
   set_time_limit(120s)
   tab = open_old_night()
   release(tab, "Beetle", 4032, 2555)
+  expect tab.count(css(".strain")) == 0
   for _ in 0..2 {
     expect strikes_and_silk(tab)
       == ["Beetle tore a hole at the right, left open", "Silk 16.7 m of 18.0 m"]
@@ -210,12 +211,14 @@ test "someone who has asked for less motion gets the finished mend" {
   expect strikes_and_silk(tab) == just_mended
 }
 
-test "after two tears she keeps back 80 cm, and dusk warns that the rest is short" {
+test "after two tears she keeps back 80 cm, and her new spokes hold a beetle" {
   set_time_limit(120s)
   tab = open_finished_web()
   expect tab.count(css(".reserve")) == 0
   for _ in 0..2 { release(tab, "Beetle", 4032, 2555) }
   wait(3s)
+  expect tab.has_text(css(".strain"), "She has none tonight.")
+  expect tab.is_visible("She’ll keep back 80 cm of her silk for mends.")
   go_to_dusk(tab)
   expect tab.texts(css(".lessons .tore dd, .reserve"))
     == ["right +3", "She keeps back 80 cm of her silk for mends."]
@@ -223,4 +226,13 @@ test "after two tears she keeps back 80 cm, and dusk warns that the rest is shor
   expect tab.has_text(css(".advice"), "She’s keeping 80 cm for mends.")
   spin_at_once(tab)
   expect tab.texts(css(".silk")) == ["Silk 16.6 m of 18.0 m"]
+  expect tab.texts(css(".strain"))
+    == ["It takes 7 threads to hold, and one fewer for each extra spoke: tonight, 4 at the right."]
+  for x in [4032, 2232] { release(tab, "Beetle", x, 2555) }
+  wait(3s)
+  expect tab.texts(css(".strikes li"))
+    == ["Beetle caught at the right", "Beetle tore a hole at the left, mended"]
+  tab.click("Moth")
+  expect tab.has_text(css(".strain"), "It takes 4 threads")
+    and tab.has_text(css(".strain"), "tonight, 2 at the right.")
 }
