@@ -26,17 +26,71 @@ pub type Hunt {
   // Each tear's hole, by its place among the night's strikes.
   pub readonly holes: Map<Int, Hole> = Map(),
 }
+  claim every prey in @catches { prey.laid <= @web.strands.size }
 
 // The strikes are taken as they were recorded. So if the web has been spun again after a damaged
 // night, one may find no threads.
 pub fn Hunt.new(orb: Orb, strikes: [Strike]) -> Hunt {
+  spec spun = orb.web.strands
+  claim result.web.supply == orb.web.supply and result.web.wood() == orb.web.wood()
+
+  // A night from before she could mend never gains a thread.
+  claim result.web.strands.size >= spun.size
+  claim if orb.rules == :original { result.web.strands.size == spun.size }
+
+  // Each thread of her first spinning stays where it was, and is lost just if a tear reached it.
+  claim every i, was in spun {
+    result.web.strands[i] == Strand { ..was, torn: result.web.strands[i].torn }
+      and result.web.strands[i].is_whole() == (was.is_whole() and not is_reached(was, strikes))
+  }
+
+  claim result.catches.map(it => (it.insect, it.point))
+    == strikes.filter(it => it.outcome == :caught).map(it => (it.insect, it.point))
+
   var hunt = Hunt { web: orb.web, hub: orb.plan.hub, memory: orb.memory, rules: orb.rules }
   for i, hit in strikes { hunt.record(i, hit) }
   hunt
 }
 
+spec fn is_reached(strand: Strand, strikes: [Strike]) -> Bool {
+  any hit in strikes { hit.outcome == :tore and strand.is_taken_by(hit.point) }
+}
+
 // A mend is settled along with its tear, so no fate depends on how fast the insects come.
 fn Hunt.record(edit self, index: Int, hit: Strike) {
+  spec before = old @web.strands
+  claim identical(self, Hunt { ..old self, web: @web, catches: @catches, holes: @holes })
+  claim @web.supply == old @web.supply and @web.wood() == old @web.wood()
+  claim @web.strands.size >= before.size
+  claim every i, was in before {
+    @web.strands[i] == Strand { ..was, torn: @web.strands[i].torn }
+      and @web.strands[i].is_whole()
+        == (was.is_whole() and not (hit.outcome == :tore and was.is_taken_by(hit.point)))
+  }
+
+  // She only lays threads that this tear took, between their old ends.
+  claim every i in before.size..@web.strands.size {
+    hit.outcome == :tore
+      and @rules == :mending
+      and @web.strands[i].is_scar()
+      and any was in before {
+        was.is_taken_by(hit.point) and was.line == @web.strands[i].line
+      }
+  }
+
+  // Only the threads that are there as an insect strikes can hold it.
+  spec caught = Catch { insect: hit.insect, point: hit.point, laid: before.size }
+  claim @catches == if hit.outcome == :caught { old @catches + [caught] } else { old @catches }
+
+  // No mend brings back a catch that has fallen, and only a tear brings one down.
+  claim every prey in old @catches {
+    if is_held(prey, @web.strands, @hub) {
+      is_held(prey, before, @hub)
+    } else {
+      hit.outcome == :tore or not is_held(prey, before, @hub)
+    }
+  }
+
   if hit.outcome == :caught {
     @catches.push(Catch { insect: hit.insect, point: hit.point, laid: @web.strands.size })
   } else if hit.outcome == :tore {
@@ -88,15 +142,17 @@ pub fn strike(insect: Insect, point: Point, hub: Point, strands: [Strand], grip:
 pub fn Hunt.hanging(self) -> List<Catch> {
   // A catch hangs for just as long as one of the threads that caught it is left.
   claim every prey in result { @catches.has(prey) }
-  claim every prey in @catches {
-    result.has(prey) == any i, thread in @web.strands {
-      i < prey.laid and thread.is_whole() and holds(thread, prey, @hub)
-    }
-  }
+  claim every prey in @catches { result.has(prey) == is_held(prey, @web.strands, @hub) }
 
   @catches.filter(prey => {
     @web.strands[..prey.laid].any(thread => thread.is_whole() and holds(thread, prey, @hub))
   })
+}
+
+spec fn is_held(prey: Catch, strands: [Strand], hub: Point) -> Bool {
+  any i, thread in strands {
+    i < prey.laid and thread.is_whole() and holds(thread, prey, hub)
+  }
 }
 
 fn holds(thread: Strand, prey: Catch, hub: Point) -> Bool {

@@ -40,8 +40,23 @@ fn weave(wood: [Line], plan: Plan) -> Web {
   web
 }
 
+// Only the stops at which she fixed its ends are left open by a plan.
+pub spec fn is_as_planned(laid: Strand, planned: Strand) -> Bool {
+  laid.line == planned.line
+    and laid.material == planned.material
+    and laid.replaces == planned.replaces
+    and laid.is_whole()
+}
+
 pub fn lay(edit web: Web, edit trails: Trails, thread: Strand) {
   claim web.supply == old web.supply and web.wood() == old web.wood()
+  claim if fails {
+    web.strands == old web.strands
+  } else {
+    web.strands.size == old web.strands.size + 1
+      and web.strands[..old web.strands.size] == old web.strands
+      and is_as_planned(web.strands[old web.strands.size], thread)
+  }
 
   go(edit web, edit trails, thread.line.from)
   web.fasten()
@@ -50,9 +65,11 @@ pub fn lay(edit web: Web, edit trails: Trails, thread: Strand) {
 }
 
 pub fn go(edit web: Web, edit trails: Trails, to: Point) {
-  claim web.supply == old web.supply and web.wood() == old web.wood()
+  claim web.supply == old web.supply and web.strands == old web.strands
+  claim if succeeds { web.position() == to }
 
   trails.learn(web.strands)
   way = trails.way(web.position(), to, web.strands) else fail Refusal.no_foothold
   for leg in way { web.walk(leg.along, leg.to) }
+  if web.position() != to { fail Refusal.no_foothold }
 }

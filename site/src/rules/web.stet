@@ -23,6 +23,8 @@ pub fn Strand.is_scar(self) -> Bool { @replaces is not none }
 
 // Whether a tear at this point would take it.
 pub fn Strand.is_taken_by(self, tear: Point) -> Bool {
+  claim result == (@material == :sticky and @torn is none and @line.passes_within(240, tear))
+
   @material == :sticky and @is_whole() and @line.passes_within(hole_radius, tear)
 }
 
@@ -182,6 +184,18 @@ pub fn Web.tie(edit self, material: Material, replaces: Size? = none) {
   claim succeeds == (has_anchors and old @used + length <= @supply)
   claim if fails { identical(self, old self) } else { @used == old @used + length }
   claim @supply == old @supply and @wood() == old @wood()
+  claim if succeeds {
+    @strands
+      == old @strands + [
+        Strand {
+          line: Line { from, to: old @position() },
+          material,
+          begun: old @fastened,
+          tied: @route.size - 1,
+          replaces,
+        },
+      ]
+  }
 
   line = Line { from: @route[@fastened], to: @position() }
   if not (@has_anchor_at(line.from) and @has_anchor_at(line.to)) { fail Refusal.no_anchor }
