@@ -108,6 +108,24 @@ test "a saved diary gives the very threads that it always has" {
   ]
 }
 
+// The same goes for these, which are the sample's twigs and strikes on nights of mending.
+test "a diary of mended nights gives the very threads that it always has" {
+  nights = sample_nights().map(night => Night { ..night, rules: :mending })
+  expect keepsakes(nights).map(fingerprint) == [
+    "486 strands, 14 torn, 170691, e2b32b983945db6b",
+    "539 strands, 20 torn, 176298, ec96ee118ec912d4",
+    "504 strands, 1 torn, 183950, 14161b498e2ed072",
+    "601 strands, 41 torn, 204531, fbbd94a93d7aa100",
+    "585 strands, 20 torn, 163357, 4b4d8039fa5c268a",
+    "622 strands, 0 torn, 180040, 47c5d31b1cd4bc0c",
+    "556 strands, 20 torn, 195205, 65b5f29d55b55bff",
+    "645 strands, 0 torn, 205688, a4894da83dbb6a76",
+    "624 strands, 0 torn, 200421, 3bf9712404b06044",
+    "642 strands, 44 torn, 201410, fd19142b049c02c2",
+    "607 strands, 14 torn, 198846, 87415c33d22f2588",
+  ]
+}
+
 test "a save from before she could mend keeps its rules until she next begins a night" {
   phase = each(Phase.all)
   var diary = json.decode<Diary>(save_with(roomy, phase))

@@ -3,9 +3,10 @@ import ./diary { hunt_of, keepsakes, orb_of, sample_nights }
 import ./geometry { Line }
 import ./hunt { Hunt }
 import ./insects { Insect, Outcome, Strike }
-import ./memory { Night, damaged_night }
-import ./twigs { first_twigs }
+import ./memory { Night, damaged_night, recall }
+import ./twigs { Twigs, first_twigs }
 import ./vector { Vector }
+import ./weaver { Orb, any_point, spin }
 
 pub const right = Point { x: 4032, y: 2555 }
 
@@ -100,39 +101,57 @@ fn Model.left(self) -> List<Line> {
   lines
 }
 
-// The holes overlap, so that one tear takes scars and first threads together.
-test "she mends as a plain model does, and goes from the hub and back on whole strands" {
+// Five holes overlap, so that one tear takes scars and first threads together.
+fn expect_mends_as_modeled(orb: Orb, edit rng: random.Rng) -> List<Strike> {
+  spiral = orb.web.strands.filter(it => it.material == :sticky).map(it => it.line)
+  var strikes = List<Strike>(), before = Hunt(orb, [])
+  var model = Model {
+    threads: spiral,
+    is_there: List.filled(spiral.size, true),
+    silk_left: orb.web.supply - orb.web.used,
+  }
+
+  middle = Vector.of(spiral[rng.below(spiral.size)].from)
+  for i in 0..5 {
+    point = (middle + Vector { x: rng.float() - 0.5, y: rng.float() - 0.5 } * 600.0).point()
+    strikes.push(Strike { ..before.meet(:beetle, point), outcome: :tore })
+    hunt = Hunt(orb, strikes)
+    (web, laid) = (hunt.web, model.tear_and_mend(point))
+    expect web.strands[before.web.strands.size..].map(it => it.line) == laid
+    expect web.supply - web.used == model.silk_left
+    expect web.mending_silk() == web.used - orb.web.used
+    left = web.whole().filter(it => it.material == :sticky).map(it => it.line)
+    expect left.size == model.left().size and Set.of(left) == Set.of(model.left())
+
+    hole = hunt.holes.get(i) else panic("each tear has a hole")
+    walk = web.route[hole.set_out..]
+    expect hole.mended == laid.size and walk[0] == hunt.hub and walk.last() == hunt.hub
+    expect (walk.size == 1) == laid.is_empty()
+    before = hunt
+  }
+
+  strikes
+}
+
+test "she mends as a plain model does, and goes from the hub and back" {
   set_time_limit(120s)
   nights = sample_nights().map(night => Night { ..night, rules: :mending })
   orb = orb_of(keepsakes(nights)[each(0..11)])
-  hub = orb.plan.hub
-  spiral = orb.web.strands.filter(it => it.material == :sticky).map(it => it.line)
-  var rng = random.new(spiral.size)
-  for _ in 0..12 {
-    var strikes = List<Strike>(), before = Hunt(orb, [])
-    var model = Model {
-      threads: spiral,
-      is_there: List.filled(spiral.size, true),
-      silk_left: orb.web.supply - orb.web.used,
+  var rng = random.new(orb.web.used)
+  for _ in 0..12 { _ = expect_mends_as_modeled(orb, edit rng) }
+}
+
+test "so she does through a summer of changing twigs, tears, catches and escapes" {
+  set_time_limit(120s)
+  var rng = random.new(3), nights = List<Night>()
+  while nights.size < 100 {
+    var night = Night { twigs: Twigs { tips: [] }, rules: :mending }
+    for _ in 0..3 + rng.below(7) { night.twigs.add(any_point(edit rng)) }
+    orb = spin(night.twigs, recall(nights), :mending) else continue
+    for strike in expect_mends_as_modeled(orb, edit rng) {
+      night.strikes.push(Strike { ..strike, outcome: Outcome.all[rng.below(4)] })
     }
 
-    middle = Vector.of(spiral[rng.below(spiral.size)].from)
-    for i in 0..5 {
-      point = (middle + Vector { x: rng.float() - 0.5, y: rng.float() - 0.5 } * 600.0).point()
-      strikes.push(Strike { insect: :beetle, point, sector: :top, outcome: :tore })
-      hunt = Hunt(orb, strikes)
-      (web, laid) = (hunt.web, model.tear_and_mend(point))
-      expect web.strands[before.web.strands.size..].map(it => it.line) == laid
-      expect web.supply - web.used == model.silk_left
-      expect web.mending_silk() == web.used - orb.web.used
-      left = web.whole().filter(it => it.material == :sticky).map(it => it.line)
-      expect left.size == model.left().size and Set.of(left) == Set.of(model.left())
-
-      hole = hunt.holes.get(i) else panic("each tear has a hole")
-      walk = web.route[hole.set_out..]
-      expect hole.mended == laid.size and walk[0] == hub and walk.last() == hub
-      expect (walk.size == 1) == laid.is_empty()
-      before = hunt
-    }
+    nights.push(night)
   }
 }
