@@ -32,6 +32,7 @@ pub type Hunt {
 // night, one may find no threads.
 pub fn Hunt.new(orb: Orb, strikes: [Strike]) -> Hunt {
   spec spun = orb.web.strands
+  claim result.hub == orb.plan.hub and result.memory == orb.memory and result.rules == orb.rules
   claim result.web.supply == orb.web.supply and result.web.wood() == orb.web.wood()
 
   // A night from before she could mend never gains a thread.

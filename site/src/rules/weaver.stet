@@ -14,6 +14,7 @@ pub data Orb { plan: Plan, web: Web, memory: Memory, rules: Rules }
 // It's none if the twigs leave too little room.
 pub fn spin(twigs: Twigs, memory: Memory, rules: Rules) -> Orb? {
   claim (result is none) == (twigs.hub() is none)
+  claim if result is some(orb) { orb.memory == memory and orb.rules == rules }
   claim if result is some(orb) { orb.web.supply == design.silk_supply(memory) }
   claim if result is some(orb) {
     orb.web.used + design.silk_reserve(memory, rules) <= orb.web.supply
