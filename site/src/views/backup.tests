@@ -5,7 +5,9 @@ import ../rules/diary {
   with_night_11_spoiled, with_night_2_spoiled,
 }
 import ./portrait { shows_web, thumbnail }
-import ./visitor { click_at, open_finished_web, open_saved, open_window, release, spin_at_once }
+import ./visitor {
+  click_at, download_picture, open_finished_web, open_saved, open_window, release, spin_at_once,
+}
 
 with test_tabs
 
@@ -94,8 +96,7 @@ test "any other file is refused with no question" {
   set_time_limit(300s)
   tab = open_saved(sample_save)
   tab.click("Open night 11")
-  tab.click("Save picture")
-  expect becomes_true(5m, () => not tab.downloads().is_empty())
+  download_picture(tab)
   tab.click("Close")
   for file in [tab.downloads()[0].body, [], `{}`.bytes.list()] {
     choose(tab, file)

@@ -1,10 +1,12 @@
 import json
-import test_tabs { BrowserTab, becomes_true, css }
+import test_tabs { BrowserTab, css }
 import ../rules/diary { Diary, sample_nights, save_of }
 import ../rules/geometry { Point }
 import ../rules/insects { Strike }
 import ../rules/memory { damaged_night }
-import ./visitor { color_at, open_finished_web, open_old_night, open_saved, release }
+import ./visitor {
+  color_at, download_picture, open_finished_web, open_old_night, open_saved, release,
+}
 
 with test_tabs
 
@@ -45,10 +47,7 @@ test "the viewer shows each night's own web, and saves it as a picture" {
   expect not shows_outer_silk(tab)
   tab.type("Leaf through the nights", "1")
   expect tab.texts(css(".viewer h2")) == ["Night 2"] and shows_outer_silk(tab)
-  tab.click("Save picture")
-
-  // The browser encodes the picture in the background.
-  expect becomes_true(5m, () => not tab.downloads().is_empty())
+  download_picture(tab)
   expect tab.downloads().map(file => file.name) == ["window-spider-night-2.png"]
   expect tab.downloads()[0].body[1..].starts_with("PNG")
   tab.press("escape")

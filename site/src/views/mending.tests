@@ -1,5 +1,5 @@
 // These follow her mends through the page.
-import test_tabs { BrowserTab, becomes_true, css, open_blank_tab, wait }
+import test_tabs { BrowserTab, css, open_blank_tab, wait }
 import ../paint/silk { hanging_point }
 import ../rules/diary { hunt_of, save_of }
 import ../rules/geometry { Point }
@@ -10,8 +10,8 @@ import ../rules/vector { Vector }
 import ./png
 import ./portrait { thumbnail }
 import ./visitor {
-  click_at, color_at, go_to_dusk, open_finished_web, open_old_night, open_saved, release,
-  spin_at_once,
+  click_at, color_at, download_picture, go_to_dusk, open_finished_web, open_old_night, open_saved,
+  release, spin_at_once,
 }
 
 with test_tabs
@@ -43,8 +43,7 @@ test "a scar shows in the window, at dawn, in the gallery, in the viewer and in 
   tab.click("Open night 1")
   expect scars_shown(tab, ".viewer canvas", [mended]) == count
 
-  tab.click("Save picture")
-  expect becomes_true(5m, () => not tab.downloads().is_empty())
+  download_picture(tab)
   picture = png.decode(tab.downloads()[0].body)
   expect count == scar_places([mended]).count(places => places.any(place => {
     (x, y) = ((place.point().x + 250) * 2 / 5, (place.point().y + 250) * 2 / 5)

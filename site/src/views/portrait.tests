@@ -1,5 +1,5 @@
 // These read a web's threads back from each place where it's shown.
-import test_tabs { BrowserTab, becomes_true, css, wait }
+import test_tabs { BrowserTab, css, wait }
 import ../paint/silk { hanging_point }
 import ../rules/diary { hunt_of, sample_nights, sample_save, save_of }
 import ../rules/geometry { Point }
@@ -7,7 +7,7 @@ import ../rules/insects { Strike }
 import ../rules/memory { Night }
 import ../rules/vector { Vector }
 import ./png
-import ./visitor { click_at, color_at, open_saved, spin_at_once }
+import ./visitor { click_at, color_at, download_picture, open_saved, spin_at_once }
 
 with test_tabs
 
@@ -92,8 +92,7 @@ test "a saved picture shows the web of the night that's open" {
   tab = open_saved(sample_save)
   tab.click("Open night 11")
   tab.type("Leaf through the nights", "7")
-  tab.click("Save picture")
-  expect becomes_true(5m, () => not tab.downloads().is_empty())
+  download_picture(tab)
   picture = png.decode(tab.downloads()[0].body)
   expect (picture.width, picture.height) == (2600, 2400)
   expect file_shows_web(picture, nights[..8]) and not file_shows_web(picture, nights)
@@ -125,8 +124,7 @@ test "a picture that's already kept has no catch in its hole, in the gallery, th
     expect color_at(tab, 4032, 2600, canvas: canvas).b < 140
   }
 
-  tab.click("Save picture")
-  expect becomes_true(5m, () => not tab.downloads().is_empty())
+  download_picture(tab)
   picture = png.decode(tab.downloads()[0].body)
   expect picture.blue_at(913, 1140) > 170 and picture.blue_at(1713, 1140) < 140
 }

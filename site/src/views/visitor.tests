@@ -1,6 +1,6 @@
 // Steps that the page tests share. Places are in the window's own units, and the first web's hub is
 // at (3032, 2555).
-import test_tabs { BrowserTab, TestColor, css, open_blank_tab, open_tab, wait }
+import test_tabs { BrowserTab, TestColor, becomes_true, css, open_blank_tab, open_tab, wait }
 import ../rules/diary { save_with }
 
 pub fn open_window() -> BrowserTab {
@@ -59,6 +59,13 @@ pub fn spin_at_once(tab: BrowserTab) {
   tab.click("Let her spin")
   tab.click("Skip ahead")
   wait(500ms)
+}
+
+// The browser encodes the picture in real time, and an hour of the page's clock can pass in
+// seconds.
+pub fn download_picture(tab: BrowserTab) {
+  tab.click("Save picture")
+  expect becomes_true(10h, () => not tab.downloads().is_empty())
 }
 
 pub fn color_at(tab: BrowserTab, x: Int, y: Int, canvas: Str = "#window") -> TestColor {
