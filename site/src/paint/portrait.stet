@@ -8,11 +8,11 @@ import ./brush { Brush }
 import ./dew { paint_dew }
 import ./garden { dawn_light, paint_garden }
 import ./prey { paint_bundle }
-import ./silk { paint_scars, paint_tatters, paint_threads }
+import ./silk { paint_scars, paint_tatters, paint_threads, scar_width }
 import ./spider { paint_spider }
 import ./wood { paint_twig }
 
-pub fn paint_portrait(brush: Brush, keepsake: Keepsake) {
+pub fn paint_portrait(brush: Brush, keepsake: Keepsake, is_small: Bool = false) {
   // It spins just one web, from that night's own twigs, memory and rules.
   claim spin.calls.size == 1
   claim before spin(twigs, memory, rules) {
@@ -28,8 +28,11 @@ pub fn paint_portrait(brush: Brush, keepsake: Keepsake) {
   hunt = Hunt(orb, night.strikes)
   paint_threads(brush, hunt.web.strands, _ => Vector {})
   paint_tatters(brush, hunt.web.strands)
+  paint_scars(brush, hunt.web.strands, scar_width, _ => Vector {})
   paint_dew(brush, hunt.web.whole(), light)
-  paint_scars(brush, hunt.web.strands, _ => Vector {})
+
+  // In a small picture, a fine scar would be lost under its dew.
+  if is_small { paint_scars(brush, hunt.web.strands, 24.0, _ => Vector {}) }
   for prey in hunt.hanging() { paint_bundle(brush, prey.insect, Vector.of(prey.point)) }
   paint_spider(brush, Pose { place: Vector.of(orb.plan.hub) })
 }

@@ -13,6 +13,10 @@ table weight(material: Material) -> (F64, F64) {
   :hub or :sticky => (7.0, 0.66)
 }
 
+pub const scar_width = 12.0
+
+expect scar_width <= 2.0 * weight(:sticky).0
+
 // This leaves out the scars. `quiver` says how far the slack threads near a place are shaken aside.
 pub fn paint_threads(brush: Brush, strands: [Strand], quiver: fn(Vector) -> Vector) {
   for material in [Material.frame, Material.spoke, Material.hub, Material.sticky] {
@@ -25,15 +29,12 @@ pub fn paint_threads(brush: Brush, strands: [Strand], quiver: fn(Vector) -> Vect
   }
 }
 
-// The dark edge sets a scar off from a red sky, even in the gallery's small pictures.
-pub fn paint_scars(brush: Brush, strands: [Strand], quiver: fn(Vector) -> Vector) {
-  for (color, width, opacity) in [("#2a0612", 60.0, 0.6), (scar_color, 24.0, 1.0)] {
-    for strand in strands {
-      if strand.is_scar() { add_thread(brush, strand, quiver) }
-    }
-
-    brush.stroke(color, width, opacity: opacity)
+pub fn paint_scars(brush: Brush, strands: [Strand], width: F64, quiver: fn(Vector) -> Vector) {
+  for strand in strands {
+    if strand.is_scar() { add_thread(brush, strand, quiver) }
   }
+
+  brush.stroke(scar_color, width)
 }
 
 fn add_thread(brush: Brush, strand: Strand, quiver: fn(Vector) -> Vector) {

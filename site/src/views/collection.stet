@@ -43,7 +43,7 @@ pub view Collection() {
             aria-description={if keepsake.night.is_damaged { "Couldn’t be read" } else { none }}
             on.click={@opened = keepsake.number - 1}
           >
-            <Portrait keepsake={keepsake} width={468}/>
+            <Portrait keepsake={keepsake} width={468} is_small={true}/>
           </button>
           <div>"Night {keepsake.number}"</div>
           if not keepsake.night.is_damaged {

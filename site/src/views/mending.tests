@@ -1,5 +1,5 @@
 // These follow her mends through the page.
-import test_tabs { BrowserTab, css, open_blank_tab, wait }
+import test_tabs { BrowserTab, TestColor, css, open_blank_tab, wait }
 import ../paint/silk { hanging_point }
 import ../rules/diary { hunt_of, save_of }
 import ../rules/geometry { Point }
@@ -16,10 +16,10 @@ import ./visitor {
 
 with test_tabs
 
-// Places along each thread that she has laid again.
+// Places along each thread that she has laid again. Dew hides some of them.
 fn scar_places(nights: [Night]) -> List<List<Vector>> {
   scars = hunt_of(nights).web.whole().filter(it => it.is_scar())
-  scars.map(scar => [0.2, 0.4, 0.6, 0.8].map(share => hanging_point(scar, share)))
+  scars.map(scar => List.filled_by(13, i => hanging_point(scar, 0.2 + 0.05 * F64(i))))
 }
 
 // How many of those threads are shown in a scar's color. No other silk is red.
@@ -49,6 +49,40 @@ test "a scar shows in the window, at dawn, in the gallery, in the viewer and in 
     (x, y) = ((place.point().x + 250) * 2 / 5, (place.point().y + 250) * 2 / 5)
     picture.red_at(x, y) > 190 and picture.red_at(x, y) - picture.blue_at(x, y) > 60
   }))
+}
+
+// Each scar has to be tinted in one place and have a bead of dew in another. Just beside it, where
+// there's no dew, the sky has to be as bright as it is halfway to the next thread, and no redder.
+fn expect_fine_scars(nights: [Night], color_of: fn(Point) -> TestColor) {
+  (scars, hub) = (scar_places(nights), hunt_of(nights).hub)
+  expect scars.size == 15
+  for places in scars {
+    colors = places.map(place => color_of(place.point()))
+    expect colors.any(it => it.r - it.g > 60) and colors.any(it => it.g > 200 and it.b > 200)
+    outward = Vector.toward((places[6] - Vector.of(hub)).angle())
+    for side in [outward, outward * -1.0] {
+      expect places.any(place => {
+        near = color_of((place + side * 11.0).point())
+        far = color_of((place + side * 45.0).point())
+        near.r - far.r < 15 and far.g - near.g < 15 and far.r < far.g
+      })
+    }
+  }
+}
+
+test "at dawn a scar is fine tinted threads, with dew on them and the sky between them" {
+  set_time_limit(300s)
+  nights = [play([], beetles(1))]
+  tab = open_saved(save_of(nights, :dawn))
+  tab.click("Open night 1")
+  expect_fine_scars(nights, place => color_at(tab, place.x, place.y, canvas: ".viewer canvas"))
+
+  download_picture(tab)
+  picture = png.decode(tab.downloads()[0].body)
+  expect_fine_scars(nights, place => {
+    (x, y) = ((place.x + 250) * 2 / 5, (place.y + 250) * 2 / 5)
+    TestColor { r: picture.red_at(x, y), g: picture.green_at(x, y), b: picture.blue_at(x, y) }
+  })
 }
 
 test "a mended hole catches a fly, and dawn and the viewer say what the mend cost" {

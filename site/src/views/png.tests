@@ -4,6 +4,7 @@
 pub data Picture { width: Int, height: Int, bytes: List<u8> }
 
 pub fn Picture.red_at(self, x: Int, y: Int) -> Int { @bytes[4 * (y * @width + x)] }
+pub fn Picture.green_at(self, x: Int, y: Int) -> Int { @bytes[4 * (y * @width + x) + 1] }
 pub fn Picture.blue_at(self, x: Int, y: Int) -> Int { @bytes[4 * (y * @width + x) + 2] }
 
 pub fn decode(file: [u8]) -> Picture {

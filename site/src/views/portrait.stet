@@ -5,7 +5,7 @@ import ../rules/diary { Keepsake }
 
 // A canvas is painted once, so another night gets a new one. Its number won't do as the key, since
 // another tab may have started over.
-pub view Portrait(keepsake: Keepsake, width: Int) {
+pub view Portrait(keepsake: Keepsake, width: Int, is_small: Bool = false) {
   if keepsake.night.is_damaged {
     <svg class="portrait damaged" width={width} height={width * 12 / 13} viewBox="0 0 260 240">
       <text x="130" y="125">"Couldn’t be read"</text>
@@ -20,12 +20,12 @@ pub view Portrait(keepsake: Keepsake, width: Int) {
     height={width * 12 / 13}
     role="img"
     aria-label="The web of night {keepsake.number}, covered in dew"
-    on.mount={paint_portrait(Brush.on(element) else return, keepsake)}
+    on.mount={paint_portrait(Brush.on(element) else return, keepsake, is_small: is_small)}
   ></canvas>
 }
 
 pub fn save_picture(keepsake: Keepsake) {
-  claim before paint_portrait(_, painted) { painted == keepsake }
+  claim before paint_portrait(_, painted, is_small) { painted == keepsake and not is_small }
   claim before Files.download(_) { paint_portrait called }
 
   canvas = document.create_element("canvas")

@@ -4,7 +4,7 @@ import ../motion/flight { Flight }
 import ../motion/playback { Playback }
 import ../paint/brush { Brush, at, guide_color }
 import ../paint/prey { paint_bundle, paint_insect }
-import ../paint/silk { paint_scars, paint_tatters, paint_threads, silk_color }
+import ../paint/silk { paint_scars, paint_tatters, paint_threads, scar_width, silk_color }
 import ../paint/spider { paint_spider }
 import ../paint/wood { paint_twig }
 import ../rules/geometry { Point }
@@ -73,7 +73,7 @@ fn paint_dragline(brush: Brush, playback: Playback) {
 fn paint_feeding(brush: Brush, strands: [Strand], clock: F64) {
   struggling = feeding.hunter?.unwrapped.map(prey => prey.point) else []
   paint_threads(brush, strands, place => quiver(place, struggling, clock))
-  paint_scars(brush, strands, place => quiver(place, struggling, clock))
+  paint_scars(brush, strands, scar_width, place => quiver(place, struggling, clock))
   paint_tatters(brush, strands)
   for prey in nights.catches {
     place = Vector.of(prey.point)

@@ -72,7 +72,7 @@ pub fn color_at(tab: BrowserTab, x: Int, y: Int, canvas: Str = "#window") -> Tes
   tab.color_at(css(canvas), pixel(tab, canvas, x), pixel(tab, canvas, y))
 }
 
-// Counts the threads that are painted across a level line. A scar's dark edge isn't one.
+// Counts the threads that are painted across a level line.
 pub fn threads_across(tab: BrowserTab, from_x: Int, to_x: Int, y: Int) -> Int {
   (row, end) = (pixel(tab, "#window", y), pixel(tab, "#window", to_x))
   var column = pixel(tab, "#window", from_x), count = 0, was_silk = false
