@@ -35,7 +35,8 @@ test "twigs, misses and the exact spots leave no trace in her memory" (
   point: Point,
 ) {
   altered = nights.map(night => Night {
-    twigs: other,
+    twigs: if night.is_removed() { night.twigs } else { other },
+    removed: night.removed,
     strikes: night.strikes.filter(it => it.outcome != :missed).map(it => Strike { ..it, point }),
   })
 

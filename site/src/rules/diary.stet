@@ -1,7 +1,9 @@
 // All that's saved: each night's twigs and strikes. Every web can be spun again from these.
 import json { Json }
 import ./insects { Strike }
-import ./memory { Memory, Night, damaged_night, insects_a_night, latest_rules, recall }
+import ./memory {
+  Memory, Night, damaged_night, insects_a_night, latest_rules, recall, removed_night,
+}
 import ./twigs { Twigs, first_twigs }
 
 // Twigs are set at dusk, insects are released at night, and the web is kept at dawn.
@@ -12,7 +14,10 @@ pub type Diary {
   pub readonly past: List<Night>,
   pub readonly tonight: Night,
   pub readonly phase: Phase,
-} where not tonight.is_damaged and (phase != :dusk or tonight.strikes.is_empty())
+}
+  where not tonight.is_damaged
+    and not tonight.is_removed()
+    and (phase != :dusk or tonight.strikes.is_empty())
   // A night that has begun has room for a web. A save that breaks this can't be read.
   claim @phase == :dusk or @tonight.twigs.hub() is not none
 
@@ -54,7 +59,7 @@ pub fn mend(past: [Night?], tonight: Night?, phase: Phase?) -> Reading {
   }
 
   nights = past.map(night => night else damaged_night)
-  if tonight is some(night) and not night.is_damaged {
+  if tonight is some(night) and not night.is_damaged and not night.is_removed() {
     // If the time of day is lost, it's the earliest that fits tonight's insects.
     earliest = if night.strikes.is_empty() { Phase.dusk } else { Phase.night }
     time = if phase is some(read) and read != :dusk { read } else { earliest }
@@ -68,7 +73,7 @@ pub fn mend(past: [Night?], tonight: Night?, phase: Phase?) -> Reading {
   Reading { diary, loss: :everything }
 }
 
-// The nights that have reached their dawn, oldest first.
+// The nights that have reached their dawn, oldest first. A removed one still has its place.
 pub fn Diary.kept(self) -> List<Night> {
   if @phase == :dawn { @past + [@tonight] } else { @past }
 }
@@ -77,17 +82,38 @@ pub fn Diary.kept(self) -> List<Night> {
 pub data Keepsake { key number: Int, night: Night, memory: Memory }
 
 pub fn keepsakes(nights: [Night]) -> List<Keepsake> {
-  claim result.size == nights.size
-  claim every i, keepsake in result { keepsake.number == i + 1 and keepsake.night == nights[i] }
+  // Each night that hasn't been removed is there, in order and under its own number.
+  claim result.size == count_dawns(nights)
+  claim every i in 1..result.size { result[i - 1].number < result[i].number }
+  claim every keepsake in result { is_kept_in(keepsake, nights) }
 
-  // Only the nights before it go into a web, so nothing that happens later can change one.
-  claim every i, keepsake in result { keepsake.memory == recall(nights[..i]) }
+  var dawns = List<Keepsake>()
+  for i, night in nights {
+    if not night.is_removed() {
+      dawns.push(Keepsake { number: i + 1, night, memory: recall(nights[..i]) })
+    }
+  }
 
-  List.filled_by(nights.size, i => Keepsake {
-    number: i + 1,
-    night: nights[i],
-    memory: recall(nights[..i]),
-  })
+  dawns
+}
+
+// Only the nights before it go into a web, so no later one can change it.
+spec fn is_kept_in(keepsake: Keepsake, nights: [Night]) -> Bool {
+  1 <= keepsake.number <= nights.size
+    and keepsake.night == nights[keepsake.number - 1]
+    and keepsake.night.removed is none
+    and keepsake.memory == recall(nights[..keepsake.number - 1])
+}
+
+pub fn count_dawns(nights: [Night]) -> Int { nights.count(night => not night.is_removed()) }
+
+// It's false, and removes nothing, if that dawn is still in the window or is no longer here.
+pub fn Diary.remove(edit self, dawn: Keepsake) -> Bool {
+  if not 1 <= dawn.number <= @past.size or dawn.night.is_removed() { return false }
+  index = dawn.number - 1
+  if @past[index] != dawn.night or recall(@past[..index]) != dawn.memory { return false }
+  @past[index] = removed_night(dawn.night.traces())
+  true
 }
 
 // Each of these does nothing at the wrong time of day, so a second press is harmless.

@@ -72,7 +72,7 @@ pub fn orb_of(keepsake: Keepsake) -> Orb {
 
 // The web of the last of these nights, after all its strikes.
 pub fn hunt_of(nights: [Night]) -> Hunt {
-  keepsake = keepsakes(nights)[nights.size - 1]
+  keepsake = keepsakes(nights).last() else panic("there's a night")
   Hunt(orb_of(keepsake), keepsake.night.strikes)
 }
 
@@ -157,6 +157,49 @@ test "an earlier night with no web doesn't cost the rest of the collection" {
   expect diary.kept().size == 2
 }
 
+pub fn sample_without(numbers: [Int]) -> Diary {
+  var diary = json.decode<Diary>(sample_save)
+  for number in numbers { expect diary.remove(keepsakes(sample_nights())[number - 1]) }
+  diary
+}
+
+pub type SampleIndex = Int where 0 <= it < 11
+
+test "whichever dawns are removed, the rest keep their numbers, their webs and her memory" (
+  chosen: List<SampleIndex>,
+) {
+  var diary = json.decode<Diary>(sample_save)
+  dawns = keepsakes(sample_nights())
+  for i, index in chosen {
+    expect diary.remove(dawns[index]) == (index != 10 and not chosen[..i].has(index))
+  }
+
+  expect keepsakes(diary.kept())
+    == dawns.filter(it => it.number == 11 or not chosen.has(it.number - 1))
+  expect recall(diary.kept()) == recall(sample_nights())
+}
+
+// Night 5 had a catch, a tear and a miss.
+test "all that's saved of a removed night is what she remembers of it" {
+  expect json.encode(sample_without([5]).past[4])
+    == `{"twigs":{"tips":[]},"is_damaged":false,"rules":"original","removed":[`
+      + `{"insect":"fly","sector":"left","outcome":"caught"},`
+      + `{"insect":"beetle","sector":"upper_right","outcome":"tore"}],"strikes":[]}`
+}
+
+test "another dawn under the same number isn't removed" {
+  var diary = json.decode<Diary>(sample_save)
+  dawns = keepsakes(sample_nights())
+  other = each(
+    Keepsake { ..dawns[5], night: dawns[6].night },
+    Keepsake { ..dawns[5], memory: dawns[6].memory },
+    Keepsake { ..dawns[5], number: 0 },
+    Keepsake { ..dawns[5], number: 12 },
+  )
+
+  expect not diary.remove(other) and diary.kept() == sample_nights()
+}
+
 type Step =
   | set_twigs(Twigs)
   | restore_twigs
@@ -164,6 +207,7 @@ type Step =
   | record(Strike)
   | end_night
   | begin_evening
+  | remove(u8)
 
 test "whatever is done, and in any order, the save reads back" (steps: List<Step>) {
   var diary = Diary()
@@ -175,6 +219,7 @@ test "whatever is done, and in any order, the save reads back" (steps: List<Step
       :record(strike) => diary.record(strike)
       :end_night => diary.end_night()
       :begin_evening => diary.begin_evening()
+      :remove(at) => if keepsakes(diary.kept()).get(at % 3) is some(dawn) { _ = diary.remove(dawn) }
     }
 
     expect json.try_decode<Diary>(json.encode(diary)) == diary

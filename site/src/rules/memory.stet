@@ -13,18 +13,38 @@ pub type Rules = original | mending
 
 pub const latest_rules = Rules.mending
 
-// A damaged night only keeps its place in the diary, and she has nothing to remember of it.
+// All that she notices of a catch, an escape or a tear.
+pub data Trace { insect: Insect, sector: Sector, outcome: Outcome } where outcome != :missed
+
+// A damaged night only keeps its place in the diary, and she has nothing to remember of it. One
+// that's been `removed` keeps its place and its traces, since later webs are spun from those.
 // parts.stet relies on `twigs` being the first field that's saved, and `strikes` the last.
 pub data Night {
   twigs: Twigs,
   is_damaged: Bool = false,
   rules: Rules = :original,
+  removed: Traces? = none,
   strikes: List<Strike> = [],
-} where strikes.size <= insects_a_night and (not is_damaged or strikes.is_empty())
+} where strikes.size <= insects_a_night
+  and (not is_damaged or strikes.is_empty())
+  and (removed is none or (not is_damaged and twigs.tips.is_empty() and strikes.is_empty()))
+
+pub type Traces = List<Trace> where it.size <= insects_a_night
 
 pub Night is Json
 
 pub const damaged_night = Night { twigs: Twigs { tips: [] }, is_damaged: true }
+
+pub fn removed_night(traces: Traces) -> Night { Night { twigs: Twigs { tips: [] }, removed: traces } }
+
+pub fn Night.is_removed(self) -> Bool { @removed is not none }
+
+pub fn Night.traces(self) -> Traces {
+  if @removed is some(traces) { return traces }
+  @strikes
+    .filter(it => it.outcome != :missed)
+    .map(it => Trace { insect: it.insect, sector: it.sector, outcome: it.outcome })
+}
 
 // How many nights have ended since something happened. It's 0 for last night.
 pub type Age = Int where 0 <= it < nights_remembered
@@ -71,10 +91,7 @@ pub data Memory { lessons: List<Lesson> = [] }
 // The nights are given oldest first.
 pub fn recall(nights: [Night]) -> Memory {
   // All that she remembers really happened, on the night that she thinks it did.
-  claim every lesson in result.lessons {
-    lesson.age < nights.size
-      and any strike in nights[nights.size - 1 - lesson.age].strikes { is_about(lesson, strike) }
-  }
+  claim every lesson in result.lessons { times_it_happened(lesson, nights) > 0 }
 
   // She remembers each catch, escape and tear of the last six nights.
   claim every age in 0..min(nights.size, 6) {
@@ -91,28 +108,8 @@ pub fn recall(nights: [Night]) -> Memory {
 
   var lessons = List<Lesson>()
   for age in 0..min(nights.size, nights_remembered) {
-    // The newer nights have been counted in full, and the rest not at all.
-    invariant every lesson: Lesson {
-      lessons.count(it => it == lesson)
-        == if lesson.age < age { times_it_happened(lesson, nights) } else { 0 }
-    }
-
-    strikes = nights[nights.size - 1 - age].strikes
-    spec newer = lessons
-    for at, strike in strikes {
-      invariant every lesson: Lesson {
-        lessons.count(it => it == lesson)
-          == newer.count(it => it == lesson)
-            + (if lesson.age == age { strikes[..at].count(it => is_about(lesson, it)) } else { 0 })
-      }
-
-      if strike.outcome == :missed { continue }
-      lessons.push(Lesson {
-        insect: strike.insect,
-        sector: strike.sector,
-        outcome: strike.outcome,
-        age,
-      })
+    for it in nights[nights.size - 1 - age].traces() {
+      lessons.push(Lesson { insect: it.insect, sector: it.sector, outcome: it.outcome, age })
     }
   }
 
@@ -127,7 +124,9 @@ spec fn is_about(lesson: Lesson, strike: Strike) -> Bool {
 
 spec fn times_it_happened(lesson: Lesson, nights: [Night]) -> Int {
   if lesson.age >= nights.size { return 0 }
-  nights[nights.size - 1 - lesson.age].strikes.count(strike => is_about(lesson, strike))
+  night = nights[nights.size - 1 - lesson.age]
+  traces = night.removed else return night.strikes.count(strike => is_about(lesson, strike))
+  traces.count(it => it == Trace { insect: lesson.insect, sector: lesson.sector, outcome: lesson.outcome })
 }
 
 // How strongly she remembers this outcome in this sector.

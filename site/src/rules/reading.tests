@@ -1,5 +1,6 @@
 import ./diary {
-  Phase, fingerprint, keepsakes, sample_nights, sample_save, save_with, spoil, with_night_2_spoiled,
+  Phase, SampleIndex, fingerprint, keepsakes, sample_nights, sample_save, save_with, spoil,
+  with_night_2_spoiled,
 }
 import ./memory { Night, recall }
 import ./twigs { first_twigs }
@@ -71,8 +72,6 @@ fn expect_only_lost(save: Str, nights: [Night], lost: [Int]) {
     expect diary.tonight == nights[last] and diary.phase == :dawn
   }
 }
-
-type SampleIndex = Int where 0 <= it < 11
 
 test "whichever nights are damaged, and however, the others are kept under their own numbers" (
   earlier: List<(SampleIndex, Damage?)>,
