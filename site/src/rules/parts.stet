@@ -1,7 +1,8 @@
 // Tells the parts of a damaged save apart, without reading them.
 import json { Json, RawJson }
 
-// The text of each earlier night, of tonight and of the time of day. One that's lost is empty.
+// The text of each earlier night, of tonight and of the time of day. One that's lost is empty,
+// or has just the scraps that are left of it.
 pub data Parts { past: List<Text>, tonight: Text, phase: Text }
 
 pub fn parts_of(save: Str) -> Parts? { parts_by_syntax(save) else parts_by_names(save) }
@@ -39,16 +40,21 @@ fn without_ending(text: Str, ending: Str) -> Str { text.trim().strip_suffix(endi
 
 fn nights_in(list: Str) -> List<Text> {
   pieces = ",{list},".split_text(night_start).list()
-  var nights = List<Text>()
-  nights.grow_by(count_lost(pieces[0], count_by_names(pieces[0]), true), "")
+  var nights = lost_in(pieces[0], count_by_names(pieces[0]), true)
   for piece in pieces[1..] {
     night = night_at(piece)
     nights.push(night)
     others = max(count_by_names(piece) - 1, 0)
-    nights.grow_by(count_lost(after_strikes(piece), others, is_json(night)), "")
+    nights.append(lost_in(after_strikes(piece), others, is_json(night)))
   }
 
   nights
+}
+
+// If a gap has several nights, there's no telling whose its scraps are.
+fn lost_in(gap: Str, named: Int, follows_whole_night: Bool) -> List<Text> {
+  count = count_lost(gap, named, follows_whole_night)
+  if count == 1 { [gap] } else { List.filled(count, "") }
 }
 
 // A night ends with the brace that follows its list of strikes.

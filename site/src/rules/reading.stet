@@ -1,7 +1,7 @@
 // Reads a diary from a text that may be damaged. Each night is read by itself.
 import json
 import ./diary { Diary, Phase, Reading, mend }
-import ./memory { Night }
+import ./memory { Night, removed_night }
 import ./parts { parts_of }
 
 // It's none if the text isn't a diary, or its nights can't be told apart.
@@ -10,13 +10,20 @@ pub fn read_diary(text: Str) -> Reading? {
 
   if json.try_decode<Diary>(text) is some(diary) { return Reading { diary } }
   parts = try parts_of(text)
-  past = parts.past.map(night => json.try_decode<Night>(night))
+  past = parts.past.map(night => read_earlier_night(night))
   tonight = json.try_decode<Night>(parts.tonight)
   phase = json.try_decode<Phase>(parts.phase)
 
   // Some other file may happen to have a list with the same name.
   if past.all(night => night is none) and tonight is none and phase is none { return none }
   mend(past, tonight, phase)
+}
+
+// Damage doesn't bring back a night that still has its mark of removal. A text that has a place in
+// it has run into some other night, which has to be told as damaged.
+fn read_earlier_night(text: Str) -> Night? {
+  if json.try_decode<Night>(text) is some(night) { return night }
+  if text.contains(`"removed"`) and not text.contains(`"x"`) { removed_night([]) } else { none }
 }
 
 pub fn backup_of(diary: Diary) -> Text {

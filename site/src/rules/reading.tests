@@ -1,8 +1,8 @@
 import ./diary {
-  Phase, SampleIndex, fingerprint, keepsakes, sample_nights, sample_save, save_with, spoil,
-  with_night_2_spoiled,
+  Phase, SampleIndex, fingerprint, keepsakes, sample_nights, sample_save, sample_without, save_with,
+  spoil, with_night_2_spoiled,
 }
-import ./memory { Night, recall }
+import ./memory { Night, recall, removed_night }
 import ./twigs { first_twigs }
 
 // Ways to damage a night. After the last four, the save is no longer JSON.
@@ -162,6 +162,42 @@ test "a scrap of a night isn't counted as another, though it's JSON by itself" {
   nights = four_nights()
   text = json.encode(nights[0])
   expect_others_kept(nights, 0, text[..5] + text[48..])
+}
+
+// The first and the third have been removed. She remembers two strikes of one, and none of the
+// other.
+fn four_nights_less_two() -> List<Night> {
+  nights = sample_without([5, 6]).kept()
+  [4, 7, 5, 10].map(i => nights[i])
+}
+
+test "a slip in a removed night, or beside one, costs no other night and doesn't bring it back" {
+  set_time_limit(120s)
+  (nights, index) = (four_nights_less_two(), each(0..4))
+  slip = each("", "?", ",", `"`, `{`, `}`, "[", "]")
+  var texts = nights.map(night => json.encode(night))
+  text = copy texts[index]
+  for at in 0..text.size {
+    texts[index] = text[..at] + slip + text[at + 1..]
+    diary = read_diary(save_from(texts, "dawn"))?.diary else panic("no diary with {texts[index]}")
+    read = diary.past + [diary.tonight]
+    expect read.size == 4
+    for i, night in read { expect i == index or night == nights[i] }
+    expect read[index].is_removed() == nights[index].is_removed()
+      or not texts[index].contains(`"removed"`)
+    expect nights[index].is_removed() or not read[index].is_removed()
+  }
+}
+
+test "a damaged night that has run into a removed one isn't taken for it" {
+  texts = four_nights_less_two().map(night => json.encode(night))
+  save = save_from([texts[1][..60], texts[2][5..], texts[3]], "dawn")
+  expect read_diary(save)?.diary.past[0].is_damaged == true
+}
+
+test "if tonight is marked as removed, it begins again" {
+  reading = read_diary(save_from([json.encode(removed_night([]))], each(Phase.all).name))
+  expect reading?.loss == :everything and reading?.diary.tonight == Night { twigs: first_twigs }
 }
 
 test "a save that's cut short keeps the nights before the cut" {
