@@ -141,11 +141,16 @@ h2 { font-size: 1.375rem; }
 .portrait { display: block; width: 100%; height: auto; border-radius: 4px; }
 .portrait.damaged { background: #ffffff0c; fill: var(--muted-foreground); font-size: 15px; text-anchor: middle; }
 
-.viewer { width: min(100vw - 1rem, max(22rem, (100dvh - 13rem) * 13 / 12)); max-width: none; padding: 1rem; background: #131826; }
+.viewer { width: min(100vw - 1rem, max(22rem, (100dvh - 16rem) * 13 / 12)); max-width: none; padding: 1rem; background: #131826; }
 .viewer[open] { display: grid; gap: 0.5rem; }
 .viewer > * { margin: 0; }
 .viewer h2 { margin-inline-end: auto; }
 .viewer input { width: 100%; }
+.removal { flex-wrap: nowrap; }
+
+/* It always takes up its room, so that the slider stays under the pointer. */
+.removal small { flex: 1; visibility: hidden; }
+.removal small.applies { visibility: visible; }
 
 @media (max-width: 56rem) {
   .room { grid-template-columns: minmax(0, 40rem); grid-template-rows: none; padding: 0.75rem; }

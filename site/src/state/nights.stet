@@ -1,6 +1,6 @@
 // The diary, which is saved in the browser, and tonight's web, which follows from it.
 import storage
-import ../rules/diary { Diary, Reading, keepsakes }
+import ../rules/diary { Diary, Keepsake, Reading, keepsakes }
 import ../rules/hunt { Hunt }
 import ../rules/insects { Strike }
 import ../rules/memory { Night, recall }
@@ -77,6 +77,33 @@ pub fn restore(backup: Diary, replaced: [Night]) -> Bool {
   if @kept != replaced { return false }
   interrupt()
   change(diary => diary = backup)
+}
+
+pub type Removal = done | already_gone | not_saved
+
+// Tonight goes on undisturbed, since her memory stays as it was.
+pub fn remove(dawn: Keepsake) -> Removal {
+  // Whatever else another tab has done, the yes holds if that dawn is still there.
+  look_for_damage()
+  before = @current
+  var after = copy before
+  if not after.remove(dawn) or not change(diary => diary = copy after) { return :already_gone }
+
+  // A reload would bring it back, so it mustn't seem to have gone.
+  if @has_failed {
+    change(diary => diary = copy before)
+    return :not_saved
+  }
+
+  erase_replaced_save()
+  :done
+}
+
+// When the slot overwrites an older release's save, it keeps a copy, which the page never reads.
+fn erase_replaced_save() {
+  claim before Storage.set(_, key, text) { key == "window-spider.replaced" and text is none }
+
+  _ = Storage.set(:local, "{slot_name}.replaced", none)
 }
 
 // A step is meant for the diary that this tab shows. If another tab has saved since, the step is

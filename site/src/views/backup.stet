@@ -3,6 +3,7 @@ import browser
 import uploads
 import widgets/dialog
 import widgets/toasts
+import ../rules/diary { count_dawns }
 import ../rules/reading { backup_of, read_backup }
 import ../state/nights
 import ./words
@@ -46,7 +47,7 @@ action ask_to_restore(file: File) {
     replaced = nights.current.kept()
     is_sure = await dialog.confirm(
       "Restore this backup?",
-      detail: words.tell_restoring(backup, replaced.size),
+      detail: words.tell_restoring(backup, count_dawns(replaced)),
       accept: "Restore",
       is_destructive: true,
     )

@@ -11,7 +11,7 @@ import ./visitor {
 
 with test_tabs
 
-fn latest_download(tab: BrowserTab) -> Text { tab.downloads().last()?.text() else "" }
+pub fn latest_download(tab: BrowserTab) -> Text { tab.downloads().last()?.text() else "" }
 
 test "a backup has every night, tonight and the time of day" {
   set_time_limit(120s)
@@ -47,15 +47,15 @@ test "the notice of a failed save goes once a save works" {
   expect tab.count(css(".toast")) == 0
 }
 
-fn saved(tab: BrowserTab) -> Text { tab.stored(:local, "window-spider") else "" }
+pub fn saved(tab: BrowserTab) -> Text { tab.stored(:local, "window-spider") else "" }
 
-fn choose(tab: BrowserTab, file: [u8]) {
+pub fn choose(tab: BrowserTab, file: [u8]) {
   tab.add_file("backup.json", "application/json", file)
   tab.type(css("input[type=file]"), "backup.json")
   expect becomes_true(1m, () => tab.count(css("dialog.confirm, .toast")) > 0)
 }
 
-fn question(tab: BrowserTab) -> Text { tab.texts(css("dialog.confirm p")).join(" ") }
+pub fn question(tab: BrowserTab) -> Text { tab.texts(css("dialog.confirm p")).join(" ") }
 
 test "a backup brings back the nights, the web and the strikes, but only after a yes" {
   set_time_limit(300s)

@@ -7,6 +7,7 @@ import ../rules/weaver { spin }
 import ../state/nights
 import ./backup { Backup }
 import ./portrait { Portrait, save_picture }
+import ./removal { Removal }
 import ./words { tally, tell_mends }
 
 // Each picture is spun afresh, so a long collection is shown a batch at a time.
@@ -14,7 +15,7 @@ const batch = 10
 
 pub view Collection() {
   var shown = batch
-  var opened: Size? = none
+  var opened: Int? = none
   live first = max(nights.collection.size - @shown, 0)
 
   <section id="collection" class="stack" tabindex="-1">
@@ -41,7 +42,7 @@ pub view Collection() {
             class="plain"
             aria-label="Open night {keepsake.number}"
             aria-description={if keepsake.night.is_damaged { "Couldn’t be read" } else { none }}
-            on.click={@opened = keepsake.number - 1}
+            on.click={@opened = keepsake.number}
           >
             <Portrait keepsake={keepsake} width={468} is_small={true}/>
           </button>
@@ -52,8 +53,8 @@ pub view Collection() {
         </li>
       }
     </ol>
-    if @opened is some(index) {
-      <Viewer index={index} on.turn={@opened = value} on.close={@opened = none}/>
+    if @opened is some(number) {
+      <Viewer number={number} on.turn={@opened = value} on.close={@opened = none}/>
     }
   </section>
 }
@@ -69,15 +70,22 @@ fn ask_to_start_over() {
   if is_sure { nights.start_over() }
 }
 
-view Viewer(index: Size, on.turn: Size, on.close) {
-  // Another tab may start over while this is open.
-  task close_when_gone {
-    run while index >= nights.collection.size
+// It shows the night with that number. If that's been removed, it turns to the next dawn that's
+// left, or else to the one before.
+view Viewer(number: Int, on.turn: Int, on.close) {
+  live place = place_in_collection(number)
+  live shown_number = @place.map(index => nights.collection[index].number)
 
-    on.close()
+  task follow {
+    restart on @shown_number
+
+    if @shown_number is some(shown) { on.turn(shown) } else { on.close() }
   }
 
-  keepsake = nights.collection.get(index) else return
+  fn turn_to(index: Size) { on.turn(nights.collection.get(index)?.number else return) }
+
+  index = @place else return
+  keepsake = nights.collection[index]
   count = nights.collection.size
 
   <dialog.Dialog class="viewer" aria-label="Night {keepsake.number}" on.close={on.close()}>
@@ -88,7 +96,7 @@ view Viewer(index: Size, on.turn: Size, on.close) {
       }
       <button on.click={on.close()}>"Close"</button>
     </div>
-    <Zoomable label="The web" most={3.0} index={index} count={count} on.swipe={on.turn(value)}>
+    <Zoomable label="The web" most={3.0} index={index} count={count} on.swipe={turn_to(value)}>
       <Portrait keepsake={keepsake} width={1950}/>
     </Zoomable>
     if count > 1 {
@@ -99,7 +107,7 @@ view Viewer(index: Size, on.turn: Size, on.close) {
         min="0"
         max={count - 1}
         value={index}
-        on.input={on.turn(value)}
+        on.input={turn_to(value)}
       />
     }
     <p class="muted">
@@ -112,7 +120,14 @@ view Viewer(index: Size, on.turn: Size, on.close) {
     <p class="mends">
       if silk_on_mends(keepsake) is some(silk) { {tell_mends(silk)} }
     </p>
+    <Removal dawn={keepsake}/>
   </dialog.Dialog>
+}
+
+fn place_in_collection(number: Int) -> Size? {
+  // Another tab may start over while the viewer is open.
+  if number > nights.current.kept().size { return none }
+  nights.collection.find_where(it => it.number >= number) else Size.of(nights.collection.size - 1)
 }
 
 // It's none if nothing tore a hole. Only a night of mending has to be spun again to find out.

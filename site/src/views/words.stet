@@ -1,5 +1,5 @@
 // Figures and events, as the page tells them.
-import ../rules/diary { Reading }
+import ../rules/diary { Reading, count_dawns }
 import ../rules/insects { Outcome, Strike }
 import ../rules/mending { Hole }
 import ../rules/sector { Sector }
@@ -72,7 +72,7 @@ pub fn tell_damage(reading: Reading) -> Text? {
 }
 
 pub fn tell_restoring(backup: Reading, replaced: Int) -> Text {
-  in_file = backup.diary.kept().size.with_noun("dawn")
+  in_file = count_dawns(backup.diary.kept()).with_noun("dawn")
   damage = tell_damage(backup).map(it => " {it}") else ""
   lost = if replaced == 0 { "but no dawns" } else { "and the {replaced.with_noun("dawn")} here" }
   "The file has {in_file}. It would replace tonight, {lost}.{damage}"
