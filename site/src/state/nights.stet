@@ -79,12 +79,15 @@ pub fn restore(backup: Diary, replaced: [Night]) -> Bool {
   change(diary => diary = backup)
 }
 
+// A tab that has been asleep may still show a dawn that another has removed.
+pub fn catch_up() { look_for_damage() }
+
 pub type Removal = done | already_gone | not_saved
 
 // Tonight goes on undisturbed, since her memory stays as it was.
 pub fn remove(dawn: Keepsake) -> Removal {
   // Whatever else another tab has done, the yes holds if that dawn is still there.
-  look_for_damage()
+  catch_up()
   before = @current
   var after = copy before
   if not after.remove(dawn) or not change(diary => diary = copy after) { return :already_gone }

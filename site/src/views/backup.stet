@@ -30,6 +30,7 @@ pub view Backup() {
 }
 
 fn save_backup() {
+  nights.catch_up()
   name = "window-spider-backup-night-{nights.number}.json"
   Files.download(File([backup_of(nights.current)], name, type: "application/json"))
 }

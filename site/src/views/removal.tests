@@ -233,6 +233,28 @@ test "a yes still holds if another tab has removed a different dawn, unheard" {
   expect viewed(tab) == "Night 7" and saved(tab) == json.encode(sample_without([3, 6]))
 }
 
+test "a backup from a tab that hadn't heard of a removal doesn't have that dawn" {
+  set_time_limit(120s)
+  tab = open_saved(sample_save)
+  later = json.encode(sample_without([6]))
+  tab.store(:local, "window-spider", later, is_heard: false)
+  tab.click("Save a backup")
+  expect latest_download(tab) == later and tab.is_visible("10 dawns")
+}
+
+test "a tab with steps that it couldn't save doesn't put a removed dawn back" {
+  set_time_limit(120s)
+  tab = open_saved(sample_save)
+  tab.set_storage_full(true)
+  tab.click("Next evening")
+  tab.set_storage_full(false)
+  later = json.encode(sample_without([6]))
+  tab.store(:local, "window-spider", later)
+  spin_at_once(tab)
+  remove(tab, 3)
+  expect saved(tab) == later and viewed(tab) == "Night 3"
+}
+
 test "a removal that can't be saved leaves the dawn, and says so" {
   set_time_limit(120s)
   save = each(Text(sample_save), with_night_2_spoiled(sample_save))
