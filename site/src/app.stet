@@ -5,7 +5,6 @@ import ./state/nights
 import ./views/collection { Collection }
 import ./views/lessons { Lessons }
 import ./views/panel { Panel }
-import ./views/removal
 import ./views/stage { Stage }
 import ./views/words
 
@@ -13,8 +12,10 @@ import ./views/words
 claim before nights.start_over() { dialog.confirm returned true }
 claim before nights.restore(_, _) { dialog.confirm returned true }
 
-// A dawn is only removed if the latest answer was a yes, and was given for that very dawn.
-claim before nights.remove(dawn) { last removal.is_sure_to_remove(dawn) returned true }
+// A dawn is only removed after a yes to a question that named it.
+claim before nights.remove(dawn) {
+  dialog.confirm(title: "Remove night {dawn.number}?") returned true
+}
 
 // Nothing is saved without checking that this tab was showing the latest diary.
 claim never uses Storage.set except [nights.change, nights.erase_replaced_save]

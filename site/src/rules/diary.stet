@@ -3,6 +3,7 @@ import json { Json }
 import ./insects { Strike }
 import ./memory {
   Memory, Night, damaged_night, insects_a_night, latest_rules, recall, removed_night,
+  same_traces_give_same_memory,
 }
 import ./twigs { Twigs, first_twigs }
 
@@ -109,10 +110,26 @@ pub fn count_dawns(nights: [Night]) -> Int { nights.count(night => not night.is_
 
 // It's false, and removes nothing, if that dawn is still in the window or is no longer here.
 pub fn Diary.remove(edit self, dawn: Keepsake) -> Bool {
+  spec before = old @past
+  claim result == is_kept_in(dawn, before)
+  claim identical(self, Diary { ..old self, past: @past }) and @past.size == before.size
+
+  // Just that dawn goes. Night's own rule leaves a removed one no twigs and no strikes.
+  claim every i, night in @past {
+    if result and i + 1 == dawn.number { night.removed is not none } else { night == before[i] }
+  }
+
+  // Every other web is spun from the same memory as it was, and so is tonight's.
+  claim every count in 0..=before.size { recall(@past[..count]) == recall(before[..count]) }
+
   if not 1 <= dawn.number <= @past.size or dawn.night.is_removed() { return false }
   index = dawn.number - 1
   if @past[index] != dawn.night or recall(@past[..index]) != dawn.memory { return false }
   @past[index] = removed_night(dawn.night.traces())
+  prove every count in 0..=before.size { recall(@past[..count]) == recall(before[..count]) } by {
+    same_traces_give_same_memory(@past[..count], before[..count])
+  }
+
   true
 }
 

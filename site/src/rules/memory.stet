@@ -25,9 +25,10 @@ pub data Night {
   rules: Rules = :original,
   removed: Traces? = none,
   strikes: List<Strike> = [],
-} where strikes.size <= insects_a_night
-  and (not is_damaged or strikes.is_empty())
-  and (removed is none or (not is_damaged and twigs.tips.is_empty() and strikes.is_empty()))
+}
+  where strikes.size <= insects_a_night
+    and (not is_damaged or strikes.is_empty())
+    and (removed is none or (not is_damaged and twigs.tips.is_empty() and strikes.is_empty()))
 
 pub type Traces = List<Trace> where it.size <= insects_a_night
 
@@ -35,15 +36,44 @@ pub Night is Json
 
 pub const damaged_night = Night { twigs: Twigs { tips: [] }, is_damaged: true }
 
-pub fn removed_night(traces: Traces) -> Night { Night { twigs: Twigs { tips: [] }, removed: traces } }
+pub fn removed_night(traces: Traces) -> Night {
+  Night { twigs: Twigs { tips: [] }, removed: traces }
+}
 
 pub fn Night.is_removed(self) -> Bool { @removed is not none }
 
 pub fn Night.traces(self) -> Traces {
+  claim every seen: Trace { result.count(it => it == seen) == times_in_night(seen, self) }
+  claim result == traces_in(self)
+
   if @removed is some(traces) { return traces }
-  @strikes
-    .filter(it => it.outcome != :missed)
-    .map(it => Trace { insect: it.insect, sector: it.sector, outcome: it.outcome })
+  var traces = List<Trace>()
+  for at, strike in @strikes {
+    invariant every seen: Trace {
+      traces.count(it => it == seen) == @strikes[..at].count(it => is_left_by(seen, it))
+    }
+
+    if strike.outcome == :missed { continue }
+    traces.push(Trace { insect: strike.insect, sector: strike.sector, outcome: strike.outcome })
+  }
+
+  traces
+}
+
+spec fn traces_in(night: Night) -> [Trace] {
+  if night.removed is some(traces) { return traces }
+  night.strikes.filter(it => it.outcome != :missed).map(it => {
+    Trace { insect: it.insect, sector: it.sector, outcome: it.outcome }
+  })
+}
+
+spec fn times_in_night(seen: Trace, night: Night) -> Int {
+  traces = night.removed else return night.strikes.count(strike => is_left_by(seen, strike))
+  traces.count(it => it == seen)
+}
+
+spec fn is_left_by(seen: Trace, strike: Strike) -> Bool {
+  seen.insect == strike.insect and seen.sector == strike.sector and seen.outcome == strike.outcome
 }
 
 // How many nights have ended since something happened. It's 0 for last night.
@@ -96,8 +126,9 @@ pub fn recall(nights: [Night]) -> Memory {
   // She remembers each catch, escape and tear of the last six nights.
   claim every age in 0..min(nights.size, 6) {
     every strike in nights[nights.size - 1 - age].strikes {
-      strike.outcome == :missed
-        or any lesson in result.lessons { lesson.age == age and is_about(lesson, strike) }
+      strike.outcome == :missed or any lesson in result.lessons {
+        lesson.age == age and is_left_by(trace_of(lesson), strike)
+      }
     }
   }
 
@@ -106,27 +137,79 @@ pub fn recall(nights: [Night]) -> Memory {
     result.lessons.count(it => it == lesson) == times_it_happened(lesson, nights)
   }
 
+  // Even their order only depends on the nights' traces.
+  claim result.lessons == lessons_of_last(min(nights.size, 6), nights)
+
   var lessons = List<Lesson>()
   for age in 0..min(nights.size, nights_remembered) {
-    for it in nights[nights.size - 1 - age].traces() {
-      lessons.push(Lesson { insect: it.insect, sector: it.sector, outcome: it.outcome, age })
+    invariant lessons == lessons_of_last(age, nights)
+
+    // The newer nights have been counted in full, and the rest not at all.
+    invariant every lesson: Lesson {
+      lessons.count(it => it == lesson)
+        == if lesson.age < age { times_it_happened(lesson, nights) } else { 0 }
+    }
+
+    traces = nights[nights.size - 1 - age].traces()
+    spec newer = lessons
+    for at, seen in traces {
+      invariant every lesson: Lesson {
+        lessons.count(it => it == lesson)
+          == newer.count(it => it == lesson)
+            + (if lesson.age == age { traces[..at].count(it => it == trace_of(lesson)) } else { 0 })
+      }
+
+      lessons.push(Lesson { insect: seen.insect, sector: seen.sector, outcome: seen.outcome, age })
+    }
+  }
+
+  prove every age in 0..min(nights.size, 6) {
+    every strike in nights[nights.size - 1 - age].strikes {
+      strike.outcome == :missed or lessons.count(it => it == lesson_of(strike, age)) > 0
     }
   }
 
   Memory { lessons }
 }
 
-spec fn is_about(lesson: Lesson, strike: Strike) -> Bool {
-  lesson.insect == strike.insect
-    and lesson.sector == strike.sector
-    and lesson.outcome == strike.outcome
+spec fn lessons_of_last(count: Int, nights: [Night]) -> [Lesson] {
+  if not 1 <= count <= min(nights.size, 6) { return [] }
+  lessons_of_last(count - 1, nights) + traces_in(nights[nights.size - count]).map(it => {
+    Lesson { insect: it.insect, sector: it.sector, outcome: it.outcome, age: count - 1 }
+  })
+}
+
+pub proof fn same_traces_give_same_memory(these: [Night], those: [Night]) {
+  require these.size == those.size
+    and every i, night in these { traces_in(night) == traces_in(those[i]) }
+
+  claim recall(these) == recall(those)
+
+  same_traces_give_same_lessons(min(these.size, 6), these, those)
+}
+
+proof fn same_traces_give_same_lessons(count: Int, these: [Night], those: [Night]) {
+  require these.size == those.size
+    and every i, night in these { traces_in(night) == traces_in(those[i]) }
+
+  claim lessons_of_last(count, these) == lessons_of_last(count, those)
+
+  if count > 0 { same_traces_give_same_lessons(count - 1, these, those) }
 }
 
 spec fn times_it_happened(lesson: Lesson, nights: [Night]) -> Int {
   if lesson.age >= nights.size { return 0 }
-  night = nights[nights.size - 1 - lesson.age]
-  traces = night.removed else return night.strikes.count(strike => is_about(lesson, strike))
-  traces.count(it => it == Trace { insect: lesson.insect, sector: lesson.sector, outcome: lesson.outcome })
+  times_in_night(trace_of(lesson), nights[nights.size - 1 - lesson.age])
+}
+
+spec fn lesson_of(strike: Strike, age: Age) -> Lesson {
+  require strike.outcome != :missed
+
+  Lesson { insect: strike.insect, sector: strike.sector, outcome: strike.outcome, age }
+}
+
+spec fn trace_of(lesson: Lesson) -> Trace {
+  Trace { insect: lesson.insect, sector: lesson.sector, outcome: lesson.outcome }
 }
 
 // How strongly she remembers this outcome in this sector.

@@ -26,9 +26,14 @@ pub view Removal(dawn: Keepsake) {
 }
 
 fn ask_to_remove(dawn: Keepsake) {
-  claim nights.remove.calls.size <= 1
+  is_sure = await dialog.confirm(
+    "Remove night {dawn.number}?",
+    detail: "It will leave the collection for good. Her memory and the other webs won’t change.",
+    accept: "Remove night {dawn.number}",
+    is_destructive: true,
+  )
 
-  if not await is_sure_to_remove(dawn) { return }
+  if not is_sure { return }
   why_not = match nights.remove(dawn) {
     :done => return
     :already_gone =>
@@ -38,16 +43,4 @@ fn ask_to_remove(dawn: Keepsake) {
   }
 
   toasts.show(why_not, kind: :error, duration: 10s)
-}
-
-pub fn is_sure_to_remove(dawn: Keepsake) -> Bool {
-  claim if result { dialog.confirm returned true }
-  claim before dialog.confirm(title: title) { title == "Remove night {dawn.number}?" }
-
-  await dialog.confirm(
-    "Remove night {dawn.number}?",
-    detail: "It will leave the collection for good. Her memory and the other webs won’t change.",
-    accept: "Remove night {dawn.number}",
-    is_destructive: true,
-  )
 }
