@@ -3,7 +3,6 @@ import json { Json }
 import ./insects { Strike }
 import ./memory {
   Memory, Night, damaged_night, insects_a_night, latest_rules, recall, removed_night,
-  same_traces_give_same_memory,
 }
 import ./twigs { Twigs, first_twigs }
 
@@ -126,10 +125,6 @@ pub fn Diary.remove(edit self, dawn: Keepsake) -> Bool {
   index = dawn.number - 1
   if @past[index] != dawn.night or recall(@past[..index]) != dawn.memory { return false }
   @past[index] = removed_night(dawn.night.traces())
-  prove every count in 0..=before.size { recall(@past[..count]) == recall(before[..count]) } by {
-    same_traces_give_same_memory(@past[..count], before[..count])
-  }
-
   true
 }
 

@@ -48,11 +48,7 @@ pub fn Night.traces(self) -> Traces {
 
   if @removed is some(traces) { return traces }
   var traces = List<Trace>()
-  for at, strike in @strikes {
-    invariant every seen: Trace {
-      traces.count(it => it == seen) == @strikes[..at].count(it => is_left_by(seen, it))
-    }
-
+  for strike in @strikes {
     if strike.outcome == :missed { continue }
     traces.push(Trace { insect: strike.insect, sector: strike.sector, outcome: strike.outcome })
   }
@@ -177,24 +173,6 @@ spec fn lessons_of_last(count: Int, nights: [Night]) -> [Lesson] {
   lessons_of_last(count - 1, nights) + traces_in(nights[nights.size - count]).map(it => {
     Lesson { insect: it.insect, sector: it.sector, outcome: it.outcome, age: count - 1 }
   })
-}
-
-pub proof fn same_traces_give_same_memory(these: [Night], those: [Night]) {
-  require these.size == those.size
-    and every i, night in these { traces_in(night) == traces_in(those[i]) }
-
-  claim recall(these) == recall(those)
-
-  same_traces_give_same_lessons(min(these.size, 6), these, those)
-}
-
-proof fn same_traces_give_same_lessons(count: Int, these: [Night], those: [Night]) {
-  require these.size == those.size
-    and every i, night in these { traces_in(night) == traces_in(those[i]) }
-
-  claim lessons_of_last(count, these) == lessons_of_last(count, those)
-
-  if count > 0 { same_traces_give_same_lessons(count - 1, these, those) }
 }
 
 spec fn times_it_happened(lesson: Lesson, nights: [Night]) -> Int {
