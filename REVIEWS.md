@@ -1,5 +1,47 @@
 # Reviews
 
+## 2027-01-08, at 5c0c271
+
+A second review of the same code, which looked where the one below didn't. Its three bugs haven't been fixed. Here are three more, each seen on the built page in Chromium. Places and the sample are as they are below.
+
+### Bugs
+
+**1. Another program's file is taken for a backup, and a yes replaces the collection with it.**
+
+- *Input:* In the sample, press "Restore a backup", and choose this undo history: `{"past":[{"added":["milk"]},{"removed":["milk"]}],"present":[],"future":[]}`.
+- *Right answer:* It's refused with no question, as it is with `"deleted"` for `"removed"`. README.md says "Any other file is refused, and changes nothing."
+- *What it did:* It asked "Restore this backup? The file has 1 dawn. It would replace tonight, and the 11 dawns here", and called nights 1 and 3 damaged. After a yes, one unreadable dawn was left, and the browser had no copy of the eleven. It also offered to restore `[{"verb":"add","past":"added"},{"verb":"remove","past":"removed"}]`, and found "2 dawns" in `{"city":"Oslo","today":[1,2],"tonight":{"low":3},"phase":"dusk"}`.
+
+**2. A removed dawn comes back if an insect strikes in another window at that moment.**
+
+- *Input:* Take the sample on to "Night 12: feed her", in two windows that are both showing. In B, open night 6 and press "Remove". In A, send a fly to (3900, 2555). Say yes in B just as it strikes, about 1.05 s later.
+- *Right answer:* Night 6 stays removed, or B says that it wasn't. The ticket's "must hold" is that a removed dawn stays removed, after a reload and in a later backup. Storage had room, and neither window had anything unsaved.
+- *What it did:* B's viewer turned to night 7, and its count went to 10 dawns and then back to 11, with no message. Night 6 was there after a reload, and a new backup had its twig at (2115, 4223). It takes close timing: it happened in 5 of 63 tries with the yes 0.5 to 1.2 s after the fly, all five between 1.02 and 1.08 s.
+
+**3. If the browser's graphics restart, the window and every web in the gallery go blank.**
+
+- *Input:* Open the sample with canvases on the GPU (`--use-angle=swiftshader --enable-unsafe-swiftshader --ignore-gpu-blocklist --enable-gpu --enable-gpu-rasterization`), and send DevTools' `Browser.crashGpuProcess`. That stands in for a reset of the graphics driver.
+- *Right answer:* The pictures come back, since the browser restored all 13 canvases that it had lost, and told the page so.
+- *What it did:* Dawn 11's web and the gallery's pictures stayed blank, above captions such as "Night 2". On night 12 the gallery was still blank, and she spun with no window frame or garden. Nothing is lost, and a reload brings them back, but nothing says so.
+
+### For the owner to decide
+
+README.md names both gaps, and an earlier ticket accepted them. These cases of them may go further than was meant.
+
+- **A failed save is only warned of once.** Fill the storage on night 12, and press the warning's "Back up now". Three more dawns were then kept with no warning, and a reload lost them all. Once the warning has gone, a restore that isn't saved also looks as if it worked: it showed 11 dawns, and a reload gave none.
+- **A killed browser can bring a removed dawn back.** Night 6 returned when the browser was killed 1 s after the yes, though not at 8 s.
+
+### Also tried, with no fault
+
+- Diaries of 365 and 3,000 nights. Each opened in 1.5 s or less, and no step of a night, a removal or a backup took a second.
+- Backups with a byte order mark, CRLF, sorted keys or trailing zero bytes, which were read. One with both sorted keys and that mark was refused, as were UTF-16, 46 MB of other JSON and 30 MB of random bytes.
+- Five beetles at one spot: all at once, with less motion, with a reload in each mend, and in a tab that was frozen partway. All ended the same.
+- Dragging a twig off the canvas, two mouse buttons at once, Enter held on "Let her spin" and "Remove", and where the focus goes after a removal.
+- Touch at three sizes of phone, where a scroll or a pinch sent no insect. At 320 px wide, the page is 10 px too wide, but its buttons can be reached.
+- Closing the viewer while its picture is being saved, coming back by Back to a question whose dawn had gone, and a browser that blocks storage.
+
+Browsers other than Chromium, and a real phone, weren't tried.
+
 ## 2027-01-08, at 7d9f4e9
 
 Three bugs, each seen on the page in Chromium. Places are in tenths of a millimeter, and the sample is the saved diary of eleven nights.
