@@ -2,7 +2,7 @@ import ../rules/diary { hunt_of }
 import ../rules/memory { Memory }
 import ../rules/mending { beetles, play }
 import ../rules/twigs { first_twigs }
-import ../rules/weaver { spin }
+import ../rules/weaver { first_web_with, spin }
 
 test "she's only ever shown on a strand that's shown, and builds in a spider's order" {
   orb = spin(first_twigs, Memory {}, :mending) else panic("there's room")
@@ -15,6 +15,26 @@ test "she's only ever shown on a strand that's shown, and builds in a spider's o
 
   expect playback.is_over()
   expect order == [Material.frame, :spoke, :hub, :sticky]
+}
+
+// Her first web takes 167 decimeters.
+type Decimeters = Int where 0 <= it <= 170
+
+// The shortest frame is at the slow pace on a quick screen, and the longest at the fast pace.
+test "however little silk she has, and at any pace, she's shown to the end of her route" (
+  silk: Decimeters,
+) {
+  set_time_limit(120s)
+  web = first_web_with(1000 * silk)
+  frame = each(0.002, 0.05, 1.25)
+  var playback = Playback(web), seconds = 0.0
+  while not playback.is_over() and seconds < 60.0 {
+    playback.advance(frame)
+    seconds += frame
+  }
+
+  expect playback.is_over()
+  expect playback.laid() == web.strands and playback.pose.place.point() == web.position()
 }
 
 // She starts at the hub, or beside a catch that's just beyond the hole.

@@ -16,6 +16,12 @@ fn expect_whole_web(twigs: Twigs, memory: Memory, rules: Rules = :mending) {
   expect laid.count(it => it.material == :sticky) > 50
 }
 
+// As much of her first web as she can lay with this much silk.
+pub fn first_web_with(silk: Size) -> Web {
+  wanted = plan_web(first_twigs, Memory {}, :mending) else panic("there's room")
+  weave(first_twigs.wood(), Plan { ..wanted, supply: silk })
+}
+
 test "she lays the whole of her first web" {
   expect plan_web(first_twigs, Memory {}, :mending) is not none
   expect_whole_web(first_twigs, Memory {})
