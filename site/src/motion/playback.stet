@@ -63,6 +63,12 @@ pub fn Playback.laid(self) -> [Strand] {
 
 pub fn Playback.next_thread(self) -> Strand? { @web.strands.get(@laid().size) }
 
+// What she's working on. If her silk ran out, her route goes on past her last thread, to where she
+// found that she couldn't tie another.
+pub fn Playback.material(self) -> Material {
+  @next_thread()?.material else @web.strands[@web.strands.size - 1].material
+}
+
 // Where the thread that she's carrying is fastened, if she's carrying one.
 pub fn Playback.dragline(self) -> Vector? {
   thread = try @next_thread()
@@ -70,7 +76,7 @@ pub fn Playback.dragline(self) -> Vector? {
 }
 
 pub fn Playback.advance(edit self, seconds: F64) {
-  pace = @steady_speed else speed(@next_thread()?.material else return)
+  pace = @steady_speed else speed(@material())
   @beyond += pace * seconds
   while @way_in.first() is some(next) {
     left = (next - @pose.place).length()

@@ -13,7 +13,7 @@ pub var pace = Pace.brisk
 pub var playback: Playback? = none
 
 pub live is_under_way = @playback is not none
-pub live material = @playback?.next_thread()?.material
+pub live material = @playback?.material()
 
 pub live silk_used = match @playback else feeding.mend {
   some(playing) => playing.laid().sum(strand => strand.silk())

@@ -10,7 +10,11 @@ pub view Panel() {
   <section class="panel stack" aria-label="Tonight" tabindex="-1">
     match nights.phase {
       :dusk => <Dusk/>
-      :night => if spinning.is_under_way { <Spinning/> } else { <Jar/> }
+      :night => if spinning.material is some(material) {
+        <Spinning material={material}/>
+      } else {
+        <Jar/>
+      }
       :dawn => <Dawn/>
     }
     <Silk/>
@@ -24,9 +28,7 @@ table task_of(material: Material) -> Str {
   :sticky         => "She winds the sticky spiral, from the outside in."
 }
 
-view Spinning() {
-  material = spinning.material else return
-
+view Spinning(material: Material) {
   <h2>"She’s spinning"</h2>
   <p role="status" class="lead">{task_of(material)}</p>
   <div class="row">
