@@ -271,3 +271,28 @@ test "a removal that can't be saved leaves the dawn, and says so" {
   tab.reload()
   expect_gallery(tab, [1, 2, 3, 4, 5, 7, 8, 9, 10, 11])
 }
+
+test "after a refused removal, a tab goes on following the others and saving" {
+  set_time_limit(300s)
+  (save, number) = each((Text(sample_save), 3), (with_night_2_spoiled(sample_save), 2))
+  (tab, other) = (open_saved(save), open_window())
+  alerts = tab.texts(role(:alert))
+  tab.set_storage_full(true)
+  remove(tab, number)
+  expect tab.count(css(".toast")) == 1
+    and tab.has_text(css(".toast"), "Night {number} wasn’t removed")
+  expect not tab.has_text(css("body"), "Your changes couldn’t be saved")
+  for button in ["Dismiss", "Close"] { tab.click(button) }
+  expect tab.texts(role(:alert)) == alerts
+
+  tab.set_storage_full(false)
+  remove(other, 6)
+  expect tab.is_visible("10 dawns")
+  tab.click("Save a backup")
+  expect latest_download(tab) == saved(tab) and not latest_download(tab).contains("2115")
+  tab.click("Next evening")
+  spin_at_once(tab)
+  tab.click("Wait for dawn")
+  tab.reload()
+  expect tab.is_visible("Dawn 12") and tab.is_visible("11 dawns")
+}
