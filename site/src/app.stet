@@ -18,7 +18,7 @@ claim before nights.remove(dawn) {
 }
 
 // Nothing is saved without checking that this tab was showing the latest diary.
-claim never uses Storage.set except [nights.change, nights.erase_replaced_save]
+claim never uses Storage.set except [nights.save, nights.erase_replaced_save]
 
 view Page() {
   <main class="room dark">

@@ -1,4 +1,5 @@
 // The diary, which is saved in the browser, and tonight's web, which follows from it.
+import json
 import storage
 import ../rules/diary { Diary, Keepsake, Reading, keepsakes }
 import ../rules/hunt { Hunt }
@@ -13,27 +14,31 @@ import ./spinning
 
 const slot_name = "window-spider"
 
-// The slot only reads a save that's whole, so that it puts any other aside before it overwrites it.
-live saved = storage.slot(slot_name, Diary(), shows_notice: false, on.outside_change: interrupt())
-live other_tabs = storage.watch(slot_name, on.outside_change: look_for_damage())
+// The slot does the writing, and puts a save that isn't whole aside before it overwrites it. It
+// isn't asked what's saved, since after a failed write it holds that value and stops following
+// other tabs.
+live slot = storage.slot(slot_name, Diary(), shows_notice: false)
+live other_tabs = storage.watch(slot_name, on.outside_change: catch_up())
 
-// What could be read of a damaged save. It stands in for the slot's value until a step is taken.
-var salvage = read_damaged_save()
+// The browser's text, and what could be read of it.
+data Save { text: Text?, reading: Reading, state: SaveState }
+type SaveState = missing | whole | damaged | unreadable
+
+// The save as this tab last read or wrote it.
+var saved = read_save(Diary())
+
+// The diary that this tab shows, while that has changes that couldn't be saved.
+var unsaved: Diary? = none
 var has_taken_step = false
 
-live stand_in = if @saved.has_failed { none } else { @salvage?.diary }
-pub live current = @stand_in else @saved.value
+pub live current = @unsaved else @saved.reading.diary
 
 // The diary as it was opened, for as long as the page should warn of any damage in it.
-pub live opened = if @has_taken_step {
-  none
-} else {
-  some(@salvage else Reading { diary: @current })
-}
+pub live opened = if @has_taken_step { none } else { some(@saved.reading) }
 
-pub live is_first_visit = @saved.found is none and @salvage is none
-pub live is_unreadable = @saved.is_unreadable and @salvage is none
-pub live has_failed = @saved.has_failed
+pub live is_first_visit = @saved.state is :missing | :unreadable
+pub live is_unreadable = @saved.state == :unreadable
+pub live has_unsaved = @unsaved is not none
 pub live phase = @current.phase
 pub live number = @current.past.size + 1
 pub live twigs = @current.tonight.twigs
@@ -79,25 +84,18 @@ pub fn restore(backup: Diary, replaced: [Night]) -> Bool {
   change(diary => diary = backup)
 }
 
-// A tab that has been asleep may still show a dawn that another has removed.
-pub fn catch_up() { look_for_damage() }
-
 pub type Removal = done | already_gone | not_saved
 
 // Tonight goes on undisturbed, since her memory stays as it was.
 pub fn remove(dawn: Keepsake) -> Removal {
   // Whatever else another tab has done, the yes holds if that dawn is still there.
   catch_up()
-  before = @current
-  var after = copy before
-  if not after.remove(dawn) or not change(diary => diary = copy after) { return :already_gone }
+  var after = copy @current
+  if not after.remove(dawn) { return :already_gone }
 
-  // A reload would bring it back, so it mustn't seem to have gone.
-  if @has_failed {
-    change(diary => diary = copy before)
-    return :not_saved
-  }
-
+  // A reload would bring it back, so it only goes once that's saved.
+  if not save(after) { return :not_saved }
+  @has_taken_step = true
   erase_replaced_save()
   :done
 }
@@ -113,36 +111,72 @@ fn erase_replaced_save() {
 // dropped, this tab catches up, and the result is false.
 fn change(step: pure fn(edit Diary)) -> ignorable Bool {
   shown = @current
-  look_for_damage()
-  if @stand_in is some(mended) {
-    if mended != shown { return false }
-    @saved.set(mended)
+  catch_up()
+  if @current != shown { return false }
+  var diary = copy shown
+  step(edit diary)
+  @has_taken_step = true
+  if not save(diary) {
+    @unsaved = diary
+
+    // Another tab may have saved just the same.
+    catch_up()
   }
 
-  is_taken = @saved.change(diary => {
-    if diary != shown { return false }
-    step(edit diary)
-    true
-  })
-
-  if not @saved.is_unreadable { @salvage = none }
-  if is_taken { @has_taken_step = true }
-  is_taken
+  true
 }
 
-fn read_damaged_save() -> Reading? {
-  if @saved.is_unreadable { read_diary(try Storage.get(:local, slot_name)) } else { none }
+// It's false if storage refuses, or if another tab has saved since this one last read.
+fn save(diary: Diary) -> Bool {
+  if stored_text() != @saved.text { return false }
+  write(diary)
+
+  // The slot skips the value that it already holds, even over a damaged save.
+  if @slot.is_unreadable and not @slot.has_failed {
+    write(@saved.reading.diary)
+    write(diary)
+  }
+
+  if @saved.reading.diary != diary { return false }
+  @unsaved = none
+  true
 }
 
-fn look_for_damage() {
-  // After a failed save, the slot holds steps that the saved text doesn't have.
-  if @saved.has_failed { return }
-  @saved.read_again()
-  latest = read_damaged_save()
-  if latest == @salvage { return }
-  @salvage = latest
-  if latest is not none { @has_taken_step = false }
-  interrupt()
+fn write(diary: Diary) {
+  @slot.set(diary)
+  text = stored_text()
+  if text != @saved.text {
+    @saved = Save { text, reading: Reading { diary }, state: :whole }
+  }
+}
+
+// Shows what another tab has saved, unless that would lose changes that this one couldn't save. A
+// tab that has been asleep may not have heard of it.
+pub fn catch_up() {
+  if stored_text() == @saved.text { return }
+  shown = @current
+  latest = read_save(@saved.reading.diary)
+  if @has_unsaved and latest.reading.diary != shown { return }
+  if latest.state == :damaged { @has_taken_step = false }
+  @saved = latest
+  @unsaved = none
+  if @current != shown { interrupt() }
+}
+
+fn stored_text() -> Text? { Storage.get(:local, slot_name) }
+
+// `fallback` stands in for a save whose nights can't be told apart.
+fn read_save(fallback: Diary) -> Save {
+  text = stored_text()
+    else return Save { text: none, reading: Reading { diary: Diary() }, state: :missing }
+  if json.try_decode<Diary>(text) is some(diary) {
+    return Save { text, reading: Reading { diary }, state: :whole }
+  }
+
+  match read_diary(text) {
+    some(reading) => Save { text, reading, state: :damaged }
+    none => Save { text, reading: Reading { diary: fallback }, state: :unreadable }
+  }
 }
 
 // Ends whatever is under way, since it may belong to a night that's no longer this one.

@@ -62,7 +62,7 @@ fn remove(tab: BrowserTab, edit model: Model) {
   if model.can_save() or after == model.saved { return model.show(after) }
 
   expect tab.has_text(css(".toast"), "Night {number} wasn’t removed")
-  tab.click("Dismiss")
+  wait(11s)
   expect (all_stored(tab), tab.screen()) == before
 }
 

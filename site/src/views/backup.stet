@@ -10,7 +10,7 @@ import ./words
 
 pub view Backup() {
   task warn_of_failed_save {
-    run while nights.has_failed
+    run while nights.has_unsaved
 
     advice =
       "Your changes couldn’t be saved on this device. Save a backup, or a reload will lose them."

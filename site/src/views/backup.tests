@@ -184,3 +184,16 @@ test "a backup at dawn 12 restores the eleven old webs and the mended one" {
   expect hunt_of(nights).holes.get(0) is some(hole) and hole.mended == hole.taken > 0
   expect shows_web(tab, thumbnail(12), nights)
 }
+
+test "a backup mends a save that was damaged while the tab was open" {
+  set_time_limit(120s)
+  whole = save_of(sample_nights()[..3], :dawn)
+  tab = open_saved(whole)
+  damaged = with_night_2_spoiled(whole)
+  tab.store(:local, "window-spider", damaged, is_heard: each(true, false))
+  tab.click("Save a backup")
+  choose(tab, whole)
+  tab.click("Restore")
+  expect saved(tab) == whole and tab.stored(:local, "window-spider.unread") == damaged
+  expect tab.stored_keys(:local).size == 2
+}

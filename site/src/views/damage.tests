@@ -132,3 +132,12 @@ test "a catch that the web no longer reaches isn't drawn, and still counts" {
   expect color_at(tab, 4982, 2600, canvas: ".stage .portrait").b < 140
   expect tab.texts(css(".gallery li")) == ["Couldn’t be read Night 1", "Night 2 1 caught"]
 }
+
+test "a tab that's open when junk replaces the save keeps its nights, and saves them again" {
+  set_time_limit(120s)
+  tab = open_saved(save_of(sample_nights()[..2], :dawn))
+  tab.store(:local, "window-spider", "hello", is_heard: each(true, false))
+  tab.click("Next evening")
+  tab.reload()
+  expect tab.is_visible("2 dawns") and tab.stored(:local, "window-spider.unread") == "hello"
+}
