@@ -47,6 +47,45 @@ test "the notice of a failed save goes once a save works" {
   expect tab.count(css(".toast")) == 0
 }
 
+pub fn is_warning(tab: BrowserTab) -> Bool {
+  tab.is_visible("Back up now")
+    and tab.has_text(css("body"), "Your changes couldn’t be saved on this device. Save a backup")
+}
+
+test "the warning outlasts a backup and three more dawns, and goes once they're saved" {
+  set_time_limit(300s)
+  tab = open_saved(sample_save)
+  tab.set_storage_full(true)
+  for button in ["Next evening", "Back up now"] { tab.click(button) }
+  for _ in 12..15 {
+    for button in ["Let her spin", "Skip ahead", "Wait for dawn", "Next evening"] {
+      expect is_warning(tab)
+      wait(600ms)
+      tab.click(button)
+    }
+  }
+
+  expect is_warning(tab) and tab.is_visible("Dusk 15: set the twigs")
+  tab.click("Back up now")
+  expect json.decode<Diary>(latest_download(tab)).kept().size == 14 and saved(tab) == sample_save
+
+  tab.set_storage_full(false)
+  tab.click("Let her spin")
+  expect not is_warning(tab)
+  tab.reload()
+  expect tab.is_visible("14 dawns")
+}
+
+test "a restore that can't be saved is warned of, even after a backup" {
+  set_time_limit(120s)
+  tab = open_finished_web()
+  tab.set_storage_full(true)
+  for button in ["Wait for dawn", "Back up now"] { tab.click(button) }
+  choose(tab, sample_save)
+  tab.click("Restore")
+  expect tab.is_visible("11 dawns") and is_warning(tab)
+}
+
 pub fn saved(tab: BrowserTab) -> Text { tab.stored(:local, "window-spider") else "" }
 
 pub fn choose(tab: BrowserTab, file: [u8]) {
