@@ -6,7 +6,7 @@ import ../rules/diary {
   Diary, count_dawns, keepsakes, sample_nights, save_of, spoil, with_night_2_spoiled,
 }
 import ../rules/reading { read_diary }
-import ../views/backup { choose, latest_download, saved }
+import ../views/backup { choose, is_warning, latest_download, saved }
 import ../views/visitor { open_saved, spin_at_once }
 
 with test_tabs
@@ -106,7 +106,10 @@ fn expect_like(tab: BrowserTab, model: Model) {
     .lower_ascii()
     .starts_with("{model.shown.phase.name} {model.shown.past.size + 1}")
   expect tab.has_text(css("body"), "Your changes couldn’t be saved") == model.has_unsaved()
-  tab.click("Save a backup")
+
+  // The warning's only button makes a backup, which doesn't get rid of it.
+  tab.click(if model.has_unsaved() { "Back up now" } else { "Save a backup" })
+  expect is_warning(tab) == model.has_unsaved() and not tab.is_visible("Dismiss")
   expect json.decode<Diary>(latest_download(tab)) == model.shown
 }
 
