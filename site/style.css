@@ -29,6 +29,9 @@ h2 { font-size: 1.375rem; }
 .room > header p { margin: 0; }
 .beside { display: grid; align-content: start; gap: 1rem; }
 
+.unsaved { display: flex; align-items: center; gap: 0.75rem; scroll-margin: 0.75rem; }
+.unsaved button { flex: none; }
+
 .stage {
   grid-area: 1 / 1 / 3 / 2;
   align-self: start;

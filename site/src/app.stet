@@ -2,6 +2,7 @@
 import widgets/dialog
 import widgets/toasts
 import ./state/nights
+import ./views/backup { UnsavedWarning }
 import ./views/collection { Collection }
 import ./views/lessons { Lessons }
 import ./views/panel { Panel }
@@ -28,6 +29,7 @@ view Page() {
     </header>
     <Stage/>
     <div class="beside">
+      <UnsavedWarning/>
       if nights.is_unreadable {
         <p class="alert warning" role="alert">
           "Your saved nights couldn’t be read, so a new spider has moved in."

@@ -9,16 +9,6 @@ import ../state/nights
 import ./words
 
 pub view Backup() {
-  task warn_of_failed_save {
-    run while nights.has_unsaved
-
-    advice =
-      "Your changes couldn’t be saved on this device. Save a backup, or a reload will lose them."
-    if await toasts.show_with_button(advice, "Back up now", kind: :error, duration: 0s) {
-      save_backup()
-    }
-  }
-
   <button on.click={save_backup()}>"Save a backup"</button>
   <uploads.FileButton
     accept=".json,application/json"
@@ -27,6 +17,22 @@ pub view Backup() {
   >
     "Restore a backup"
   </uploads.FileButton>
+}
+
+// It takes up room of its own, so that it covers nothing, and is scrolled to as it appears.
+pub view UnsavedWarning() {
+  if not nights.has_unsaved { return }
+
+  <div
+    class="alert danger unsaved"
+    role="alert"
+    on.mount={element.scroll_into_view(block: :nearest)}
+  >
+    <span>
+      "Your changes couldn’t be saved on this device. Save a backup, or a reload will lose them."
+    </span>
+    <button on.click={save_backup()}>"Back up now"</button>
+  </div>
 }
 
 fn save_backup() {

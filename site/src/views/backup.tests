@@ -4,6 +4,8 @@ import ../rules/diary {
   Diary, fingerprint, hunt_of, keepsakes, sample_nights, sample_save, save_of,
   with_night_11_spoiled, with_night_2_spoiled,
 }
+import ../rules/memory { Night }
+import ../rules/twigs { first_twigs }
 import ./portrait { shows_web, thumbnail }
 import ./visitor {
   click_at, download_picture, open_finished_web, open_saved, open_window, release, spin_at_once,
@@ -28,10 +30,10 @@ test "a failed save advises a backup, which has what wasn't saved" {
   set_time_limit(120s)
   tab = open_finished_web()
   release(tab, "Fly", 3800, 1800)
-  expect tab.count(css(".toast")) == 0
+  expect not is_warning(tab)
   tab.set_storage_full(true)
   tab.click("Wait for dawn")
-  expect tab.has_text(css(".toast"), "couldn’t be saved on this device. Save a backup")
+  expect is_warning(tab)
   tab.click("Back up now")
   expect json.decode<Diary>(latest_download(tab)).kept().map(night => night.strikes.size) == [1]
 }
@@ -41,10 +43,10 @@ test "the notice of a failed save goes once a save works" {
   tab = open_finished_web()
   tab.set_storage_full(true)
   tab.click("Wait for dawn")
-  expect tab.count(css(".toast")) == 1
+  expect tab.count(css(".unsaved")) == 1 and tab.is_visible("Changes not saved")
   tab.set_storage_full(false)
   tab.click("Next evening")
-  expect tab.count(css(".toast")) == 0
+  expect tab.count(css(".unsaved")) == 0 and not tab.is_visible("Changes not saved")
 }
 
 pub fn is_warning(tab: BrowserTab) -> Bool {
@@ -83,7 +85,44 @@ test "a restore that can't be saved is warned of, even after a backup" {
   for button in ["Wait for dawn", "Back up now"] { tab.click(button) }
   choose(tab, sample_save)
   tab.click("Restore")
-  expect tab.is_visible("11 dawns") and is_warning(tab)
+  expect tab.is_visible("11 dawns") and is_warning(tab) and tab.is_visible("Changes not saved")
+}
+
+test "a twig that's taken away again leaves nothing to warn of" {
+  set_time_limit(120s)
+  tab = open_saved(" " + save_of([Night { twigs: first_twigs }], :dusk))
+  tab.set_storage_full(true)
+  click_at(tab, 520, 4800)
+  expect is_warning(tab)
+  click_at(tab, 520, 4800)
+  expect not is_warning(tab)
+}
+
+fn expect_warning_in_clear_view(tab: BrowserTab, within: Str, width: Int, height: Int) {
+  warning = tab.bounding_box(css("{within} > .unsaved"))
+  expect 0.0 <= warning.x and warning.x + warning.width <= F64(width)
+  expect 0.0 <= warning.y and warning.y + warning.height <= F64(height)
+  others = if within == ".viewer" { ".viewer > *" } else { ".stage, .panel, #collection" }
+  expect tab.bounding_boxes(css(":is({others}):not(.unsaved)")).all(it => not it.overlaps(warning))
+}
+
+test "the warning comes into view and covers nothing, on a phone too, and in the viewer" {
+  set_time_limit(120s)
+  (width, height) = each((1280, 720), (360, 640), (640, 360))
+  tab = open_saved(save_of(sample_nights()[..2], :dawn))
+  tab.resize(width, height)
+  tab.set_storage_full(true)
+  if each(false, true) {
+    tab.click("Next evening")
+  } else {
+    choose(tab, save_of(sample_nights()[..3], :dawn))
+    tab.click("Restore")
+  }
+
+  expect_warning_in_clear_view(tab, ".beside", width, height)
+  expect not tab.overflows_horizontally(css("html"))
+  tab.click("Open night 1")
+  expect_warning_in_clear_view(tab, ".viewer", width, height)
 }
 
 pub fn saved(tab: BrowserTab) -> Text { tab.stored(:local, "window-spider") else "" }

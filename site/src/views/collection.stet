@@ -5,7 +5,7 @@ import ../rules/diary { Keepsake }
 import ../rules/hunt { Hunt }
 import ../rules/weaver { spin }
 import ../state/nights
-import ./backup { Backup }
+import ./backup { Backup, UnsavedWarning }
 import ./portrait { Portrait, save_picture }
 import ./removal { Removal }
 import ./words { tally, tell_mends }
@@ -22,6 +22,9 @@ pub view Collection() {
     <header class="row">
       <h2>"The collection"</h2>
       <span class="muted count">{nights.collection.size.with_noun("dawn")}</span>
+
+      // The warning may be far up the page when a backup is restored.
+      if nights.has_unsaved { <span class="badge danger">"Changes not saved"</span> }
       if @first > 0 {
         <button on.click={@shown += batch}>"Show earlier webs"</button>
       }
@@ -96,6 +99,7 @@ view Viewer(number: Int, on.turn: Int, on.close) {
       }
       <button on.click={on.close()}>"Close"</button>
     </div>
+    <UnsavedWarning/>
     <Zoomable label="The web" most={3.0} index={index} count={count} on.swipe={turn_to(value)}>
       <Portrait keepsake={keepsake} width={1950}/>
     </Zoomable>
