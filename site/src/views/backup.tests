@@ -185,6 +185,34 @@ test "any other file is refused with no question" {
   }
 }
 
+test "another program's file is refused, though it has some of a backup's words" {
+  set_time_limit(120s)
+  tab = open_saved(sample_save)
+  for file in [
+    `{"past":[{"added":["milk"]},{"removed":["milk"]}],"present":[],"future":[]}`,
+    `[{"verb":"add","past":"added"},{"verb":"remove","past":"removed"}]`,
+    `{"city":"Oslo","today":[1,2],"tonight":{"low":3},"phase":"dusk"}`,
+  ] {
+    choose(tab, file)
+    expect tab.count(css("dialog.confirm")) == 0 and saved(tab) == sample_save
+    expect tab.has_text(css(".toast"), "That file couldn’t be read as a backup")
+    tab.click("Dismiss")
+  }
+}
+
+test "a backup with a damaged night is offered, and so is one that was made on night 1" {
+  set_time_limit(120s)
+  tab = open_finished_web()
+  tab.click("Save a backup")
+  choose(tab, latest_download(tab))
+  expect question(tab) == "The file has 0 dawns. It would replace tonight, but no dawns."
+  tab.click("Cancel")
+  choose(tab, with_night_2_spoiled(sample_save))
+  expect question(tab)
+    == "The file has 11 dawns. It would replace tonight, but no dawns. "
+      + "Night 2 was damaged, and couldn’t be read."
+}
+
 test "a dawn that failed to save can be restored in another browser" {
   set_time_limit(120s)
   tab = open_finished_web()
