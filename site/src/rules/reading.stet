@@ -34,4 +34,21 @@ pub fn backup_of(diary: Diary) -> Text {
 }
 
 // A byte that isn't UTF-8 only damages the night that it's in.
-pub fn read_backup(file: [u8]) -> Reading? { read_diary(file.utf8_lossy()) }
+pub fn read_backup(file: [u8]) -> Reading? {
+  spec text = file.utf8_lossy()
+  claim if result is not none { has_readable_night(text) and result == read_diary(text) }
+  claim if json.try_decode<Diary>(text) is not none { result is not none }
+
+  read_diary(file.utf8_lossy())
+}
+
+// A whole diary has tonight, at least. The mark of a damaged or a removed night doesn't count.
+spec fn has_readable_night(text: Str) -> Bool {
+  if json.try_decode<Diary>(text) is not none { return true }
+  parts = parts_of(text) else return false
+  is_readable(parts.tonight) or any part in parts.past { is_readable(part) }
+}
+
+spec fn is_readable(part: Str) -> Bool {
+  json.try_decode<Night>(part) is some(night) and not night.is_damaged and night.removed is none
+}

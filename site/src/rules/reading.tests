@@ -2,7 +2,7 @@ import ./diary {
   Phase, SampleIndex, fingerprint, keepsakes, sample_nights, sample_save, sample_without, save_with,
   spoil, with_night_2_spoiled,
 }
-import ./memory { Night, recall, removed_night }
+import ./memory { Night, damaged_night, recall, removed_night }
 import ./twigs { first_twigs }
 
 // Ways to damage a night. After the last four, the save is no longer JSON.
@@ -252,6 +252,32 @@ test "a backup reads back as the diary that it was made from" (
 ) {
   diary = mend(past, tonight, each(Phase.all)).diary
   expect read_backup(backup_of(diary)) == Reading { diary }
+}
+
+// What a file may have where a night belongs.
+type Entry = whole(SampleIndex) | spoiled(SampleIndex, Damage) | removed | spoiled_removed | marked
+
+fn text_of(entry: Entry) -> Text {
+  match entry {
+    :whole(index) => json.encode(sample_nights()[index])
+    :spoiled(index, damage) => damaged_text(sample_nights()[index], damage)
+    :removed => json.encode(removed_night([]))
+    :spoiled_removed => `{"removed":["milk"]}`
+    :marked => json.encode(damaged_night)
+  }
+}
+
+type Entries = List<Entry> where 1 <= it.size <= 4
+
+test "a file is a backup just if one of its nights is whole, and is then read as a save is" (
+  entries: Entries,
+) {
+  file = save_from(entries.map(text_of), each("dusk", "night", "dawn", "noon"))
+  if entries.any(entry => entry is :whole(_)) {
+    expect read_backup(file) is not none and read_backup(file) == read_diary(file)
+  } else {
+    expect read_backup(file) is none
+  }
 }
 
 test "a backup that an editor has marked as UTF-8 reads the same" {
