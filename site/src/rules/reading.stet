@@ -33,13 +33,16 @@ pub fn backup_of(diary: Diary) -> Text {
   json.encode(diary)
 }
 
+// It's none unless a night can be read in full, since any file may have a few of a diary's words.
 // A byte that isn't UTF-8 only damages the night that it's in.
 pub fn read_backup(file: [u8]) -> Reading? {
   spec text = file.utf8_lossy()
   claim if result is not none { has_readable_night(text) and result == read_diary(text) }
   claim if json.try_decode<Diary>(text) is not none { result is not none }
 
-  read_diary(file.utf8_lossy())
+  reading = try read_diary(file.utf8_lossy())
+  has_lost_past = reading.diary.past.all(night => night.is_damaged or night.is_removed())
+  if has_lost_past and reading.loss == :everything { none } else { reading }
 }
 
 // A whole diary has tonight, at least. The mark of a damaged or a removed night doesn't count.
