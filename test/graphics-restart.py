@@ -8,6 +8,14 @@ FLAGS = """--headless --no-sandbox --remote-debugging-pipe --window-size=1280,90
   --use-angle=swiftshader --enable-unsafe-swiftshader --ignore-gpu-blocklist --enable-gpu
   --enable-gpu-rasterization --disable-gpu-process-crash-limit --force-prefers-reduced-motion"""
 
+# Each goes on from the last, after a reload.
+SCENES = [
+    ("dawn 11", "Show earlier webs"),
+    ("dusk 12", "Next evening"),
+    ("night 12", "Let her spin"),
+    ("night 6 in the viewer", "Open night 6"),
+]
+
 # Each canvas's pixels, at 24 by 24. They're copied out, since a canvas that's read leaves the GPU.
 PICTURES = """[...document.querySelectorAll("canvas:not([inert])")].map(canvas => {
   const pen = new OffscreenCanvas(24, 24).getContext("2d", { willReadFrequently: true })
@@ -53,6 +61,12 @@ class Page:
         is_loaded = f"location.href == '{url}' && document.readyState == 'complete'"
         assert becomes_true(lambda: self.run(is_loaded))
 
+    def click(self, label):
+        buttons = "[...document.querySelectorAll('button')]"
+        button = f"{buttons}.find(it => (it.ariaLabel ?? it.textContent) == '{label}')"
+        assert becomes_true(lambda: self.run(f"{button} != null")), f"there's no {label}"
+        self.run(f"{button}.click()")
+
     def pictures(self):
         self.run("new Promise(done => requestAnimationFrame(() => requestAnimationFrame(done)))")
         return self.run(PICTURES)
@@ -93,9 +107,10 @@ def expect_pictures_back(page, scene):
 def check(page, url):
     page.visit(url + "icon.svg")
     page.run(f"localStorage.setItem('window-spider', {json.dumps(SAMPLE)})")
-    page.visit(url)
-    assert becomes_true(lambda: page.run("document.querySelector('.gallery canvas') != null"))
-    expect_pictures_back(page, "dawn 11")
+    for scene, button in SCENES:
+        page.visit(url)
+        page.click(button)
+        expect_pictures_back(page, scene)
 
 
 chromium = os.environ.get("CHROME_PATH") or shutil.which("chromium") or skip("it needs Chromium")

@@ -1,11 +1,14 @@
 // The Window Spider: feed an orb weaver, and watch your habits turn into her architecture.
 import widgets/dialog
 import widgets/toasts
+import ./paint/brush { Brush }
 import ./state/nights
 import ./views/backup { UnsavedWarning }
 import ./views/collection { Collection }
 import ./views/lessons { Lessons }
 import ./views/panel { Panel }
+import ./views/portrait
+import ./views/scene
 import ./views/stage { Stage }
 import ./views/words
 
@@ -20,6 +23,9 @@ claim before nights.remove(dawn) {
 
 // Nothing is saved without checking that this tab was showing the latest diary.
 claim never uses Storage.set except [nights.save, nights.erase_replaced_save]
+
+// The browser may wipe a canvas, so none that's shown is painted just once.
+claim never uses Brush.on except [scene.animate, portrait.save_picture]
 
 view Page() {
   <main class="room dark">
