@@ -8,7 +8,7 @@ FLAGS = """--headless --no-sandbox --remote-debugging-pipe --window-size=1280,90
   --use-angle=swiftshader --enable-unsafe-swiftshader --ignore-gpu-blocklist --enable-gpu
   --enable-gpu-rasterization --disable-gpu-process-crash-limit --force-prefers-reduced-motion"""
 
-# Each goes on from the last, after a reload.
+# Each goes on from the last, so most canvases are wiped several times.
 SCENES = [
     ("dawn 11", "Show earlier webs"),
     ("dusk 12", "Next evening"),
@@ -73,7 +73,7 @@ class Page:
 
 
 def becomes_true(condition):
-    deadline = time.monotonic() + 60
+    deadline = time.monotonic() + 120
     while not condition():
         if time.monotonic() > deadline:
             return False
@@ -86,7 +86,7 @@ def skip(reason):
     sys.exit(0)
 
 
-# The browser may paint it again without the GPU, which shades a few pixels differently.
+# A picture that's painted again can have a few pixels shaded differently.
 def is_alike(before, after):
     return sum(abs(a - b) for a, b in zip(before, after)) <= sum(before) / 50
 
@@ -94,9 +94,9 @@ def is_alike(before, after):
 def expect_pictures_back(page, scene):
     before = page.pictures()
     assert before and all(any(picture) for picture in before), f"{scene}: a canvas began blank"
-    page.run("window.lost = 0; addEventListener('contextlost', () => lost++, true)")
+    page.run("window.lost = 0")
     page.call("Browser.crashGpuProcess")
-    assert becomes_true(lambda: page.run("lost")), f"{scene}: no canvas was on the GPU"
+    assert becomes_true(lambda: page.run("lost") >= len(before)), f"{scene}: not all were wiped"
 
     def changed():
         return sum(not is_alike(*pair) for pair in zip(before, page.pictures(), strict=True))
@@ -107,8 +107,9 @@ def expect_pictures_back(page, scene):
 def check(page, url):
     page.visit(url + "icon.svg")
     page.run(f"localStorage.setItem('window-spider', {json.dumps(SAMPLE)})")
+    page.visit(url)
+    page.run("addEventListener('contextlost', () => lost++, true)")
     for scene, button in SCENES:
-        page.visit(url)
         page.click(button)
         expect_pictures_back(page, scene)
 

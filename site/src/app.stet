@@ -25,7 +25,7 @@ claim before nights.remove(dawn) {
 claim never uses Storage.set except [nights.save, nights.erase_replaced_save]
 
 // The browser may wipe a canvas, so none that's shown is painted just once.
-claim never uses Brush.on except [scene.animate, portrait.save_picture]
+claim never uses Brush.on except [brush.keep_painted, scene.animate, portrait.save_picture]
 
 view Page() {
   <main class="room dark">

@@ -27,6 +27,14 @@ pub fn Brush.on(canvas: HTMLCanvasElement) -> Brush? {
   Brush { pen }
 }
 
+// Paints a still picture, and again each time that the browser's graphics restart, which wipes it.
+pub fn keep_painted(canvas: HTMLCanvasElement, paint: fn(Brush)) {
+  loop {
+    paint(Brush.on(canvas) else return)
+    _ = await canvas.next_contextrestored()
+  }
+}
+
 // These four add a shape to the path that `stroke` or `fill` will paint.
 pub fn Brush.line(self, from: Vector, to: Vector) {
   @pen.move_to(from.x, from.y)

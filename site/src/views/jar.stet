@@ -1,6 +1,6 @@
 // Choosing insects, and what became of them.
 import browser
-import ../paint/brush { Brush, pane }
+import ../paint/brush { Brush, keep_painted, pane }
 import ../paint/prey { paint_insect }
 import ../rules/design { threads_to_hold }
 import ../rules/insects { Insect, Strike }
@@ -55,7 +55,7 @@ pub view Jar() {
           width="104"
           height="96"
           aria-hidden="true"
-          on.mount={paint_icon(element, insect)}
+          on.mount={await keep_painted(element, brush => paint_icon(brush, insect))}
         ></canvas>
         {insect.label}
       </button>
@@ -82,8 +82,7 @@ pub view Jar() {
   <Strikes strikes={nights.strikes}/>
 }
 
-fn paint_icon(canvas: HTMLCanvasElement, insect: Insect) {
-  brush = Brush.on(canvas) else return
+fn paint_icon(brush: Brush, insect: Insect) {
   size = 290.0 / F64(insect.span).sqrt()
   brush.place(pane / 2.0, (-90.0).to_radians(), size, () => paint_insect(brush, insect, 0.0))
 }

@@ -1,10 +1,10 @@
 import browser
-import ../paint/brush { Brush }
+import ../paint/brush { Brush, keep_painted }
 import ../paint/portrait { paint_portrait }
 import ../rules/diary { Keepsake }
 
-// A canvas is painted once, so another night gets a new one. Its number won't do as the key, since
-// another tab may have started over.
+// A canvas keeps to one picture, so another night gets a new one. Its number won't do as the key,
+// since another tab may have started over.
 pub view Portrait(keepsake: Keepsake, width: Int, is_small: Bool = false) {
   if keepsake.night.is_damaged {
     <svg class="portrait damaged" width={width} height={width * 12 / 13} viewBox="0 0 260 240">
@@ -20,7 +20,9 @@ pub view Portrait(keepsake: Keepsake, width: Int, is_small: Bool = false) {
     height={width * 12 / 13}
     role="img"
     aria-label="The web of night {keepsake.number}, covered in dew"
-    on.mount={paint_portrait(Brush.on(element) else return, keepsake, is_small: is_small)}
+    on.mount={
+      await keep_painted(element, brush => paint_portrait(brush, keepsake, is_small: is_small))
+    }
   ></canvas>
 }
 

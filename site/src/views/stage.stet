@@ -1,6 +1,6 @@
 // The window. It's a stack of canvases, so that the garden needn't be painted again for each frame.
 import browser
-import ../paint/brush { Brush }
+import ../paint/brush { keep_painted }
 import ../paint/garden { Light, paint_garden }
 import ../state/aiming
 import ../state/nights
@@ -43,6 +43,6 @@ view Garden(light: Light) {
     width="1300"
     height="1200"
     aria-hidden="true"
-    on.mount={paint_garden(Brush.on(element) else return, light)}
+    on.mount={await keep_painted(element, brush => paint_garden(brush, light))}
   ></canvas>
 }
