@@ -125,3 +125,11 @@ test "she doesn't go on to wrap a catch that has fallen" {
   wait(5s)
   expect (color_at(tab, 3760, 2555).a == 255) == stays
 }
+
+test "a fly that's sent at the hub misses at the hub" {
+  set_time_limit(120s)
+  tab = open_finished_web()
+  for (x, y) in [(3032, 2555), (3032, 2455), (500, 500)] { release(tab, "Fly", x, y) }
+  expect tab.texts(css(".strikes li"))
+    == ["Fly missed at the hub", "Fly missed at the hub", "Fly missed at the upper left"]
+}
