@@ -1,4 +1,10 @@
+import random
 import test_tabs { BrowserTab, css, wait }
+import ../rules/diary { hunt_of, sample_nights, save_of }
+import ../rules/geometry { Point }
+import ../rules/insects { Insect, Outcome, Strike }
+import ../rules/memory { Night }
+import ../rules/sector { Sector }
 import ./visitor {
   click_at, color_at, go_to_dusk, open_finished_web, open_old_night, open_window, release,
   spin_at_once, threads_across,
@@ -132,4 +138,33 @@ test "a fly that's sent at the hub misses at the hub" {
   for (x, y) in [(3032, 2555), (3032, 2455), (500, 500)] { release(tab, "Fly", x, y) }
   expect tab.texts(css(".strikes li"))
     == ["Fly missed at the hub", "Fly missed at the hub", "Fly missed at the upper left"]
+}
+
+// Each night has a miss just on the edge of that circle, one just beyond it, and three drawn
+// strikes.
+test "wherever the hub is, just the misses within 20 mm of it are told as at the hub" {
+  set_time_limit(120s)
+  tab = open_window()
+  var rng = random.new(1)
+  for sample in sample_nights() {
+    var night = Night { twigs: sample.twigs }, places = List<Text>()
+    hub = hunt_of([night]).hub
+    drawn = List.filled_by(
+      3,
+      _ => (rng.below(501) - 250, rng.below(501) - 250, Outcome.all[rng.below(4)]),
+    )
+    for (x, y, outcome) in [(-120, 160, Outcome.missed), (200, 1, Outcome.missed)] + drawn {
+      (insect, sector) = (Insect.all[rng.below(4)], Sector.all[rng.below(8)])
+      point = Point { x: hub.x + x, y: hub.y + y }
+      night.strikes.push(Strike { insect, point, sector, outcome })
+      places.push(
+        if outcome == :missed and x * x + y * y <= 200 * 200 { "hub" } else { sector.label }
+      )
+    }
+
+    tab.store(:local, "window-spider", save_of([night], :night))
+    expect tab.texts(css(".strikes li"))
+        .map(it => Text(it.cut_text(" at the ").1?.cut(',').0 else ""))
+      == places
+  }
 }
