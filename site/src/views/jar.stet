@@ -88,11 +88,13 @@ fn paint_icon(brush: Brush, insect: Insect) {
 }
 
 pub view Strikes(strikes: [Strike]) {
+  hunt = nights.hunt else return
+
   <ul class="notes strikes" aria-live="polite">
     for i, strike in strikes key i {
       is_under_way = feeding.mend is not none and i == strikes.size - 1
       <li class={strike.outcome.name}>
-        {words.tell_strike(strike, nights.hunt?.holes.get(i), is_under_way)}
+        {words.tell_strike(strike, hunt.hub, hunt.holes.get(i), is_under_way)}
       </li>
     }
   </ul>

@@ -1,5 +1,6 @@
 // Figures and events, as the page tells them.
 import ../rules/diary { Reading, count_dawns }
+import ../rules/geometry { Point, distance }
 import ../rules/insects { Outcome, Strike }
 import ../rules/mending { Hole }
 import ../rules/sector { Sector }
@@ -23,8 +24,13 @@ pub table fate(outcome: Outcome) -> Str {
   :missed  => "missed"
 }
 
-pub fn tell_strike(strike: Strike, hole: Hole?, is_being_mended: Bool) -> Text {
-  told = "{strike.insect.label} {fate(strike.outcome)} at the {strike.sector.label}"
+// A miss that's this near the hub's center isn't told by its sector.
+const hub_radius = 200
+
+pub fn tell_strike(strike: Strike, hub: Point, hole: Hole?, is_being_mended: Bool) -> Text {
+  is_at_hub = strike.outcome == :missed and distance(hub, strike.point) <= hub_radius
+  place = if is_at_hub { "hub" } else { strike.sector.label }
+  told = "{strike.insect.label} {fate(strike.outcome)} at the {place}"
   if is_being_mended { return "{told}, being mended" }
   if hole is some(torn) and torn.taken > 0 { "{told}, {state_of(torn)}" } else { told }
 }
