@@ -88,6 +88,16 @@ test "a restore that can't be saved is warned of, even after a backup" {
   expect tab.is_visible("11 dawns") and is_warning(tab) and tab.is_visible("Changes not saved")
 }
 
+test "starting over with storage full is warned of, and a reload undoes it" {
+  set_time_limit(120s)
+  tab = open_saved(sample_save)
+  tab.set_storage_full(true)
+  for button in ["Start over", "Clear the window"] { tab.click(button) }
+  expect tab.is_visible("0 dawns") and is_warning(tab)
+  tab.reload()
+  expect tab.is_visible("11 dawns") and tab.count(css(".alert")) == 0
+}
+
 test "a twig that's taken away again leaves nothing to warn of" {
   set_time_limit(120s)
   tab = open_saved(" " + save_of([Night { twigs: first_twigs }], :dusk))

@@ -141,3 +141,24 @@ test "a tab that's open when junk replaces the save keeps its nights, and saves 
   tab.reload()
   expect tab.is_visible("2 dawns") and tab.stored(:local, "window-spider.unread") == "hello"
 }
+
+test "a second damaged save is warned of by itself, and is put aside next to the first" {
+  set_time_limit(120s)
+  (first, second) = (with_night_2_spoiled(sample_save), spoil(sample_save, "2115", "-1"))
+  tab = open_saved(first)
+  tab.click("Next evening")
+  tab.store(:local, "window-spider", second)
+  tab.reload()
+  expect tab.texts(role(:alert)) == ["Night 6 was damaged, and couldn’t be read."]
+  tab.click("Next evening")
+  expect tab.stored(:local, "window-spider.unread") == first
+  expect tab.stored(:local, "window-spider.unread.2") == second
+}
+
+test "if just the time of day is damaged, the night goes on" {
+  set_time_limit(120s)
+  tab = open_saved(spoil(sample_save, `"dawn"`, `"noon"`))
+  expect tab.texts(role(:alert)) == ["Night 11 was damaged, but only lost its time of day."]
+  expect tab.is_visible("Night 11: feed her") and tab.is_visible("4 left tonight.")
+  expect tab.is_visible("10 dawns")
+}

@@ -186,6 +186,23 @@ test "five beetles end the same way, however fast they come and whenever the pag
   expect scars_shown(tab, ".stage .portrait", [play([], beetles(1))]) == 0
 }
 
+test "the viewer tells each kept night's tally, and its mends only if it had a tear" {
+  set_time_limit(120s)
+  tab = open_finished_web()
+  tab.click("Beetle")
+  for _ in 0..5 { click_at(tab, 4032, 2555) }
+  wait(15s)
+  go_to_dusk(tab)
+  spin_at_once(tab)
+  go_to_dusk(tab)
+  tab.reload()
+  expect tab.is_visible("Dusk 3: set the twigs")
+  tab.click("Open night 1")
+  expect tab.texts(css(".viewer > p")) == ["5 tore a hole", "130.4 cm of silk went on mends."]
+  tab.type("Leaf through the nights", "1")
+  expect tab.texts(css(".viewer > p")).join("") == "No insects"
+}
+
 test "dawn, a reload or another tab shows the mend finished" {
   set_time_limit(120s)
   nights = [play([], beetles(1))]

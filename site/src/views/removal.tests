@@ -2,10 +2,11 @@
 import json
 import test_tabs { BrowserTab, css, role, wait }
 import ../rules/diary {
-  Diary, sample_nights, sample_save, sample_without, save_of, with_night_2_spoiled,
+  Diary, count_dawns, sample_nights, sample_save, sample_without, save_of, spoil,
+  with_night_2_spoiled,
 }
 import ../rules/memory { Night }
-import ./backup { choose, latest_download, question, saved }
+import ./backup { choose, is_warning, latest_download, question, saved }
 import ./portrait { shows_web, thumbnail }
 import ./visitor { go_to_dusk, open_finished_web, open_saved, open_window, release, spin_at_once }
 
@@ -295,4 +296,64 @@ test "after a refused removal, a tab goes on following the others and saving" {
   tab.click("Wait for dawn")
   tab.reload()
   expect tab.is_visible("Dawn 12") and tab.is_visible("11 dawns")
+}
+
+test "a damaged night and a removed one are written just so, in the save and in a backup" {
+  set_time_limit(120s)
+  tab = open_saved(with_night_2_spoiled(sample_save))
+  remove(tab, 6)
+  for button in ["Close", "Save a backup"] { tab.click(button) }
+  backup = latest_download(tab)
+  expect backup.size == 4661 and backup == saved(tab)
+  parsed = json.parse(backup)
+  expect parsed.at("past").item(1).json()
+    == `{"twigs":{"tips":[]},"is_damaged":true,"rules":"original","strikes":[]}`
+  expect parsed.at("past").item(5).json()
+    == `{"twigs":{"tips":[]},"is_damaged":false,"rules":"original","removed":[],"strikes":[]}`
+}
+
+test "damage to a removed night takes her memory of it, with no warning" {
+  set_time_limit(120s)
+  tab = open_saved(sample_save)
+  remove(tab, 7)
+  expect tab.texts(css(".silk")) == ["Silk 21.5 m of 21.6 m"]
+  tab.store(:local, "window-spider", spoil(saved(tab), `"removed":[`, `"removed":[?`))
+  tab.reload()
+  expect_gallery(tab, [1, 2, 3, 4, 5, 6, 8, 9, 10, 11])
+  expect tab.count(role(:alert)) == 0 and tab.is_visible("Dawn 11")
+  expect tab.texts(css(".silk")) == ["Silk 20.3 m of 20.3 m"]
+}
+
+test "a tab that another's removal has left behind keeps its own nights until a reload" {
+  set_time_limit(300s)
+  (tab, other) = (open_saved(sample_save), open_window())
+  tab.set_storage_full(true)
+  tab.click("Next evening")
+  tab.set_storage_full(false)
+  remove(other, 6)
+  spin_at_once(tab)
+  tab.click("Wait for dawn")
+  expect tab.is_visible("12 dawns") and is_warning(tab)
+  tab.click("Save a backup")
+  expect count_dawns(json.decode<Diary>(latest_download(tab)).kept()) == 12
+  expect other.texts(css(".count")) == ["10 dawns"]
+  tab.reload()
+  expect tab.is_visible("Dawn 11") and tab.is_visible("10 dawns") and tab.count(role(:alert)) == 0
+}
+
+test "a refused removal leaves the warning, and one that's saved takes the unsaved step with it" {
+  set_time_limit(120s)
+  tab = open_saved(sample_save)
+  tab.set_storage_full(true)
+  tab.click("Next evening")
+  remove(tab, 3)
+  expect tab.is_visible("Night 3 wasn’t removed, because that couldn’t be saved on this device.")
+  for button in ["Dismiss", "Close"] { tab.click(button) }
+  expect tab.is_visible("Open night 3") and tab.is_visible("11 dawns") and is_warning(tab)
+
+  tab.set_storage_full(false)
+  remove(tab, 3)
+  expect tab.count(css(".unsaved")) == 0
+  tab.reload()
+  expect tab.is_visible("Dusk 12: set the twigs") and tab.is_visible("10 dawns")
 }
