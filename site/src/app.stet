@@ -3,6 +3,8 @@ import widgets/dialog
 import widgets/toasts
 import ./paint/brush { Brush }
 import ./state/nights
+import ./state/saving
+import ./state/stored
 import ./views/backup { UnsavedWarning }
 import ./views/collection { Collection }
 import ./views/lessons { Lessons }
@@ -17,12 +19,20 @@ claim before nights.start_over() { dialog.confirm returned true }
 claim before nights.restore(_, _) { dialog.confirm returned true }
 
 // A dawn is only removed after a yes to a question that named it.
-claim before nights.remove(dawn) {
+claim before saving.remove(dawn) {
   dialog.confirm(title: "Remove night {dawn.number}?") returned true
 }
 
 // Nothing is saved without checking that this tab was showing the latest diary.
-claim never uses Storage.set except [nights.save, nights.erase_replaced_save]
+claim never uses Storage.set except [stored.save, stored.erase_replaced_save]
+claim never uses stored.save except [saving.change, saving.remove]
+claim never uses stored.take_up except [saving.catch_up]
+
+// The diary is only changed by these steps, so no view can go round the questions above.
+claim never uses saving.change except [
+  nights.set_twigs, nights.begin_night, nights.record, nights.end_night, nights.begin_evening,
+  nights.start_over, nights.restore,
+]
 
 // The browser may wipe a canvas, so none that's shown is painted just once.
 claim never uses Brush.on except [brush.keep_painted, scene.animate, portrait.save_picture]
@@ -36,12 +46,12 @@ view Page() {
     <Stage/>
     <div class="beside">
       <UnsavedWarning/>
-      if nights.is_unreadable {
+      if saving.is_unreadable {
         <p class="alert warning" role="alert">
           "Your saved nights couldn’t be read, so a new spider has moved in."
         </p>
       }
-      if nights.opened is some(reading) and words.tell_damage(reading) is some(damage) {
+      if saving.opened is some(reading) and words.tell_damage(reading) is some(damage) {
         <p class="alert warning" role="alert">{damage}</p>
       }
       <Panel/>

@@ -9,6 +9,11 @@ pub fn read_diary(text: Str) -> Reading? {
   claim if json.try_decode<Diary>(text) is some(diary) { result == Reading { diary } }
 
   if json.try_decode<Diary>(text) is some(diary) { return Reading { diary } }
+  read_damaged(text)
+}
+
+// The same, for a text that's known not to be a whole diary.
+pub fn read_damaged(text: Str) -> Reading? {
   parts = try parts_of(text)
   past = parts.past.map(night => read_earlier_night(night))
   tonight = json.try_decode<Night>(parts.tonight)

@@ -52,7 +52,7 @@ fn all_stored(tab: BrowserTab) -> List<(Text, Text?)> {
   tab.stored_keys(:local).map(key => (key, tab.stored(:local, key)))
 }
 
-fn remove(tab: BrowserTab, edit model: Model) {
+fn try_removal(tab: BrowserTab, edit model: Model) {
   (number, after) = less_a_dawn(model.shown) else return
   before = (all_stored(tab), tab.screen())
   tab.click("Open night {number}")
@@ -81,7 +81,7 @@ fn take_step(tab: BrowserTab, edit model: Model, step: Step, backup: Diary) {
 
       model.show(gone_on(model.shown))
     }
-    :remove => remove(tab, edit model)
+    :remove => try_removal(tab, edit model)
     :restore => {
       choose(tab, json.encode(backup))
       tab.click("Restore")

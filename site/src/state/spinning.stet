@@ -2,6 +2,7 @@
 import ../motion/playback { Playback }
 import ./feeding
 import ./nights
+import ./saving
 
 pub table Pace | label: Str | rate: F64 {
   slow         | "Slow"     | 0.2
@@ -41,7 +42,7 @@ pub fn advance(seconds: F64) {
 
 // A new visitor finds her well into the spiral, so that there's a web to look at.
 task welcome {
-  if not nights.is_first_visit { return }
+  if not saving.is_first_visit { return }
   start()
   most_of_it = (nights.orb?.web.used else 0) * 4 / 5
   while @is_under_way and @silk_used < most_of_it { advance(0.25) }

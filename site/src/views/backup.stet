@@ -6,6 +6,7 @@ import widgets/toasts
 import ../rules/diary { count_dawns }
 import ../rules/reading { backup_of, read_backup }
 import ../state/nights
+import ../state/saving
 import ./words
 
 pub view Backup() {
@@ -21,7 +22,7 @@ pub view Backup() {
 
 // It takes up room of its own, so that it covers nothing, and is scrolled to as it appears.
 pub view UnsavedWarning() {
-  if not nights.has_unsaved { return }
+  if not saving.has_unsaved { return }
 
   <div
     class="alert danger unsaved"
@@ -36,9 +37,9 @@ pub view UnsavedWarning() {
 }
 
 fn save_backup() {
-  nights.catch_up()
+  saving.catch_up()
   name = "window-spider-backup-night-{nights.number}.json"
-  Files.download(File([backup_of(nights.current)], name, type: "application/json"))
+  Files.download(File([backup_of(saving.current)], name, type: "application/json"))
 }
 
 action ask_to_restore(file: File) {
@@ -51,7 +52,7 @@ action ask_to_restore(file: File) {
 
   // Another tab may change the dawns while the question is open, and then it's asked afresh.
   loop {
-    replaced = nights.current.kept()
+    replaced = nights.kept
     is_sure = await dialog.confirm(
       "Restore this backup?",
       detail: words.tell_restoring(backup, count_dawns(replaced)),

@@ -5,6 +5,7 @@ import ../rules/diary { Keepsake }
 import ../rules/hunt { Hunt }
 import ../rules/weaver { spin }
 import ../state/nights
+import ../state/saving
 import ./backup { Backup, UnsavedWarning }
 import ./portrait { Portrait, save_picture }
 import ./removal { Removal }
@@ -24,7 +25,7 @@ pub view Collection() {
       <span class="muted count">{nights.collection.size.with_noun("dawn")}</span>
 
       // The warning may be far up the page when a backup is restored.
-      if nights.has_unsaved { <span class="badge danger">"Changes not saved"</span> }
+      if saving.has_unsaved { <span class="badge danger">"Changes not saved"</span> }
       if @first > 0 {
         <button on.click={@shown += batch}>"Show earlier webs"</button>
       }
@@ -130,7 +131,7 @@ view Viewer(number: Int, on.turn: Int, on.close) {
 
 fn place_in_collection(number: Int) -> Size? {
   // Another tab may start over while the viewer is open.
-  if number > nights.current.kept().size { return none }
+  if number > nights.kept.size { return none }
   nights.collection.find_where(it => it.number >= number) else Size.of(nights.collection.size - 1)
 }
 

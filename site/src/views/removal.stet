@@ -3,6 +3,7 @@ import widgets/dialog
 import widgets/toasts
 import ../rules/diary { Keepsake }
 import ../state/nights
+import ../state/saving
 
 pub view Removal(dawn: Keepsake) {
   var asked_about: Keepsake? = none
@@ -34,7 +35,7 @@ fn ask_to_remove(dawn: Keepsake) {
   )
 
   if not is_sure { return }
-  why_not = match nights.remove(dawn) {
+  why_not = match saving.remove(dawn) {
     :done => return
     :already_gone =>
       "Another tab has removed or replaced night {dawn.number}, so nothing was removed here."
