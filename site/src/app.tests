@@ -1,7 +1,7 @@
 // These follow her from one night to the next.
 import test_tabs { css, open_blank_tab, role, wait }
-import ./rules/diary { sample_nights, save_of, save_with }
 import ./rules/memory { Night }
+import ./testing/saves { old_save_with_tips, sample_nights, save_of_nights }
 import ./views/visitor {
   click_at, go_to_dusk, open_finished_web, open_saved, open_window, release, spin_at_once,
   threads_across,
@@ -96,7 +96,7 @@ test "an insect that waited in a sleeping tab doesn't land in a later night" {
   tab = open_finished_web()
   click_at(tab, 3800, 1800)
   tab.hide()
-  later = save_of([nights[0], Night { twigs: nights[4].twigs }], :night)
+  later = save_of_nights([nights[0], Night { twigs: nights[4].twigs }], :night)
   tab.store(:local, "window-spider", later, is_heard: false)
   tab.show()
   wait(2s)
@@ -109,7 +109,7 @@ test "she can still be fed after a strike comes upon a save that this tab hadn't
   nights = sample_nights()
   tab = open_finished_web()
   for _ in 0..2 { click_at(tab, 3800, 1800) }
-  later = save_of([nights[0], Night { twigs: nights[0].twigs }], :night)
+  later = save_of_nights([nights[0], Night { twigs: nights[0].twigs }], :night)
   tab.store(:local, "window-spider", later, is_heard: false)
   wait(2s)
   release(tab, "Moth", 500, 500)
@@ -126,7 +126,7 @@ test "a damaged save is reported" {
 
 test "a save at night with no twigs is reported, and that night can be begun again until dawn" {
   set_time_limit(120s)
-  damaged = save_with("", :night)
+  damaged = old_save_with_tips("", :night)
   tab = open_saved(damaged)
   expect tab.is_visible("Night 1 was damaged, so it begins again at dusk.")
   spin_at_once(tab)

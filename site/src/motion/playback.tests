@@ -1,8 +1,7 @@
-import ../rules/diary { hunt_of }
 import ../rules/memory { Memory }
-import ../rules/mending { beetles, play }
 import ../rules/twigs { first_twigs }
 import ../rules/weaver { first_web_with, spin }
+import ../testing/webs { beetles, hunt_of, play }
 
 test "she's only ever shown on a strand that's shown, and builds in a spider's order" {
   orb = spin(first_twigs, Memory {}, :mending) else panic("there's room")

@@ -1,8 +1,8 @@
-import codec
-import sha256 { sha256 }
+import ../testing/saves {
+  SampleIndex, old_save_with_tips, sample_nights, sample_save, sample_without,
+}
+import ../testing/webs { fingerprint }
 import ./geometry { Point }
-import ./hunt { Hunt }
-import ./weaver { Orb, spin }
 
 const meal = Strike {
   insect: :fly,
@@ -39,55 +39,6 @@ test "a kept web is spun from what she knew before its own night" {
   diary.begin_night()
   diary.end_night()
   expect keepsakes(diary.kept()).map(it => (it.number, it.memory.meals())) == [(1, 0), (2, 12)]
-}
-
-// A diary that was played on the first release. It has a catch of each insect, every outcome and
-// sector, three to nine twigs, a frame with only just enough room, and nights that are short of
-// silk.
-pub const sample_save: Str = embed "samples/eleven_nights.json"
-
-pub fn sample_nights() -> List<Night> { json.decode<Diary>(sample_save).kept() }
-
-// Replaces just the first of them.
-pub fn spoil(save: Str, right: Str, wrong: Str) -> Text {
-  (before, some(after)) = save.cut_text(right) else panic("the save has that text")
-  "{before}{wrong}{after}"
-}
-
-pub fn with_night_2_spoiled(save: Str) -> Text { spoil(save, `"x":4052`, `"x":"?"`) }
-
-pub fn with_night_11_spoiled(save: Str) -> Text {
-  spoil(save, `"beetle","point":{"x":3026`, `"wasp","point":{"x":3026`)
-}
-
-// What's saved during the last of these nights.
-pub fn save_of(nights: [Night], phase: Phase) -> Text {
-  json.encode(Diary { past: nights[..nights.size - 1], tonight: nights[nights.size - 1], phase })
-}
-
-pub fn orb_of(keepsake: Keepsake) -> Orb {
-  spin(keepsake.night.twigs, keepsake.memory, keepsake.night.rules)
-    else panic("the night had room for a web")
-}
-
-// The web of the last of these nights, after all its strikes.
-pub fn hunt_of(nights: [Night]) -> Hunt {
-  keepsake = keepsakes(nights).last() else panic("there's a night")
-  Hunt(orb_of(keepsake), keepsake.night.strikes)
-}
-
-// How many strands a web has, how many are torn, its silk, and a hash of just where each one lies.
-// Her route is left out, since no picture shows it.
-pub fn fingerprint(keepsake: Keepsake) -> Text {
-  web = Hunt(orb_of(keepsake), keepsake.night.strikes).web
-  strands = web.strands
-  rows = strands.map(it => {
-    (from, to) = (it.line.from, it.line.to)
-    "{it.material.name} {from.x} {from.y} {to.x} {to.y} {not it.is_whole()}"
-  })
-
-  hash = codec.hex(sha256(rows.join("\n"))[..8])
-  "{strands.size} strands, {strands.count(it => not it.is_whole())} torn, {web.used}, {hash}"
 }
 
 // If this fails, the change redraws the collections that people have saved. Don't paste in the new
@@ -128,7 +79,7 @@ test "a diary of mended nights gives the very threads that it always has" {
 
 test "a save from before she could mend keeps its rules until she next begins a night" {
   phase = each(Phase.all)
-  var diary = json.decode<Diary>(save_with(roomy, phase))
+  var diary = json.decode<Diary>(old_save_with_tips(roomy, phase))
   diary.begin_night()
   diary.record(meal)
   diary.end_night()
@@ -137,33 +88,20 @@ test "a save from before she could mend keeps its rules until she next begins a 
   expect (diary.past[0].rules == :mending) == (phase == :dusk) and diary.tonight.rules == :mending
 }
 
-// These are written by hand, since no Diary could be made from some of them.
-pub fn save_with(tips: Str, phase: Phase, past: Str = "") -> Text {
-  `{"past":[` + past + `],"tonight":{"twigs":{"tips":[` + tips + `]}},"phase":"` + phase.name + `"}`
-}
-
 const roomy = `{"x":400,"y":300},{"x":5600,"y":300},{"x":5600,"y":3459}`
 const just_too_tight = `{"x":400,"y":300},{"x":5600,"y":300},{"x":5600,"y":3458}`
 
 test "a save with no room for tonight's web can only be read at dusk" {
   phase = each(Phase.all)
-  cramped = save_with(each("", just_too_tight), phase)
+  cramped = old_save_with_tips(each("", just_too_tight), phase)
   expect (json.try_decode<Diary>(cramped) is not none) == (phase == :dusk)
-  expect json.try_decode<Diary>(save_with(roomy, phase)) is not none
+  expect json.try_decode<Diary>(old_save_with_tips(roomy, phase)) is not none
 }
 
 test "an earlier night with no web doesn't cost the rest of the collection" {
-  diary = json.decode<Diary>(save_with(roomy, :dawn, past: `{"twigs":{"tips":[]}}`))
+  diary = json.decode<Diary>(old_save_with_tips(roomy, :dawn, past: `{"twigs":{"tips":[]}}`))
   expect diary.kept().size == 2
 }
-
-pub fn sample_without(numbers: [Int]) -> Diary {
-  var diary = json.decode<Diary>(sample_save)
-  for number in numbers { expect diary.remove(keepsakes(sample_nights())[number - 1]) }
-  diary
-}
-
-pub type SampleIndex = Int where 0 <= it < 11
 
 test "whichever dawns are removed, the rest keep their numbers, their webs and her memory" (
   chosen: List<SampleIndex>,

@@ -1,7 +1,8 @@
 import random
-import ./diary { hunt_of, keepsakes, orb_of, sample_nights }
+import ../testing/saves { sample_nights }
+import ../testing/webs { beetles, hunt_of, orb_of, play, right }
+import ./diary { keepsakes }
 import ./memory { Night }
-import ./mending { beetles, play, right }
 
 const middle = Point { x: 3000, y: 3000 }
 

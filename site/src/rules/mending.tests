@@ -1,26 +1,14 @@
 import random
-import ./diary { hunt_of, keepsakes, orb_of, sample_nights }
+import ../testing/saves { sample_nights }
+import ../testing/webs { any_point, beetles, hunt_of, orb_of, play, right }
+import ./diary { keepsakes }
 import ./geometry { Line }
 import ./hunt { Hunt }
 import ./insects { Insect, Outcome, Strike }
 import ./memory { Night, damaged_night, recall }
 import ./twigs { Twigs, first_twigs }
 import ./vector { Vector }
-import ./weaver { Orb, any_point, spin }
-
-pub const right = Point { x: 4032, y: 2555 }
-
-// The night after these, with the twigs of a first visit and the fates that these insects meet.
-pub fn play(past: [Night], insects: [(Insect, Point)]) -> Night {
-  var night = Night { twigs: first_twigs, rules: :mending }
-  for (insect, point) in insects {
-    night.strikes.push(hunt_of(past + [night]).meet(insect, point))
-  }
-
-  night
-}
-
-pub fn beetles(count: Size) -> List<(Insect, Point)> { List.filled(count, (Insect.beetle, right)) }
+import ./weaver { Orb, spin }
 
 fn outcomes(night: Night) -> List<Outcome> { night.strikes.map(it => it.outcome) }
 

@@ -1,15 +1,10 @@
 import random
+import ../testing/webs { any_point, taught }
 import ./geometry { distance }
-import ./insects { Insect, Outcome }
 import ./memory { Lesson }
 import ./twigs { first_twigs }
-import ./weaver { any_point }
 
-pub fn taught(count: Size, insect: Insect, outcome: Outcome, sector: Sector) -> Memory {
-  Memory { lessons: List.filled(count, Lesson { insect, outcome, sector, age: 0 }) }
-}
-
-pub fn first_plan(memory: Memory) -> Plan {
+fn first_plan(memory: Memory) -> Plan {
   plan_web(first_twigs, memory, :mending) else panic("the first twigs leave room for a web")
 }
 

@@ -1,7 +1,9 @@
-import ./diary {
-  Phase, SampleIndex, fingerprint, keepsakes, sample_nights, sample_save, sample_without, save_with,
-  spoil, with_night_2_spoiled,
+import ../testing/saves {
+  SampleIndex, old_save_with_tips, sample_nights, sample_save, sample_without, save_of_texts, spoil,
+  with_night_2_spoiled,
 }
+import ../testing/webs { fingerprint }
+import ./diary { Phase, keepsakes }
 import ./memory { Night, damaged_night, recall, removed_night }
 import ./twigs { first_twigs }
 
@@ -44,11 +46,6 @@ fn damaged_text(night: Night, damage: Damage) -> Text {
   }
 }
 
-fn save_from(nights: [Text], phase: Str) -> Text {
-  (past, tonight) = (nights[..nights.size - 1].join(","), nights[nights.size - 1])
-  `{"past":[` + past + `],"tonight":` + tonight + `,"phase":"` + phase + `"}`
-}
-
 // The save was made at the dawn of the last of these nights, and `lost` were then damaged.
 fn expect_only_lost(save: Str, nights: [Night], lost: [Int]) {
   reading = read_diary(save)
@@ -85,7 +82,7 @@ test "whichever nights are damaged, and however, the others are kept under their
     if damage is not none { lost.push(i) }
   }
 
-  expect_only_lost(save_from(texts, "dawn"), nights, lost)
+  expect_only_lost(save_of_texts(texts, "dawn"), nights, lost)
 }
 
 test "only the six webs after a damaged night change, to what they'd be if it had had no insects" {
@@ -104,7 +101,7 @@ test "only the six webs after a damaged night change, to what they'd be if it ha
 fn expect_others_kept(nights: [Night], index: Int, spoiled: Str) {
   var texts = nights.map(night => json.encode(night))
   texts[index] = spoiled
-  diary = read_diary(save_from(texts, "dawn"))?.diary else panic("no diary with {spoiled}")
+  diary = read_diary(save_of_texts(texts, "dawn"))?.diary else panic("no diary with {spoiled}")
   expect diary.past.size == nights.size - 1
   for i, night in diary.past + [diary.tonight] { expect i == index or night == nights[i] }
 
@@ -179,7 +176,8 @@ test "a slip in a removed night, or beside one, costs no other night and doesn't
   text = copy texts[index]
   for at in 0..text.size {
     texts[index] = text[..at] + slip + text[at + 1..]
-    diary = read_diary(save_from(texts, "dawn"))?.diary else panic("no diary with {texts[index]}")
+    diary =
+      read_diary(save_of_texts(texts, "dawn"))?.diary else panic("no diary with {texts[index]}")
     read = diary.past + [diary.tonight]
     expect read.size == 4
     for i, night in read { expect i == index or night == nights[i] }
@@ -191,19 +189,19 @@ test "a slip in a removed night, or beside one, costs no other night and doesn't
 
 test "a damaged night that has run into a removed one isn't taken for it" {
   texts = four_nights_less_two().map(night => json.encode(night))
-  save = save_from([texts[1][..60], texts[2][5..], texts[3]], "dawn")
+  save = save_of_texts([texts[1][..60], texts[2][5..], texts[3]], "dawn")
   expect read_diary(save)?.diary.past[0].is_damaged == true
 }
 
 test "if tonight is marked as removed, it begins again" {
-  reading = read_diary(save_from([json.encode(removed_night([]))], each(Phase.all).name))
+  reading = read_diary(save_of_texts([json.encode(removed_night([]))], each(Phase.all).name))
   expect reading?.loss == :everything and reading?.diary.tonight == Night { twigs: first_twigs }
 }
 
 test "a save that's cut short keeps the nights before the cut" {
   set_time_limit(120s)
   nights = four_nights()
-  save = save_from(nights.map(night => json.encode(night)), "dawn")
+  save = save_of_texts(nights.map(night => json.encode(night)), "dawn")
   for size in 0..save.size {
     whole = nights.filter(night => save[..size].contains(json.encode(night)))
     diary = read_diary(save[..size])?.diary
@@ -214,7 +212,8 @@ test "a save that's cut short keeps the nights before the cut" {
 
 test "a night that has begun with no room for a web begins again, and one at dusk is left alone" {
   phase = each(Phase.all)
-  reading = read_diary(save_with("", phase, past: "3")) else panic("the nights can be told apart")
+  reading =
+    read_diary(old_save_with_tips("", phase, past: "3")) else panic("the nights can be told apart")
   expect reading.diary.past.size == 1 and reading.diary.phase == :dusk
   expect reading.diary.tonight.twigs.tips.size == if phase == :dusk { 0 } else { 5 }
   expect (reading.loss == :everything) == (phase != :dusk)
@@ -224,7 +223,7 @@ test "if just the time of day is wrong, tonight keeps its twigs and its insects"
   (index, wrong, phase) =
     each((10, "noon", Phase.night), (10, "dusk", Phase.night), (5, "", Phase.dusk))
   night = sample_nights()[index]
-  reading = read_diary(save_from([json.encode(night)], wrong)) else panic("there's a night")
+  reading = read_diary(save_of_texts([json.encode(night)], wrong)) else panic("there's a night")
   expect reading.diary.tonight == night and reading.diary.phase == phase
   expect reading.loss == :time_of_day
 }
@@ -272,7 +271,7 @@ type Entries = List<Entry> where 1 <= it.size <= 4
 test "a file is a backup just if one of its nights is whole, and is then read as a save is" (
   entries: Entries,
 ) {
-  file = save_from(entries.map(text_of), each("dusk", "night", "dawn", "noon"))
+  file = save_of_texts(entries.map(text_of), each("dusk", "night", "dawn", "noon"))
   if entries.any(entry => entry is :whole(_)) {
     expect read_backup(file) is not none and read_backup(file) == read_diary(file)
   } else {

@@ -1,10 +1,17 @@
 import random
+import ../testing/webs { any_point, taught }
 import ./hunt
 import ./insects { Insect }
 import ./memory { Night, recall }
-import ./plan { taught }
 import ./sector { Sector }
 import ./twigs { first_twigs }
+
+// As much of her first web as she can lay with this much silk. It's here, and not in testing/,
+// since `weave` is private.
+pub fn first_web_with(silk: Size) -> Web {
+  wanted = plan_web(first_twigs, Memory {}, :mending) else panic("there's room")
+  weave(first_twigs.wood(), Plan { ..wanted, supply: silk })
+}
 
 // The claims on Web would be true of a spider who built nothing, so this checks that she finishes.
 fn expect_whole_web(twigs: Twigs, memory: Memory, rules: Rules = :mending) {
@@ -14,12 +21,6 @@ fn expect_whole_web(twigs: Twigs, memory: Memory, rules: Rules = :mending) {
   expect laid.size == wanted.threads.size
   expect laid.map(it => (it.line, it.material)) == wanted.threads.map(it => (it.line, it.material))
   expect laid.count(it => it.material == :sticky) > 50
-}
-
-// As much of her first web as she can lay with this much silk.
-pub fn first_web_with(silk: Size) -> Web {
-  wanted = plan_web(first_twigs, Memory {}, :mending) else panic("there's room")
-  weave(first_twigs.wood(), Plan { ..wanted, supply: silk })
 }
 
 test "she lays the whole of her first web" {
@@ -61,10 +62,6 @@ test "she finishes between tips that no click could have put there" {
   twigs = Twigs { tips: corners.map(((x, y)) => Point { x, y }) }
   expect twigs.hub() is not none
   expect_whole_web(twigs, Memory {})
-}
-
-pub fn any_point(edit rng: random.Rng) -> Point {
-  Point { x: rng.below(geometry.width), y: rng.below(geometry.height) }
 }
 
 // Generated values are mostly small, so this spreads twigs and insects over the whole window.

@@ -1,6 +1,7 @@
 import test_tabs { BrowserTab, css, wait }
-import ../rules/diary { Phase, sample_nights, save_of }
+import ../rules/diary { Phase }
 import ../rules/memory { Night }
+import ../testing/saves { sample_nights, save_of_nights }
 import ../views/visitor { click_at, open_saved }
 
 with test_tabs
@@ -32,7 +33,7 @@ fn perform(tab: BrowserTab, act: Act) {
 
 fn save_on_night(number: Int, phase: Phase) -> Text {
   nights = sample_nights()
-  save_of(nights[..number - 1] + [Night { twigs: nights[number - 1].twigs }], phase)
+  save_of_nights(nights[..number - 1] + [Night { twigs: nights[number - 1].twigs }], phase)
 }
 
 // A tab that's frozen, or in the back/forward cache, misses what the others save.

@@ -2,10 +2,9 @@
 import json
 import random
 import test_tabs { BrowserTab, css, wait }
-import ../rules/diary {
-  Diary, count_dawns, keepsakes, sample_nights, save_of, spoil, with_night_2_spoiled,
-}
+import ../rules/diary { Diary, count_dawns, keepsakes }
 import ../rules/reading { read_diary }
+import ../testing/saves { sample_nights, save_of_nights, spoil, with_night_2_spoiled }
 import ../views/backup { choose, is_warning, latest_download, saved }
 import ../views/visitor { open_saved, spin_at_once }
 
@@ -115,7 +114,7 @@ fn expect_like(tab: BrowserTab, model: Model) {
 
 // The save is as the page writes it, as an older release did, or damaged.
 fn first_save(kind: Int) -> Text {
-  save = save_of(sample_nights()[..3], :dawn)
+  save = save_of_nights(sample_nights()[..3], :dawn)
   [save, spoil(save, `"rules":"original",`, ""), with_night_2_spoiled(save)][kind]
 }
 

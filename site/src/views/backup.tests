@@ -1,11 +1,12 @@
 import json
 import test_tabs { BrowserTab, becomes_true, css, open_tab, wait }
-import ../rules/diary {
-  Diary, fingerprint, hunt_of, keepsakes, sample_nights, sample_save, save_of,
-  with_night_11_spoiled, with_night_2_spoiled,
-}
+import ../rules/diary { Diary, keepsakes }
 import ../rules/memory { Night }
 import ../rules/twigs { first_twigs }
+import ../testing/saves {
+  sample_nights, sample_save, save_of_nights, with_night_11_spoiled, with_night_2_spoiled,
+}
+import ../testing/webs { fingerprint, hunt_of }
 import ./portrait { shows_web, thumbnail }
 import ./visitor {
   click_at, download_picture, open_finished_web, open_saved, open_window, release, spin_at_once,
@@ -100,7 +101,7 @@ test "starting over with storage full is warned of, and a reload undoes it" {
 
 test "a twig that's taken away again leaves nothing to warn of" {
   set_time_limit(120s)
-  tab = open_saved(" " + save_of([Night { twigs: first_twigs }], :dusk))
+  tab = open_saved(" " + save_of_nights([Night { twigs: first_twigs }], :dusk))
   tab.set_storage_full(true)
   click_at(tab, 520, 4800)
   expect is_warning(tab)
@@ -119,13 +120,13 @@ fn expect_warning_in_clear_view(tab: BrowserTab, within: Str, width: Int, height
 test "the warning comes into view and covers nothing, on a phone too, and in the viewer" {
   set_time_limit(120s)
   (width, height) = each((1280, 720), (360, 640), (640, 360))
-  tab = open_saved(save_of(sample_nights()[..2], :dawn))
+  tab = open_saved(save_of_nights(sample_nights()[..2], :dawn))
   tab.resize(width, height)
   tab.set_storage_full(true)
   if each(false, true) {
     tab.click("Next evening")
   } else {
-    choose(tab, save_of(sample_nights()[..3], :dawn))
+    choose(tab, save_of_nights(sample_nights()[..3], :dawn))
     tab.click("Restore")
   }
 
@@ -241,7 +242,7 @@ test "a dawn that failed to save can be restored in another browser" {
 
 test "the question names a file's damaged nights, and the rest are restored" {
   set_time_limit(120s)
-  tab = open_saved(save_of(sample_nights()[..1], :dawn))
+  tab = open_saved(save_of_nights(sample_nights()[..1], :dawn))
   choose(tab, with_night_11_spoiled(with_night_2_spoiled(sample_save)))
   expect question(tab)
     == "The file has 10 dawns. It would replace tonight, and the 1 dawn here. "
@@ -254,7 +255,7 @@ test "the question names a file's damaged nights, and the rest are restored" {
 
 test "insects in the air don't land in the restored night, in this tab or another" {
   set_time_limit(120s)
-  backup = save_of(sample_nights(), :night)
+  backup = save_of_nights(sample_nights(), :night)
   (tab, other) = (open_finished_web(), open_finished_web())
   for window in [tab, other] { click_at(window, 3800, 1800) }
   choose(tab, backup)
@@ -269,7 +270,7 @@ test "a yes doesn't replace dawns that the question didn't count" {
   set_time_limit(120s)
   tab = open_finished_web()
   choose(tab, sample_save)
-  later = save_of(sample_nights()[..2], :dawn)
+  later = save_of_nights(sample_nights()[..2], :dawn)
   tab.store(:local, "window-spider", later, is_heard: each(true, false))
   tab.click("Restore")
   expect saved(tab) == later and question(tab).ends_with("the 2 dawns here.")
@@ -303,7 +304,7 @@ test "a backup at dawn 12 restores the eleven old webs and the mended one" {
 
 test "a backup mends a save that was damaged while the tab was open" {
   set_time_limit(120s)
-  whole = save_of(sample_nights()[..3], :dawn)
+  whole = save_of_nights(sample_nights()[..3], :dawn)
   tab = open_saved(whole)
   damaged = with_night_2_spoiled(whole)
   tab.store(:local, "window-spider", damaged, is_heard: each(true, false))

@@ -1,9 +1,10 @@
 import json
 import test_tabs { BrowserTab, css }
-import ../rules/diary { Diary, sample_nights, save_of }
+import ../rules/diary { Diary }
 import ../rules/geometry { Point }
 import ../rules/insects { Strike }
 import ../rules/memory { damaged_night }
+import ../testing/saves { sample_nights, save_of_nights }
 import ./visitor {
   color_at, download_picture, open_finished_web, open_old_night, open_saved, release,
 }
@@ -11,7 +12,7 @@ import ./visitor {
 with test_tabs
 
 // Each night she catches one fly on the right, 20 mm further out than the night before.
-pub fn open_after(night_count: Int) -> BrowserTab {
+fn open_after(night_count: Int) -> BrowserTab {
   var diary = Diary()
   for night in 0..night_count {
     diary.begin_evening()
@@ -77,7 +78,7 @@ test "a portrait shows the night's catch and its open hole" {
 test "a damaged night keeps its place, and has no picture to show or save" {
   set_time_limit(120s)
   nights = sample_nights()
-  tab = open_saved(save_of([nights[5], damaged_night, nights[10]], :dawn))
+  tab = open_saved(save_of_nights([nights[5], damaged_night, nights[10]], :dawn))
   expect tab.texts(css(".gallery li"))
     == ["Night 1 No insects", "Couldn’t be read Night 2", "Night 3 1 tore a hole"]
   expect tab.is_visible("3 dawns") and tab.count(css(".gallery canvas")) == 2

@@ -1,9 +1,9 @@
 // These open saves that have been damaged.
 import test_tabs { BrowserTab, css, role, wait }
-import ../rules/diary {
-  sample_nights, sample_save, save_of, spoil, with_night_11_spoiled, with_night_2_spoiled,
-}
 import ../rules/memory { Night }
+import ../testing/saves {
+  sample_nights, sample_save, save_of_nights, spoil, with_night_11_spoiled, with_night_2_spoiled,
+}
 import ./portrait { shows_web, thumbnail }
 import ./visitor {
   click_at, color_at, go_to_dusk, open_finished_web, open_saved, open_window, release, spin_at_once,
@@ -102,7 +102,7 @@ test "starting over from a damaged save puts it aside, and clears the window in 
 
 test "a tab that was open or asleep catches up with a damaged save, and doesn't overwrite it" {
   set_time_limit(120s)
-  tab = open_saved(save_of([Night { twigs: sample_nights()[0].twigs }], :dusk))
+  tab = open_saved(save_of_nights([Night { twigs: sample_nights()[0].twigs }], :dusk))
   spin_at_once(tab)
   damaged = with_night_2_spoiled(sample_save)
   click_at(tab, 3800, 1800)
@@ -135,7 +135,7 @@ test "a catch that the web no longer reaches isn't drawn, and still counts" {
 
 test "a tab that's open when junk replaces the save keeps its nights, and saves them again" {
   set_time_limit(120s)
-  tab = open_saved(save_of(sample_nights()[..2], :dawn))
+  tab = open_saved(save_of_nights(sample_nights()[..2], :dawn))
   tab.store(:local, "window-spider", "hello", is_heard: each(true, false))
   tab.click("Next evening")
   tab.reload()

@@ -1,10 +1,11 @@
 import random
 import test_tabs { BrowserTab, css, wait }
-import ../rules/diary { hunt_of, sample_nights, save_of }
 import ../rules/geometry { Point }
 import ../rules/insects { Insect, Outcome, Strike }
 import ../rules/memory { Night }
 import ../rules/sector { Sector }
+import ../testing/saves { sample_nights, save_of_nights }
+import ../testing/webs { hunt_of }
 import ./visitor {
   click_at, color_at, go_to_dusk, open_finished_web, open_old_night, open_window, release,
   spin_at_once, threads_across,
@@ -162,7 +163,7 @@ test "wherever the hub is, just the misses within 20 mm of it are told as at the
       )
     }
 
-    tab.store(:local, "window-spider", save_of([night], :night))
+    tab.store(:local, "window-spider", save_of_nights([night], :night))
     expect tab.texts(css(".strikes li"))
         .map(it => Text(it.cut_text(" at the ").1?.cut(',').0 else ""))
       == places

@@ -1,12 +1,12 @@
 // These follow her mends through the page.
 import test_tabs { BrowserTab, TestColor, css, open_blank_tab, wait }
 import ../paint/silk { hanging_point }
-import ../rules/diary { hunt_of, save_of }
 import ../rules/geometry { Point }
 import ../rules/insects { Insect }
 import ../rules/memory { Night, damaged_night }
-import ../rules/mending { beetles, play, right }
 import ../rules/vector { Vector }
+import ../testing/saves { save_of_nights }
+import ../testing/webs { beetles, hunt_of, play, right }
 import ./png
 import ./portrait { thumbnail }
 import ./visitor {
@@ -34,7 +34,7 @@ test "a scar shows in the window, at dawn, in the gallery, in the viewer and in 
   set_time_limit(300s)
   mended = play([], beetles(1))
   (night, count) = each((mended, 15), (Night { ..mended, strikes: [] }, 0))
-  tab = open_saved(save_of([night], :night))
+  tab = open_saved(save_of_nights([night], :night))
   wait(500ms)
   expect scars_shown(tab, "#window", [mended]) == count
   tab.click("Wait for dawn")
@@ -73,7 +73,7 @@ fn expect_fine_scars(nights: [Night], color_of: fn(Point) -> TestColor) {
 test "at dawn a scar is fine tinted threads, with dew on them and the sky between them" {
   set_time_limit(300s)
   nights = [play([], beetles(1))]
-  tab = open_saved(save_of(nights, :dawn))
+  tab = open_saved(save_of_nights(nights, :dawn))
   tab.click("Open night 1")
   expect_fine_scars(nights, place => color_at(tab, place.x, place.y, canvas: ".viewer canvas"))
 
@@ -126,7 +126,7 @@ test "a tear where the web no longer reaches is told with no hole" {
   set_time_limit(120s)
   fed = play([], List.filled(5, (Insect.fly, right)))
   night = play([fed], [(Insect.beetle, Point { x: 5082, y: 2555 })])
-  tab = open_saved(save_of([damaged_night, night], :night))
+  tab = open_saved(save_of_nights([damaged_night, night], :night))
   expect tab.texts(css(".strikes li")) == ["Beetle tore a hole at the right"]
 }
 
@@ -181,7 +181,7 @@ test "five beetles end the same way, however fast they come and whenever the pag
   expect tab.texts(css(".silk")) == ["Silk 18.0 m of 18.0 m"]
   tab.click("Wait for dawn")
   nights = [play([], beetles(5))]
-  expect tab.stored(:local, "window-spider") == save_of(nights, :dawn)
+  expect tab.stored(:local, "window-spider") == save_of_nights(nights, :dawn)
   expect tab.texts(css(".mends")) == ["130.4 cm of silk went on mends."]
   expect scars_shown(tab, ".stage .portrait", [play([], beetles(1))]) == 0
 }
@@ -233,7 +233,7 @@ test "two tabs that send beetles at once agree on the mends" {
   expect strikes_and_silk(first) == strikes_and_silk(second)
   count = first.count(css(".strikes li"))
   expect count >= 2
-    and first.stored(:local, "window-spider") == save_of([play([], beetles(count))], :night)
+    and first.stored(:local, "window-spider") == save_of_nights([play([], beetles(count))], :night)
 }
 
 // Last night's moth is sent before the gnat, but sets off late enough to arrive after it.
@@ -241,7 +241,7 @@ test "insects that hover strike in the order that they arrived" {
   set_time_limit(120s)
   corner = Point { x: 500, y: 500 }
   last = play([], [(Insect.beetle, right), (Insect.fly, corner), (Insect.moth, corner)])
-  tab = open_saved(save_of([last, Night { ..last, strikes: [] }], :night))
+  tab = open_saved(save_of_nights([last, Night { ..last, strikes: [] }], :night))
   tab.click("Gnat")
   tab.click("Same as last night")
   wait(500ms)

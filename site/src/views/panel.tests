@@ -1,9 +1,9 @@
 import test_tabs { becomes_true, css, open_blank_tab, open_tab, wait }
-import ../rules/diary { save_of }
 import ../rules/geometry { Point }
 import ../rules/insects { Insect }
 import ../rules/memory { Night }
-import ../rules/mending { play }
+import ../testing/saves { save_of_nights }
+import ../testing/webs { play }
 import ./visitor { click_at, open_saved, release }
 
 with test_tabs
@@ -55,7 +55,7 @@ fn five_nights_of_beetles() -> List<Night> {
 
 test "if her silk runs out before the spiral, the night goes on to feeding and to its dawn" {
   set_time_limit(300s)
-  tab = open_saved(save_of(five_nights_of_beetles(), :dawn))
+  tab = open_saved(save_of_nights(five_nights_of_beetles(), :dawn))
   tab.click("Next evening")
   for (x, y) in [(200, 200), (5800, 200), (5800, 5200), (200, 5200)] { click_at(tab, x, y) }
   expect tab.has_text(css(".advice"), "shrink the spiral to 0%")

@@ -1,11 +1,12 @@
 // These read a web's threads back from each place where it's shown.
 import test_tabs { BrowserTab, css, wait }
 import ../paint/silk { hanging_point }
-import ../rules/diary { hunt_of, sample_nights, sample_save, save_of }
 import ../rules/geometry { Point }
 import ../rules/insects { Strike }
 import ../rules/memory { Night }
 import ../rules/vector { Vector }
+import ../testing/saves { sample_nights, sample_save, save_of_nights }
+import ../testing/webs { hunt_of }
 import ./png
 import ./visitor { click_at, color_at, download_picture, open_saved, spin_at_once }
 
@@ -56,7 +57,7 @@ pub fn thumbnail(number: Int) -> Text { "[aria-label='Open night {number}'] canv
 test "the web that she has at night is the one that's kept at dawn, and after the next night" {
   set_time_limit(120s)
   nights = sample_nights()
-  tab = open_saved(save_of(nights, :night))
+  tab = open_saved(save_of_nights(nights, :night))
   wait(500ms)
   expect shows_web(tab, "#window", nights) and not shows_web(tab, "#window", nights[..8])
   tab.click("Wait for dawn")
@@ -103,9 +104,9 @@ test "the pictures follow a save that has other nights under the same numbers" {
   set_time_limit(120s)
   nights = sample_nights()
   others = [nights[0], nights[3]]
-  tab = open_saved(save_of(nights[..2], :dawn))
+  tab = open_saved(save_of_nights(nights[..2], :dawn))
   tab.click("Open night 2")
-  tab.store(:local, "window-spider", save_of(others, :dawn))
+  tab.store(:local, "window-spider", save_of_nights(others, :dawn))
   for canvas in [".stage .portrait", ".viewer canvas", thumbnail(2)] {
     expect shows_web(tab, canvas, others)
   }
@@ -117,7 +118,7 @@ test "a picture that's already kept has no catch in its hole, in the gallery, th
   safe = Strike { ..fly, point: Point { x: 2032, y: 2555 }, sector: :left }
   beetle = Strike { ..fly, insect: :beetle, outcome: :tore }
   night = Night { twigs: sample_nights()[0].twigs, strikes: [fly, safe, beetle] }
-  tab = open_saved(save_of([night, Night { twigs: night.twigs }], :dusk))
+  tab = open_saved(save_of_nights([night, Night { twigs: night.twigs }], :dusk))
   tab.click("Open night 1")
   for canvas in [thumbnail(1), ".viewer canvas"] {
     expect color_at(tab, 2032, 2600, canvas: canvas).b > 170

@@ -1,11 +1,11 @@
 // These remove dawns from the collection.
 import json
 import test_tabs { BrowserTab, css, role, wait }
-import ../rules/diary {
-  Diary, count_dawns, sample_nights, sample_save, sample_without, save_of, spoil,
-  with_night_2_spoiled,
-}
+import ../rules/diary { Diary, count_dawns }
 import ../rules/memory { Night }
+import ../testing/saves {
+  sample_nights, sample_save, sample_without, save_of_nights, spoil, with_night_2_spoiled,
+}
 import ./backup { choose, is_warning, latest_download, question, saved }
 import ./portrait { shows_web, thumbnail }
 import ./visitor { go_to_dusk, open_finished_web, open_saved, open_window, release, spin_at_once }
@@ -199,7 +199,7 @@ test "a yes that's given in a tab that has fallen behind removes no other night 
   tab = open_saved(sample_save)
   tab.click("Open night 6")
   ask(tab)
-  later = save_of(List.filled(7, Night { twigs: sample_nights()[0].twigs }), :dusk)
+  later = save_of_nights(List.filled(7, Night { twigs: sample_nights()[0].twigs }), :dusk)
   is_heard = each(false, true)
   tab.store(:local, "window-spider", later, is_heard: is_heard)
   if not is_heard {

@@ -1,6 +1,7 @@
 import test_tabs { css }
-import ../rules/diary { Phase, sample_nights, save_of }
+import ../rules/diary { Phase }
 import ../rules/memory { Night }
+import ../testing/saves { sample_nights, save_of_nights }
 import ./visitor { open_finished_web, open_saved }
 
 with test_tabs
@@ -16,7 +17,7 @@ test "at dawn, Tab passes over the window that the portrait covers" {
 
 test "Tab never stops on something that's covered" {
   set_time_limit(120s)
-  tab = open_saved(save_of([Night { twigs: sample_nights()[0].twigs }], each(Phase.all)))
+  tab = open_saved(save_of_nights([Night { twigs: sample_nights()[0].twigs }], each(Phase.all)))
   for _ in 0..12 {
     tab.press("tab")
 

@@ -1,7 +1,7 @@
 // Steps that the page tests share. Places are in the window's own units, and the first web's hub is
 // at (3032, 2555).
 import test_tabs { BrowserTab, TestColor, becomes_true, css, open_blank_tab, open_tab, wait }
-import ../rules/diary { save_with }
+import ../testing/saves { old_save_with_tips }
 
 pub fn open_window() -> BrowserTab {
   tab = open_tab("/")
@@ -20,7 +20,7 @@ pub fn open_saved(save: Str) -> BrowserTab {
 // A save from before she could mend, in the middle of night 1.
 pub fn open_old_night() -> BrowserTab {
   tips = `{"x":1500,"y":520},{"x":4750,"y":640},{"x":5480,"y":3400},{"x":3100,"y":4950},`
-  open_saved(save_with(tips + `{"x":520,"y":3500}`, :night))
+  open_saved(old_save_with_tips(tips + `{"x":520,"y":3500}`, :night))
 }
 
 pub fn open_finished_web() -> BrowserTab {

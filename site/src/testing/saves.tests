@@ -1,0 +1,49 @@
+// The saves that tests open: a sample, ways to damage it, and ways to write others.
+import json
+import ../rules/diary { Diary, Phase, keepsakes }
+import ../rules/memory { Night }
+
+// A diary that was played on the first release. It has a catch of each insect, every outcome and
+// sector, three to nine twigs, a frame with only just enough room, and nights that are short of
+// silk.
+pub const sample_save: Str = embed "../rules/samples/eleven_nights.json"
+
+pub fn sample_nights() -> List<Night> { json.decode<Diary>(sample_save).kept() }
+
+pub type SampleIndex = Int where 0 <= it < 11
+
+pub fn sample_without(numbers: [Int]) -> Diary {
+  var diary = json.decode<Diary>(sample_save)
+  for number in numbers { expect diary.remove(keepsakes(sample_nights())[number - 1]) }
+  diary
+}
+
+// Replaces just the first of them.
+pub fn spoil(save: Str, right: Str, wrong: Str) -> Text {
+  (before, some(after)) = save.cut_text(right) else panic("the save has that text")
+  "{before}{wrong}{after}"
+}
+
+pub fn with_night_2_spoiled(save: Str) -> Text { spoil(save, `"x":4052`, `"x":"?"`) }
+
+pub fn with_night_11_spoiled(save: Str) -> Text {
+  spoil(save, `"beetle","point":{"x":3026`, `"wasp","point":{"x":3026`)
+}
+
+// What the page saves during the last of these nights.
+pub fn save_of_nights(nights: [Night], phase: Phase) -> Text {
+  save = save_of_texts(nights.map(night => json.encode(night)), phase.name)
+  expect json.try_decode<Diary>(save) is not none
+  save
+}
+
+// The same, from the text of each night and of the time of day, any of which may be damaged.
+pub fn save_of_texts(nights: [Text], phase: Str) -> Text {
+  (past, tonight) = (nights[..nights.size - 1].join(","), nights[nights.size - 1])
+  `{"past":[` + past + `],"tonight":` + tonight + `,"phase":"` + phase + `"}`
+}
+
+// A save from before she could mend, whose tonight has no insects, and may have no room for a web.
+pub fn old_save_with_tips(tips: Str, phase: Phase, past: Str = "") -> Text {
+  `{"past":[` + past + `],"tonight":{"twigs":{"tips":[` + tips + `]}},"phase":"` + phase.name + `"}`
+}
