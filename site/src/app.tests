@@ -1,10 +1,11 @@
 // These follow her from one night to the next.
 import test_tabs { css, open_blank_tab, role, wait }
 import ./rules/memory { Night }
+import ./testing/browser_storage { put_aside, store_save }
+import ./testing/pictures { threads_across }
 import ./testing/saves { old_save_with_tips, sample_nights, save_of_nights }
-import ./views/visitor {
+import ./testing/visitor {
   click_at, go_to_dusk, open_finished_web, open_saved, open_window, release, spin_at_once,
-  threads_across,
 }
 
 with test_tabs
@@ -97,7 +98,7 @@ test "an insect that waited in a sleeping tab doesn't land in a later night" {
   click_at(tab, 3800, 1800)
   tab.hide()
   later = save_of_nights([nights[0], Night { twigs: nights[4].twigs }], :night)
-  tab.store(:local, "window-spider", later, is_heard: false)
+  store_save(tab, later, is_heard: false)
   tab.show()
   wait(2s)
   expect tab.is_visible("Night 2: feed her")
@@ -110,7 +111,7 @@ test "she can still be fed after a strike comes upon a save that this tab hadn't
   tab = open_finished_web()
   for _ in 0..2 { click_at(tab, 3800, 1800) }
   later = save_of_nights([nights[0], Night { twigs: nights[0].twigs }], :night)
-  tab.store(:local, "window-spider", later, is_heard: false)
+  store_save(tab, later, is_heard: false)
   wait(2s)
   release(tab, "Moth", 500, 500)
   expect tab.texts(css(".strikes li")).last() == "Moth missed at the upper left"
@@ -119,7 +120,7 @@ test "she can still be fed after a strike comes upon a save that this tab hadn't
 test "a damaged save is reported" {
   set_time_limit(120s)
   tab = open_blank_tab()
-  tab.store(:local, "window-spider", `{"past": 3}`)
+  store_save(tab, `{"past": 3}`)
   tab.visit("/")
   expect tab.is_visible("Your saved nights couldn’t be read, so a new spider has moved in.")
 }
@@ -133,7 +134,7 @@ test "a save at night with no twigs is reported, and that night can be begun aga
   release(tab, "Fly", 3800, 1800)
   tab.click("Wait for dawn")
   expect tab.texts(css(".gallery li")) == ["Night 1 1 caught"]
-  expect tab.stored(:local, "window-spider.unread") == damaged
+  expect put_aside(tab) == damaged
 }
 
 test "the nights go on when the browser has no room to save them" {

@@ -1,7 +1,7 @@
 // The twigs.
 import ../rules/geometry { Point }
 import ../rules/twigs { stem }
-import ../rules/vector { Vector, along, scatter }
+import ../rules/vector { Vector, scatter }
 import ./brush { Brush, at }
 
 const bark = "#3b2a20"

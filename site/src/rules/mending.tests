@@ -6,7 +6,7 @@ import ./geometry { Line }
 import ./hunt { Hunt }
 import ./insects { Insect, Outcome, Strike }
 import ./memory { Night, damaged_night, recall }
-import ./twigs { Twigs, first_twigs }
+import ./twigs { Twigs }
 import ./vector { Vector }
 import ./weaver { Orb, spin }
 

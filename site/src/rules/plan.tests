@@ -1,7 +1,6 @@
 import random
 import ../testing/webs { any_point, taught }
 import ./geometry { distance }
-import ./memory { Lesson }
 import ./twigs { first_twigs }
 
 fn first_plan(memory: Memory) -> Plan {

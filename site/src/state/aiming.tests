@@ -1,12 +1,11 @@
 import test_tabs { BrowserTab, css, wait }
-import ../views/visitor { go_to_dusk, open_finished_web }
+import ../testing/browser_storage { saved }
+import ../testing/visitor { go_to_dusk, open_finished_web }
 
 with test_tabs
 
 // The sight starts in the middle of the window, at (3000, 2700).
 fn show_sight(tab: BrowserTab) { tab.press_in(css("#window"), "enter") }
-
-fn saved(tab: BrowserTab) -> Text { tab.stored(:local, "window-spider") else "" }
 
 test "the keys can put a twig between two of their long steps" {
   set_time_limit(120s)

@@ -1,8 +1,9 @@
 import test_tabs { BrowserTab, css, wait }
 import ../rules/diary { Phase }
 import ../rules/memory { Night }
+import ../testing/browser_storage { saved, store_save }
 import ../testing/saves { sample_nights, save_of_nights }
-import ../views/visitor { click_at, open_saved }
+import ../testing/visitor { click_at, open_saved }
 
 with test_tabs
 
@@ -44,9 +45,9 @@ test "what's done to one night never changes another, and the tab then catches u
     each(Phase.all.filter(it => it == act.phase or (act.phase == :dusk and it == :night)))
   tab = open_saved(save_on_night(2, act.phase))
   later = save_on_night(3, later_phase)
-  tab.store(:local, "window-spider", later, is_heard: false)
+  store_save(tab, later, is_heard: false)
   perform(tab, act)
   wait(3s)
-  expect tab.stored(:local, "window-spider") == later
+  expect saved(tab) == later
   expect tab.has_text(css("[aria-label=Tonight] h2"), " 3")
 }

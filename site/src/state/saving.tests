@@ -4,9 +4,11 @@ import random
 import test_tabs { BrowserTab, css, wait }
 import ../rules/diary { Diary, count_dawns, keepsakes }
 import ../rules/reading { read_diary }
+import ../testing/browser_storage { saved, store_save }
 import ../testing/saves { sample_nights, save_of_nights, spoil, with_night_2_spoiled }
-import ../views/backup { choose, is_warning, latest_download, saved }
-import ../views/visitor { open_saved, spin_at_once }
+import ../testing/visitor {
+  choose_backup, latest_download, open_saved, remove_dawn, spin_at_once, warns_of_unsaved,
+}
 
 with test_tabs
 
@@ -54,9 +56,7 @@ fn all_stored(tab: BrowserTab) -> List<(Text, Text?)> {
 fn try_removal(tab: BrowserTab, edit model: Model) {
   (number, after) = less_a_dawn(model.shown) else return
   before = (all_stored(tab), tab.screen())
-  tab.click("Open night {number}")
-  wait(1s)
-  for button in ["Remove", "Remove night {number}"] { tab.click(button) }
+  remove_dawn(tab, number)
   if tab.is_visible("Close") { tab.click("Close") }
   if model.can_save() or after == model.saved { return model.show(after) }
 
@@ -82,7 +82,7 @@ fn take_step(tab: BrowserTab, edit model: Model, step: Step, backup: Diary) {
     }
     :remove => try_removal(tab, edit model)
     :restore => {
-      choose(tab, json.encode(backup))
+      choose_backup(tab, json.encode(backup))
       tab.click("Restore")
       model.show(backup)
     }
@@ -94,7 +94,7 @@ fn take_step(tab: BrowserTab, edit model: Model, step: Step, backup: Diary) {
 }
 
 fn save_elsewhere(tab: BrowserTab, edit model: Model, diary: Diary) {
-  tab.store(:local, "window-spider", json.encode(diary))
+  store_save(tab, json.encode(diary))
   model.save_elsewhere(diary)
 }
 
@@ -108,7 +108,7 @@ fn expect_like(tab: BrowserTab, model: Model) {
 
   // The warning's only button makes a backup, which doesn't get rid of it.
   tab.click(if model.has_unsaved() { "Back up now" } else { "Save a backup" })
-  expect is_warning(tab) == model.has_unsaved() and not tab.is_visible("Dismiss")
+  expect warns_of_unsaved(tab) == model.has_unsaved() and not tab.is_visible("Dismiss")
   expect json.decode<Diary>(latest_download(tab)) == model.shown
 }
 

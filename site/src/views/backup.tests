@@ -1,20 +1,20 @@
 import json
-import test_tabs { BrowserTab, becomes_true, css, open_tab, wait }
+import test_tabs { BrowserTab, css, open_tab, wait }
 import ../rules/diary { Diary, keepsakes }
 import ../rules/memory { Night }
 import ../rules/twigs { first_twigs }
+import ../testing/browser_storage { put_aside, saved, store_save }
+import ../testing/pictures { shows_web, thumbnail }
 import ../testing/saves {
   sample_nights, sample_save, save_of_nights, with_night_11_spoiled, with_night_2_spoiled,
 }
-import ../testing/webs { fingerprint, hunt_of }
-import ./portrait { shows_web, thumbnail }
-import ./visitor {
-  click_at, download_picture, open_finished_web, open_saved, open_window, release, spin_at_once,
+import ../testing/visitor {
+  choose_backup, click_at, download_picture, latest_download, open_finished_web, open_saved,
+  open_window, question, release, spin_at_once, warns_of_unsaved,
 }
+import ../testing/webs { fingerprint, hunt_of }
 
 with test_tabs
-
-pub fn latest_download(tab: BrowserTab) -> Text { tab.downloads().last()?.text() else "" }
 
 test "a backup has every night, tonight and the time of day" {
   set_time_limit(120s)
@@ -31,10 +31,10 @@ test "a failed save advises a backup, which has what wasn't saved" {
   set_time_limit(120s)
   tab = open_finished_web()
   release(tab, "Fly", 3800, 1800)
-  expect not is_warning(tab)
+  expect not warns_of_unsaved(tab)
   tab.set_storage_full(true)
   tab.click("Wait for dawn")
-  expect is_warning(tab)
+  expect warns_of_unsaved(tab)
   tab.click("Back up now")
   expect json.decode<Diary>(latest_download(tab)).kept().map(night => night.strikes.size) == [1]
 }
@@ -50,11 +50,6 @@ test "the notice of a failed save goes once a save works" {
   expect tab.count(css(".unsaved")) == 0 and not tab.is_visible("Changes not saved")
 }
 
-pub fn is_warning(tab: BrowserTab) -> Bool {
-  tab.is_visible("Back up now")
-    and tab.has_text(css("body"), "Your changes couldn’t be saved on this device. Save a backup")
-}
-
 test "the warning outlasts a backup and three more dawns, and goes once they're saved" {
   set_time_limit(300s)
   tab = open_saved(sample_save)
@@ -62,19 +57,19 @@ test "the warning outlasts a backup and three more dawns, and goes once they're 
   for button in ["Next evening", "Back up now"] { tab.click(button) }
   for _ in 12..15 {
     for button in ["Let her spin", "Skip ahead", "Wait for dawn", "Next evening"] {
-      expect is_warning(tab)
+      expect warns_of_unsaved(tab)
       wait(600ms)
       tab.click(button)
     }
   }
 
-  expect is_warning(tab) and tab.is_visible("Dusk 15: set the twigs")
+  expect warns_of_unsaved(tab) and tab.is_visible("Dusk 15: set the twigs")
   tab.click("Back up now")
   expect json.decode<Diary>(latest_download(tab)).kept().size == 14 and saved(tab) == sample_save
 
   tab.set_storage_full(false)
   tab.click("Let her spin")
-  expect not is_warning(tab)
+  expect not warns_of_unsaved(tab)
   tab.reload()
   expect tab.is_visible("14 dawns")
 }
@@ -84,9 +79,11 @@ test "a restore that can't be saved is warned of, even after a backup" {
   tab = open_finished_web()
   tab.set_storage_full(true)
   for button in ["Wait for dawn", "Back up now"] { tab.click(button) }
-  choose(tab, sample_save)
+  choose_backup(tab, sample_save)
   tab.click("Restore")
-  expect tab.is_visible("11 dawns") and is_warning(tab) and tab.is_visible("Changes not saved")
+  expect tab.is_visible("11 dawns")
+    and warns_of_unsaved(tab)
+    and tab.is_visible("Changes not saved")
 }
 
 test "starting over with storage full is warned of, and a reload undoes it" {
@@ -94,7 +91,7 @@ test "starting over with storage full is warned of, and a reload undoes it" {
   tab = open_saved(sample_save)
   tab.set_storage_full(true)
   for button in ["Start over", "Clear the window"] { tab.click(button) }
-  expect tab.is_visible("0 dawns") and is_warning(tab)
+  expect tab.is_visible("0 dawns") and warns_of_unsaved(tab)
   tab.reload()
   expect tab.is_visible("11 dawns") and tab.count(css(".alert")) == 0
 }
@@ -104,9 +101,9 @@ test "a twig that's taken away again leaves nothing to warn of" {
   tab = open_saved(" " + save_of_nights([Night { twigs: first_twigs }], :dusk))
   tab.set_storage_full(true)
   click_at(tab, 520, 4800)
-  expect is_warning(tab)
+  expect warns_of_unsaved(tab)
   click_at(tab, 520, 4800)
-  expect not is_warning(tab)
+  expect not warns_of_unsaved(tab)
 }
 
 fn expect_warning_in_clear_view(tab: BrowserTab, within: Str, width: Int, height: Int) {
@@ -126,7 +123,7 @@ test "the warning comes into view and covers nothing, on a phone too, and in the
   if each(false, true) {
     tab.click("Next evening")
   } else {
-    choose(tab, save_of_nights(sample_nights()[..3], :dawn))
+    choose_backup(tab, save_of_nights(sample_nights()[..3], :dawn))
     tab.click("Restore")
   }
 
@@ -135,16 +132,6 @@ test "the warning comes into view and covers nothing, on a phone too, and in the
   tab.click("Open night 1")
   expect_warning_in_clear_view(tab, ".viewer", width, height)
 }
-
-pub fn saved(tab: BrowserTab) -> Text { tab.stored(:local, "window-spider") else "" }
-
-pub fn choose(tab: BrowserTab, file: [u8]) {
-  tab.add_file("backup.json", "application/json", file)
-  tab.type(css("input[type=file]"), "backup.json")
-  expect becomes_true(1m, () => tab.count(css("dialog.confirm, .toast")) > 0)
-}
-
-pub fn question(tab: BrowserTab) -> Text { tab.texts(css("dialog.confirm p")).join(" ") }
 
 test "a backup brings back the nights, the web and the strikes, but only after a yes" {
   set_time_limit(300s)
@@ -159,13 +146,13 @@ test "a backup brings back the nights, the web and the strikes, but only after a
   for button in ["Start over", "Clear the window"] { tab.click(button) }
   cleared = saved(tab)
 
-  choose(tab, latest_download(tab))
+  choose_backup(tab, latest_download(tab))
   expect question(tab) == "The file has 11 dawns. It would replace tonight, but no dawns."
   tab.click("Cancel")
   expect saved(tab) == cleared and tab.is_visible("0 dawns") and tab.is_visible("She’s spinning")
 
   other = open_window()
-  choose(tab, latest_download(tab))
+  choose_backup(tab, latest_download(tab))
   tab.click("Restore")
   expect saved(tab) == before
   for window in [tab, other] {
@@ -188,7 +175,7 @@ test "any other file is refused with no question" {
   download_picture(tab)
   tab.click("Close")
   for file in [tab.downloads()[0].body, [], `{}`.bytes.list()] {
-    choose(tab, file)
+    choose_backup(tab, file)
     expect tab.has_text(css(".toast"), "That file couldn’t be read as a backup")
     expect tab.count(css("dialog.confirm")) == 0
     expect saved(tab) == sample_save and tab.is_visible("11 dawns")
@@ -204,7 +191,7 @@ test "another program's file is refused, though it has some of a backup's words"
     `[{"verb":"add","past":"added"},{"verb":"remove","past":"removed"}]`,
     `{"city":"Oslo","today":[1,2],"tonight":{"low":3},"phase":"dusk"}`,
   ] {
-    choose(tab, file)
+    choose_backup(tab, file)
     expect tab.count(css("dialog.confirm")) == 0 and saved(tab) == sample_save
     expect tab.has_text(css(".toast"), "That file couldn’t be read as a backup")
     tab.click("Dismiss")
@@ -215,10 +202,10 @@ test "a backup with a damaged night is offered, and so is one that was made on n
   set_time_limit(120s)
   tab = open_finished_web()
   tab.click("Save a backup")
-  choose(tab, latest_download(tab))
+  choose_backup(tab, latest_download(tab))
   expect question(tab) == "The file has 0 dawns. It would replace tonight, but no dawns."
   tab.click("Cancel")
-  choose(tab, with_night_2_spoiled(sample_save))
+  choose_backup(tab, with_night_2_spoiled(sample_save))
   expect question(tab)
     == "The file has 11 dawns. It would replace tonight, but no dawns. "
       + "Night 2 was damaged, and couldn’t be read."
@@ -233,7 +220,7 @@ test "a dawn that failed to save can be restored in another browser" {
   tab.click("Save a backup")
   elsewhere = open_tab("/", browser: "laptop")
   elsewhere.set_frame_rate(4)
-  choose(elsewhere, latest_download(tab))
+  choose_backup(elsewhere, latest_download(tab))
   elsewhere.click("Restore")
   elsewhere.reload()
   expect elsewhere.is_visible("Dawn 1")
@@ -243,7 +230,7 @@ test "a dawn that failed to save can be restored in another browser" {
 test "the question names a file's damaged nights, and the rest are restored" {
   set_time_limit(120s)
   tab = open_saved(save_of_nights(sample_nights()[..1], :dawn))
-  choose(tab, with_night_11_spoiled(with_night_2_spoiled(sample_save)))
+  choose_backup(tab, with_night_11_spoiled(with_night_2_spoiled(sample_save)))
   expect question(tab)
     == "The file has 10 dawns. It would replace tonight, and the 1 dawn here. "
       + "Night 2 was damaged, and couldn’t be read. "
@@ -258,7 +245,7 @@ test "insects in the air don't land in the restored night, in this tab or anothe
   backup = save_of_nights(sample_nights(), :night)
   (tab, other) = (open_finished_web(), open_finished_web())
   for window in [tab, other] { click_at(window, 3800, 1800) }
-  choose(tab, backup)
+  choose_backup(tab, backup)
   expect tab.count(css(".strikes li")) == 0
   tab.click("Restore")
   wait(3s)
@@ -269,9 +256,9 @@ test "insects in the air don't land in the restored night, in this tab or anothe
 test "a yes doesn't replace dawns that the question didn't count" {
   set_time_limit(120s)
   tab = open_finished_web()
-  choose(tab, sample_save)
+  choose_backup(tab, sample_save)
   later = save_of_nights(sample_nights()[..2], :dawn)
-  tab.store(:local, "window-spider", later, is_heard: each(true, false))
+  store_save(tab, later, is_heard: each(true, false))
   tab.click("Restore")
   expect saved(tab) == later and question(tab).ends_with("the 2 dawns here.")
   wait(1s)
@@ -291,7 +278,7 @@ test "a backup at dawn 12 restores the eleven old webs and the mended one" {
   (before, told) = (saved(tab), tab.texts(css(".mends, .silk")))
   tab.click("Save a backup")
   for button in ["Start over", "Clear the window"] { tab.click(button) }
-  choose(tab, latest_download(tab))
+  choose_backup(tab, latest_download(tab))
   tab.click("Restore")
   expect saved(tab) == before and tab.texts(css(".mends, .silk")) == told
 
@@ -307,10 +294,10 @@ test "a backup mends a save that was damaged while the tab was open" {
   whole = save_of_nights(sample_nights()[..3], :dawn)
   tab = open_saved(whole)
   damaged = with_night_2_spoiled(whole)
-  tab.store(:local, "window-spider", damaged, is_heard: each(true, false))
+  store_save(tab, damaged, is_heard: each(true, false))
   tab.click("Save a backup")
-  choose(tab, whole)
+  choose_backup(tab, whole)
   tab.click("Restore")
-  expect saved(tab) == whole and tab.stored(:local, "window-spider.unread") == damaged
+  expect saved(tab) == whole and put_aside(tab) == damaged
   expect tab.stored_keys(:local).size == 2
 }

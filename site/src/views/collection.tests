@@ -4,9 +4,10 @@ import ../rules/diary { Diary }
 import ../rules/geometry { Point }
 import ../rules/insects { Strike }
 import ../rules/memory { damaged_night }
+import ../testing/pictures { color_at }
 import ../testing/saves { sample_nights, save_of_nights }
-import ./visitor {
-  color_at, download_picture, open_finished_web, open_old_night, open_saved, release,
+import ../testing/visitor {
+  download_picture, open_finished_web, open_old_night, open_saved, release,
 }
 
 with test_tabs

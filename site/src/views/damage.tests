@@ -1,12 +1,13 @@
 // These open saves that have been damaged.
 import test_tabs { BrowserTab, css, role, wait }
 import ../rules/memory { Night }
+import ../testing/browser_storage { put_aside, saved, store_save }
+import ../testing/pictures { color_at, shows_web, thumbnail }
 import ../testing/saves {
   sample_nights, sample_save, save_of_nights, spoil, with_night_11_spoiled, with_night_2_spoiled,
 }
-import ./portrait { shows_web, thumbnail }
-import ./visitor {
-  click_at, color_at, go_to_dusk, open_finished_web, open_saved, open_window, release, spin_at_once,
+import ../testing/visitor {
+  click_at, go_to_dusk, open_finished_web, open_saved, open_window, release, spin_at_once,
 }
 import ./words { tally }
 
@@ -33,14 +34,14 @@ test "one spoiled number costs just its own night, then and after a reload" {
   set_time_limit(300s)
   damaged = each(with_night_2_spoiled(sample_save), spoil(sample_save, "4052", "?"))
   tab = open_saved(damaged)
-  expect tab.is_visible("Dawn 11") and tab.stored(:local, "window-spider") == damaged
+  expect tab.is_visible("Dawn 11") and saved(tab) == damaged
   expect_only_night_2_lost(tab)
   tab.click("Next evening")
   expect tab.count(role(:alert)) == 0
   tab.reload()
   expect tab.is_visible("Dusk 12: set the twigs")
   expect_only_night_2_lost(tab)
-  expect tab.stored(:local, "window-spider.unread") == damaged
+  expect put_aside(tab) == damaged
 }
 
 test "if tonight is damaged, it begins again at dusk" {
@@ -59,9 +60,9 @@ test "a save with no nights in it gets a new spider, and is put aside at the nex
   expect tab.texts(role(:alert))
     == ["Your saved nights couldn’t be read, so a new spider has moved in."]
   tab.click("Skip ahead")
-  expect tab.stored(:local, "window-spider") == "hello"
+  expect saved(tab) == "hello"
   tab.click("Wait for dawn")
-  expect tab.is_visible("1 dawn") and tab.stored(:local, "window-spider.unread") == "hello"
+  expect tab.is_visible("1 dawn") and put_aside(tab) == "hello"
 }
 
 test "the warning names every night that was damaged" {
@@ -80,12 +81,12 @@ test "a damaged save outlasts full storage, and is put aside once there's room" 
   tab.set_storage_full(true)
   tab.click("Next evening")
   spin_at_once(tab)
-  expect tab.is_visible("Night 12: feed her") and tab.stored(:local, "window-spider") == damaged
+  expect tab.is_visible("Night 12: feed her") and saved(tab) == damaged
   expect not tab.is_visible("Night 2 was damaged, and couldn’t be read.")
   tab.set_storage_full(false)
   tab.click("Wait for dawn")
   tab.reload()
-  expect tab.is_visible("12 dawns") and tab.stored(:local, "window-spider.unread") == damaged
+  expect tab.is_visible("12 dawns") and put_aside(tab) == damaged
 }
 
 test "starting over from a damaged save puts it aside, and clears the window in every tab" {
@@ -97,7 +98,7 @@ test "starting over from a damaged save puts it aside, and clears the window in 
   for button in ["Start over", "Clear the window"] { tab.click(button) }
   tab.reload()
   expect tab.is_visible("0 dawns") and other.is_visible("0 dawns")
-  expect other.count(role(:alert)) == 0 and tab.stored(:local, "window-spider.unread") == damaged
+  expect other.count(role(:alert)) == 0 and put_aside(tab) == damaged
 }
 
 test "a tab that was open or asleep catches up with a damaged save, and doesn't overwrite it" {
@@ -106,9 +107,9 @@ test "a tab that was open or asleep catches up with a damaged save, and doesn't 
   spin_at_once(tab)
   damaged = with_night_2_spoiled(sample_save)
   click_at(tab, 3800, 1800)
-  tab.store(:local, "window-spider", damaged, is_heard: each(true, false))
+  store_save(tab, damaged, is_heard: each(true, false))
   wait(2s)
-  expect tab.is_visible("Dawn 11") and tab.stored(:local, "window-spider") == damaged
+  expect tab.is_visible("Dawn 11") and saved(tab) == damaged
   expect tab.texts(role(:alert)) == ["Night 2 was damaged, and couldn’t be read."]
 }
 
@@ -124,8 +125,8 @@ test "a catch that the web no longer reaches isn't drawn, and still counts" {
   wait(500ms)
   expect color_at(tab, 4982, 2600).a == 255
 
-  save = tab.stored(:local, "window-spider") else panic("the nights were saved")
-  tab.store(:local, "window-spider", spoil(save, "4032", "?"))
+  save = saved(tab)
+  store_save(tab, spoil(save, "4032", "?"))
   wait(500ms)
   expect color_at(tab, 4982, 2600).a == 0
   tab.click("Wait for dawn")
@@ -136,10 +137,10 @@ test "a catch that the web no longer reaches isn't drawn, and still counts" {
 test "a tab that's open when junk replaces the save keeps its nights, and saves them again" {
   set_time_limit(120s)
   tab = open_saved(save_of_nights(sample_nights()[..2], :dawn))
-  tab.store(:local, "window-spider", "hello", is_heard: each(true, false))
+  store_save(tab, "hello", is_heard: each(true, false))
   tab.click("Next evening")
   tab.reload()
-  expect tab.is_visible("2 dawns") and tab.stored(:local, "window-spider.unread") == "hello"
+  expect tab.is_visible("2 dawns") and put_aside(tab) == "hello"
 }
 
 test "a second damaged save is warned of by itself, and is put aside next to the first" {
@@ -147,12 +148,12 @@ test "a second damaged save is warned of by itself, and is put aside next to the
   (first, second) = (with_night_2_spoiled(sample_save), spoil(sample_save, "2115", "-1"))
   tab = open_saved(first)
   tab.click("Next evening")
-  tab.store(:local, "window-spider", second)
+  store_save(tab, second)
   tab.reload()
   expect tab.texts(role(:alert)) == ["Night 6 was damaged, and couldn’t be read."]
   tab.click("Next evening")
-  expect tab.stored(:local, "window-spider.unread") == first
-  expect tab.stored(:local, "window-spider.unread.2") == second
+  expect put_aside(tab) == first
+  expect put_aside(tab, suffix: ".2") == second
 }
 
 test "if just the time of day is damaged, the night goes on" {

@@ -1,7 +1,6 @@
 import test_tabs { BrowserTab, css, wait }
-import ./visitor {
-  aim_at, click_at, color_at, go_to_dusk, open_finished_web, release, spin_at_once, threads_across,
-}
+import ../testing/pictures { color_at, threads_across }
+import ../testing/visitor { aim_at, click_at, go_to_dusk, open_finished_web, release, spin_at_once }
 
 with test_tabs
 

@@ -4,12 +4,13 @@ import ../rules/geometry { Point }
 import ../rules/insects { Insect, Outcome, Strike }
 import ../rules/memory { Night }
 import ../rules/sector { Sector }
+import ../testing/browser_storage { store_save }
+import ../testing/pictures { color_at, threads_across }
 import ../testing/saves { sample_nights, save_of_nights }
-import ../testing/webs { hunt_of }
-import ./visitor {
-  click_at, color_at, go_to_dusk, open_finished_web, open_old_night, open_window, release,
-  spin_at_once, threads_across,
+import ../testing/visitor {
+  click_at, go_to_dusk, open_finished_web, open_old_night, open_window, release, spin_at_once,
 }
+import ../testing/webs { hunt_of }
 
 with test_tabs
 
@@ -163,7 +164,7 @@ test "wherever the hub is, just the misses within 20 mm of it are told as at the
       )
     }
 
-    tab.store(:local, "window-spider", save_of_nights([night], :night))
+    store_save(tab, save_of_nights([night], :night))
     expect tab.texts(css(".strikes li"))
         .map(it => Text(it.cut_text(" at the ").1?.cut(',').0 else ""))
       == places

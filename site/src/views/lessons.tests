@@ -1,5 +1,5 @@
 import test_tabs { css }
-import ./visitor { go_to_dusk, open_finished_web, release, spin_at_once }
+import ../testing/visitor { go_to_dusk, open_finished_web, release, spin_at_once }
 
 with test_tabs
 

@@ -5,14 +5,15 @@ import ../rules/geometry { Point }
 import ../rules/insects { Insect }
 import ../rules/memory { Night, damaged_night }
 import ../rules/vector { Vector }
+import ../testing/browser_storage { saved }
+import ../testing/pictures { color_at, color_in_file, thumbnail }
+import ../testing/png
 import ../testing/saves { save_of_nights }
-import ../testing/webs { beetles, hunt_of, play, right }
-import ./png
-import ./portrait { thumbnail }
-import ./visitor {
-  click_at, color_at, download_picture, go_to_dusk, open_finished_web, open_old_night, open_saved,
-  release, spin_at_once,
+import ../testing/visitor {
+  click_at, download_picture, go_to_dusk, open_finished_web, open_old_night, open_saved, release,
+  spin_at_once,
 }
+import ../testing/webs { beetles, hunt_of, play, right }
 
 with test_tabs
 
@@ -46,8 +47,8 @@ test "a scar shows in the window, at dawn, in the gallery, in the viewer and in 
   download_picture(tab)
   picture = png.decode(tab.downloads()[0].body)
   expect count == scar_places([mended]).count(places => places.any(place => {
-    (x, y) = ((place.point().x + 250) * 2 / 5, (place.point().y + 250) * 2 / 5)
-    picture.red_at(x, y) > 190 and picture.red_at(x, y) - picture.blue_at(x, y) > 60
+    color = color_in_file(picture, Vector.of(place.point()))
+    color.r > 190 and color.r - color.b > 60
   }))
 }
 
@@ -79,10 +80,7 @@ test "at dawn a scar is fine tinted threads, with dew on them and the sky betwee
 
   download_picture(tab)
   picture = png.decode(tab.downloads()[0].body)
-  expect_fine_scars(nights, place => {
-    (x, y) = ((place.x + 250) * 2 / 5, (place.y + 250) * 2 / 5)
-    TestColor { r: picture.red_at(x, y), g: picture.green_at(x, y), b: picture.blue_at(x, y) }
-  })
+  expect_fine_scars(nights, place => color_in_file(picture, Vector.of(place)))
 }
 
 test "a mended hole catches a fly, and dawn and the viewer say what the mend cost" {
@@ -181,7 +179,7 @@ test "five beetles end the same way, however fast they come and whenever the pag
   expect tab.texts(css(".silk")) == ["Silk 18.0 m of 18.0 m"]
   tab.click("Wait for dawn")
   nights = [play([], beetles(5))]
-  expect tab.stored(:local, "window-spider") == save_of_nights(nights, :dawn)
+  expect saved(tab) == save_of_nights(nights, :dawn)
   expect tab.texts(css(".mends")) == ["130.4 cm of silk went on mends."]
   expect scars_shown(tab, ".stage .portrait", [play([], beetles(1))]) == 0
 }
@@ -232,8 +230,7 @@ test "two tabs that send beetles at once agree on the mends" {
   wait(8s)
   expect strikes_and_silk(first) == strikes_and_silk(second)
   count = first.count(css(".strikes li"))
-  expect count >= 2
-    and first.stored(:local, "window-spider") == save_of_nights([play([], beetles(count))], :night)
+  expect count >= 2 and saved(first) == save_of_nights([play([], beetles(count))], :night)
 }
 
 // Last night's moth is sent before the gnat, but sets off late enough to arrive after it.

@@ -3,8 +3,8 @@ import ../rules/geometry { Point }
 import ../rules/insects { Insect }
 import ../rules/memory { Night }
 import ../testing/saves { save_of_nights }
+import ../testing/visitor { click_at, open_saved, release }
 import ../testing/webs { play }
-import ./visitor { click_at, open_saved, release }
 
 with test_tabs
 

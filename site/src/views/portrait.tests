@@ -1,57 +1,16 @@
 // These read a web's threads back from each place where it's shown.
-import test_tabs { BrowserTab, css, wait }
-import ../paint/silk { hanging_point }
+import test_tabs { wait }
 import ../rules/geometry { Point }
 import ../rules/insects { Strike }
 import ../rules/memory { Night }
 import ../rules/vector { Vector }
+import ../testing/browser_storage { store_save }
+import ../testing/pictures { color_at, color_in_file, file_shows_web, shows_web, thumbnail }
+import ../testing/png
 import ../testing/saves { sample_nights, sample_save, save_of_nights }
-import ../testing/webs { hunt_of }
-import ./png
-import ./visitor { click_at, color_at, download_picture, open_saved, spin_at_once }
+import ../testing/visitor { click_at, download_picture, open_saved, spin_at_once }
 
 with test_tabs
-
-// The breeze moves a thread a little, and it may only touch the corner of the pixel that it's in.
-const blur = [(0.0, 0.0), (-4.0, -4.0), (4.0, -4.0), (-4.0, 4.0), (4.0, 4.0)]
-
-// Where a place is in a picture that's this many pixels wide.
-fn pixel(place: Vector, width: F64) -> Vector {
-  (place + Vector { x: 250.0, y: 250.0 }) * (width / 6500.0)
-}
-
-pub fn shows_web(tab: BrowserTab, canvas: Str, nights: [Night]) -> Bool {
-  width = tab.bounding_box(css(canvas)).width
-  is_web_of(nights, place => {
-    spot = pixel(place, width)
-    color = tab.color_at(css(canvas), spot.x, spot.y)
-    color.b * color.a / 255
-  })
-}
-
-fn file_shows_web(picture: png.Picture, nights: [Night]) -> Bool {
-  is_web_of(nights, place => {
-    spot = pixel(place, F64(picture.width))
-    picture.blue_at(spot.x.to_int_clamped(), spot.y.to_int_clamped())
-  })
-}
-
-// Whether a picture shows the web of the last of these nights. Each thread round the edge of its
-// spiral has to be brighter than the open air just beyond it.
-fn is_web_of(nights: [Night], brightness: fn(Vector) -> Int) -> Bool {
-  hunt = hunt_of(nights)
-  edge = hunt.web.strands.filter(it => it.material == :sticky)[..23]
-  edge.filter(it => it.is_whole()).all(thread => {
-    silk = hanging_point(thread, 0.25)
-    outward = Vector.toward((silk - Vector.of(hunt.hub)).angle())
-
-    // The ray of a glint may cross one of these two spots.
-    air = min(brightness(silk + outward * 50.0), brightness(silk + outward * 70.0))
-    blur.any(((x, y)) => brightness(silk + Vector { x, y }) > air + 10)
-  })
-}
-
-pub fn thumbnail(number: Int) -> Text { "[aria-label='Open night {number}'] canvas" }
 
 // Nights 8 and 11 have the same twigs, so only her memory tells their webs apart.
 test "the web that she has at night is the one that's kept at dawn, and after the next night" {
@@ -106,7 +65,7 @@ test "the pictures follow a save that has other nights under the same numbers" {
   others = [nights[0], nights[3]]
   tab = open_saved(save_of_nights(nights[..2], :dawn))
   tab.click("Open night 2")
-  tab.store(:local, "window-spider", save_of_nights(others, :dawn))
+  store_save(tab, save_of_nights(others, :dawn))
   for canvas in [".stage .portrait", ".viewer canvas", thumbnail(2)] {
     expect shows_web(tab, canvas, others)
   }
@@ -127,5 +86,6 @@ test "a picture that's already kept has no catch in its hole, in the gallery, th
 
   download_picture(tab)
   picture = png.decode(tab.downloads()[0].body)
-  expect picture.blue_at(913, 1140) > 170 and picture.blue_at(1713, 1140) < 140
+  expect color_in_file(picture, Vector { x: 2033.0, y: 2600.0 }).b > 170
+  expect color_in_file(picture, Vector { x: 4033.0, y: 2600.0 }).b < 140
 }

@@ -3,26 +3,17 @@ import json
 import test_tabs { BrowserTab, css, role, wait }
 import ../rules/diary { Diary, count_dawns }
 import ../rules/memory { Night }
+import ../testing/browser_storage { saved, storage_key, store_save }
+import ../testing/pictures { shows_web, thumbnail }
 import ../testing/saves {
   sample_nights, sample_save, sample_without, save_of_nights, spoil, with_night_2_spoiled,
 }
-import ./backup { choose, is_warning, latest_download, question, saved }
-import ./portrait { shows_web, thumbnail }
-import ./visitor { go_to_dusk, open_finished_web, open_saved, open_window, release, spin_at_once }
+import ../testing/visitor {
+  choose_backup, go_to_dusk, latest_download, open_finished_web, open_saved, open_window,
+  press_remove, question, release, remove_dawn, spin_at_once, warns_of_unsaved,
+}
 
 with test_tabs
-
-// It waits first, or its press could be taken for the second half of a double click.
-fn ask(tab: BrowserTab) {
-  wait(1s)
-  tab.click("Remove")
-}
-
-fn remove(tab: BrowserTab, number: Int) {
-  tab.click("Open night {number}")
-  ask(tab)
-  tab.click("Remove night {number}")
-}
 
 fn viewed(tab: BrowserTab) -> Text { tab.texts(css(".viewer h2")).join("") }
 
@@ -36,7 +27,7 @@ test "the question names the night, and anything but a yes leaves the save as it
   set_time_limit(120s)
   tab = open_saved(sample_save)
   tab.click("Open night 6")
-  ask(tab)
+  press_remove(tab)
   expect tab.texts(css("dialog.confirm h2")) == ["Remove night 6?"]
   if each(false, true) { tab.press("escape") } else { tab.click("Cancel") }
   expect viewed(tab) == "Night 6" and saved(tab) == sample_save
@@ -48,7 +39,7 @@ test "a yes removes night 6 in every tab, and the other nights keep their number
   tab = open_saved(sample_save)
   other = open_window()
   other.click("Open night 6")
-  remove(tab, 6)
+  remove_dawn(tab, 6)
   expect viewed(tab) == "Night 7" and viewed(other) == "Night 7" and tab.is_focused("Remove")
   tab.press_in("The web", "left")
   expect viewed(tab) == "Night 5"
@@ -69,7 +60,7 @@ test "removing a night changes no other web, nor her design" {
   set_time_limit(120s)
   tab = open_saved(sample_save)
   told = tab.texts(css(".lessons dd, .reserve, .silk"))
-  remove(tab, 7)
+  remove_dawn(tab, 7)
   tab.reload()
   expect tab.texts(css(".lessons dd, .reserve, .silk")) == told
   for number in 8..=11 {
@@ -82,19 +73,19 @@ test "a removed night is in neither the save nor a new backup, but an earlier ba
   tab = open_saved(sample_save)
   tab.click("Save a backup")
   earlier = latest_download(tab)
-  remove(tab, 6)
+  remove_dawn(tab, 6)
   for button in ["Close", "Save a backup"] { tab.click(button) }
   later = latest_download(tab)
   expect earlier.contains("2115") and earlier.contains("4223")
   expect later == saved(tab) and not later.contains("2115") and not later.contains("4223")
-  expect tab.stored_keys(:local) == ["window-spider"]
+  expect tab.stored_keys(:local) == [storage_key]
 
-  choose(tab, earlier)
+  choose_backup(tab, earlier)
   expect question(tab) == "The file has 11 dawns. It would replace tonight, and the 10 dawns here."
   tab.click("Restore")
   expect tab.is_visible("11 dawns") and shows_web(tab, thumbnail(6), sample_nights()[..6])
   wait(1s)
-  choose(tab, later)
+  choose_backup(tab, later)
   expect question(tab) == "The file has 10 dawns. It would replace tonight, and the 11 dawns here."
   tab.click("Restore")
   expect_gallery(tab, [1, 2, 3, 4, 5, 7, 8, 9, 10, 11])
@@ -110,7 +101,7 @@ test "the dawn that's in the window can't be removed until the next evening" {
   tab.click("Open night 1")
   expect not tab.is_visible(why)
   tab.click("Close")
-  remove(tab, 1)
+  remove_dawn(tab, 1)
   expect_gallery(tab, [])
   expect viewed(tab) == "" and tab.is_visible("Dusk 2: set the twigs")
 }
@@ -132,7 +123,7 @@ test "with last night removed, the viewer closes and tonight goes on, with nothi
   go_to_dusk(tab)
   spin_at_once(tab)
   expect tab.is_visible("Same as last night")
-  remove(tab, 1)
+  remove_dawn(tab, 1)
   expect_gallery(tab, [])
   expect viewed(tab) == "" and not tab.is_visible("Same as last night")
   expect tab.is_visible("Night 2: feed her") and tab.is_visible("5 left tonight.")
@@ -146,7 +137,7 @@ test "with no later dawn the viewer turns to the one before, and she goes on spi
   set_time_limit(120s)
   tab = open_saved(json.encode(sample_without([10])))
   for button in ["Next evening", "Let her spin"] { tab.click(button) }
-  remove(tab, 11)
+  remove_dawn(tab, 11)
   expect viewed(tab) == "Night 9"
     and tab.texts(css("[aria-label=Tonight] h2")) == ["She’s spinning"]
 
@@ -160,7 +151,7 @@ test "a damaged night can be removed, and is never warned of again" {
   tab = open_saved(with_night_2_spoiled(sample_save))
   other = open_window()
   expect tab.texts(role(:alert)) == ["Night 2 was damaged, and couldn’t be read."]
-  remove(tab, 2)
+  remove_dawn(tab, 2)
   tab.reload()
   for window in [tab, other] {
     expect_gallery(window, [1, 3, 4, 5, 6, 7, 8, 9, 10, 11])
@@ -181,7 +172,7 @@ test "the question goes if another tab starts over, and none of its six new dawn
   is_alike = each(false, true)
   tab = open_saved(if is_alike { json.encode(six_dawns) } else { sample_save })
   tab.click("Open night 6")
-  ask(tab)
+  press_remove(tab)
   expect tab.count(css("dialog.confirm")) == 1
   other = open_window()
   for button in ["Start over", "Clear the window", "Skip ahead"] { other.click(button) }
@@ -198,10 +189,10 @@ test "a yes that's given in a tab that has fallen behind removes no other night 
   set_time_limit(120s)
   tab = open_saved(sample_save)
   tab.click("Open night 6")
-  ask(tab)
+  press_remove(tab)
   later = save_of_nights(List.filled(7, Night { twigs: sample_nights()[0].twigs }), :dusk)
   is_heard = each(false, true)
-  tab.store(:local, "window-spider", later, is_heard: is_heard)
+  store_save(tab, later, is_heard: is_heard)
   if not is_heard {
     tab.click("Remove night 6")
     expect tab.has_text(css(".toast"), "Another tab has removed or replaced night 6")
@@ -216,8 +207,8 @@ test "two tabs that ask at once each remove just their own dawn" {
   (tab, other) = (open_saved(sample_save), open_window())
   number = each(3, 6)
   other.click("Open night {number}")
-  ask(other)
-  remove(tab, 6)
+  press_remove(other)
+  remove_dawn(tab, 6)
   if number == 3 { other.click("Remove night 3") }
   expect other.count(css("dialog.confirm")) == 0 and viewed(other) == "Night {number + 1}"
   expect viewed(tab) == "Night 7"
@@ -228,8 +219,8 @@ test "a yes still holds if another tab has removed a different dawn, unheard" {
   set_time_limit(120s)
   tab = open_saved(sample_save)
   tab.click("Open night 6")
-  ask(tab)
-  tab.store(:local, "window-spider", json.encode(sample_without([3])), is_heard: false)
+  press_remove(tab)
+  store_save(tab, json.encode(sample_without([3])), is_heard: false)
   tab.click("Remove night 6")
   expect viewed(tab) == "Night 7" and saved(tab) == json.encode(sample_without([3, 6]))
 }
@@ -238,7 +229,7 @@ test "a backup from a tab that hadn't heard of a removal doesn't have that dawn"
   set_time_limit(120s)
   tab = open_saved(sample_save)
   later = json.encode(sample_without([6]))
-  tab.store(:local, "window-spider", later, is_heard: false)
+  store_save(tab, later, is_heard: false)
   tab.click("Save a backup")
   expect latest_download(tab) == later and tab.is_visible("10 dawns")
 }
@@ -250,9 +241,9 @@ test "a tab with steps that it couldn't save doesn't put a removed dawn back" {
   tab.click("Next evening")
   tab.set_storage_full(false)
   later = json.encode(sample_without([6]))
-  tab.store(:local, "window-spider", later)
+  store_save(tab, later)
   spin_at_once(tab)
-  remove(tab, 3)
+  remove_dawn(tab, 3)
   expect saved(tab) == later and viewed(tab) == "Night 3"
 }
 
@@ -261,13 +252,13 @@ test "a removal that can't be saved leaves the dawn, and says so" {
   save = each(Text(sample_save), with_night_2_spoiled(sample_save))
   tab = open_saved(save)
   tab.set_storage_full(true)
-  remove(tab, 6)
+  remove_dawn(tab, 6)
   expect tab.is_visible("Night 6 wasn’t removed, because that couldn’t be saved on this device.")
   expect viewed(tab) == "Night 6" and tab.texts(css(".count")) == ["11 dawns"]
   expect saved(tab) == save
 
   tab.set_storage_full(false)
-  ask(tab)
+  press_remove(tab)
   tab.click("Remove night 6")
   tab.reload()
   expect_gallery(tab, [1, 2, 3, 4, 5, 7, 8, 9, 10, 11])
@@ -279,7 +270,7 @@ test "after a refused removal, a tab goes on following the others and saving" {
   (tab, other) = (open_saved(save), open_window())
   alerts = tab.texts(role(:alert))
   tab.set_storage_full(true)
-  remove(tab, number)
+  remove_dawn(tab, number)
   expect tab.count(css(".toast")) == 1
     and tab.has_text(css(".toast"), "Night {number} wasn’t removed")
   expect not tab.has_text(css("body"), "Your changes couldn’t be saved")
@@ -287,7 +278,7 @@ test "after a refused removal, a tab goes on following the others and saving" {
   expect tab.texts(role(:alert)) == alerts
 
   tab.set_storage_full(false)
-  remove(other, 6)
+  remove_dawn(other, 6)
   expect tab.is_visible("10 dawns")
   tab.click("Save a backup")
   expect latest_download(tab) == saved(tab) and not latest_download(tab).contains("2115")
@@ -301,7 +292,7 @@ test "after a refused removal, a tab goes on following the others and saving" {
 test "a damaged night and a removed one are written just so, in the save and in a backup" {
   set_time_limit(120s)
   tab = open_saved(with_night_2_spoiled(sample_save))
-  remove(tab, 6)
+  remove_dawn(tab, 6)
   for button in ["Close", "Save a backup"] { tab.click(button) }
   backup = latest_download(tab)
   expect backup.size == 4661 and backup == saved(tab)
@@ -315,9 +306,9 @@ test "a damaged night and a removed one are written just so, in the save and in 
 test "damage to a removed night takes her memory of it, with no warning" {
   set_time_limit(120s)
   tab = open_saved(sample_save)
-  remove(tab, 7)
+  remove_dawn(tab, 7)
   expect tab.texts(css(".silk")) == ["Silk 21.5 m of 21.6 m"]
-  tab.store(:local, "window-spider", spoil(saved(tab), `"removed":[`, `"removed":[?`))
+  store_save(tab, spoil(saved(tab), `"removed":[`, `"removed":[?`))
   tab.reload()
   expect_gallery(tab, [1, 2, 3, 4, 5, 6, 8, 9, 10, 11])
   expect tab.count(role(:alert)) == 0 and tab.is_visible("Dawn 11")
@@ -330,10 +321,10 @@ test "a tab that another's removal has left behind keeps its own nights until a 
   tab.set_storage_full(true)
   tab.click("Next evening")
   tab.set_storage_full(false)
-  remove(other, 6)
+  remove_dawn(other, 6)
   spin_at_once(tab)
   tab.click("Wait for dawn")
-  expect tab.is_visible("12 dawns") and is_warning(tab)
+  expect tab.is_visible("12 dawns") and warns_of_unsaved(tab)
   tab.click("Save a backup")
   expect count_dawns(json.decode<Diary>(latest_download(tab)).kept()) == 12
   expect other.texts(css(".count")) == ["10 dawns"]
@@ -346,13 +337,13 @@ test "a refused removal leaves the warning, and one that's saved takes the unsav
   tab = open_saved(sample_save)
   tab.set_storage_full(true)
   tab.click("Next evening")
-  remove(tab, 3)
+  remove_dawn(tab, 3)
   expect tab.is_visible("Night 3 wasn’t removed, because that couldn’t be saved on this device.")
   for button in ["Dismiss", "Close"] { tab.click(button) }
-  expect tab.is_visible("Open night 3") and tab.is_visible("11 dawns") and is_warning(tab)
+  expect tab.is_visible("Open night 3") and tab.is_visible("11 dawns") and warns_of_unsaved(tab)
 
   tab.set_storage_full(false)
-  remove(tab, 3)
+  remove_dawn(tab, 3)
   expect tab.count(css(".unsaved")) == 0
   tab.reload()
   expect tab.is_visible("Dusk 12: set the twigs") and tab.is_visible("10 dawns")

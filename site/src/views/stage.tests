@@ -2,7 +2,7 @@ import test_tabs { css }
 import ../rules/diary { Phase }
 import ../rules/memory { Night }
 import ../testing/saves { sample_nights, save_of_nights }
-import ./visitor { open_finished_web, open_saved }
+import ../testing/visitor { open_finished_web, open_saved }
 
 with test_tabs
 

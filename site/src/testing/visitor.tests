@@ -1,7 +1,9 @@
 // Steps that the page tests share. Places are in the window's own units, and the first web's hub is
 // at (3032, 2555).
-import test_tabs { BrowserTab, TestColor, becomes_true, css, open_blank_tab, open_tab, wait }
-import ../testing/saves { old_save_with_tips }
+import test_tabs { BrowserTab, becomes_true, css, open_blank_tab, open_tab, wait }
+import ./browser_storage { store_save }
+import ./pictures { pixel_on }
+import ./saves { old_save_with_tips }
 
 pub fn open_window() -> BrowserTab {
   tab = open_tab("/")
@@ -11,7 +13,7 @@ pub fn open_window() -> BrowserTab {
 
 pub fn open_saved(save: Str) -> BrowserTab {
   tab = open_blank_tab()
-  tab.store(:local, "window-spider", save)
+  store_save(tab, save)
   tab.visit("/")
   tab.set_frame_rate(4)
   tab
@@ -29,13 +31,9 @@ pub fn open_finished_web() -> BrowserTab {
   tab
 }
 
-// A picture is 6,500 units wide, of which 250 on each side are the window frame.
-fn pixel(tab: BrowserTab, canvas: Str, units: Int) -> F64 {
-  F64(units + 250) * tab.bounding_box(css(canvas)).width / 6500.0
-}
-
 pub fn aim_at(tab: BrowserTab, x: Int, y: Int) {
-  tab.point_at(css("#window"), pixel(tab, "#window", x), pixel(tab, "#window", y))
+  spot = pixel_on(tab, "#window", x, y)
+  tab.point_at(css("#window"), spot.x, spot.y)
 }
 
 pub fn click_at(tab: BrowserTab, x: Int, y: Int) {
@@ -68,21 +66,29 @@ pub fn download_picture(tab: BrowserTab) {
   expect becomes_true(10h, () => not tab.downloads().is_empty())
 }
 
-pub fn color_at(tab: BrowserTab, x: Int, y: Int, canvas: Str = "#window") -> TestColor {
-  tab.color_at(css(canvas), pixel(tab, canvas, x), pixel(tab, canvas, y))
+// It waits first, or its press could be taken for the second half of a double click.
+pub fn press_remove(tab: BrowserTab) {
+  wait(1s)
+  tab.click("Remove")
 }
 
-// Counts the threads that are painted across a level line.
-pub fn threads_across(tab: BrowserTab, from_x: Int, to_x: Int, y: Int) -> Int {
-  (row, end) = (pixel(tab, "#window", y), pixel(tab, "#window", to_x))
-  var column = pixel(tab, "#window", from_x), count = 0, was_silk = false
-  while column < end {
-    color = tab.color_at(css("#window"), column, row)
-    is_silk = color.a > 40 and color.r > 128
-    if is_silk and not was_silk { count += 1 }
-    was_silk = is_silk
-    column += 0.6
-  }
+pub fn remove_dawn(tab: BrowserTab, number: Int) {
+  tab.click("Open night {number}")
+  press_remove(tab)
+  tab.click("Remove night {number}")
+}
 
-  count
+pub fn latest_download(tab: BrowserTab) -> Text { tab.downloads().last()?.text() else "" }
+
+pub fn choose_backup(tab: BrowserTab, file: [u8]) {
+  tab.add_file("backup.json", "application/json", file)
+  tab.type(css("input[type=file]"), "backup.json")
+  expect becomes_true(1m, () => tab.count(css("dialog.confirm, .toast")) > 0)
+}
+
+pub fn question(tab: BrowserTab) -> Text { tab.texts(css("dialog.confirm p")).join(" ") }
+
+pub fn warns_of_unsaved(tab: BrowserTab) -> Bool {
+  tab.is_visible("Back up now")
+    and tab.has_text(css("body"), "Your changes couldn’t be saved on this device. Save a backup")
 }
