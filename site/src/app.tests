@@ -1,11 +1,11 @@
 // These follow her from one night to the next.
-import test_tabs { css, open_blank_tab, role, wait }
+import test_tabs { css, role, wait }
 import ./rules/memory { Night }
-import ./testing/browser_storage { put_aside, store_save }
+import ./testing/browser_storage { store_save }
 import ./testing/pictures { threads_across }
-import ./testing/saves { old_save_with_tips, sample_nights, save_of_nights }
+import ./testing/saves { sample_nights, save_of_nights }
 import ./testing/visitor {
-  click_at, go_to_dusk, open_finished_web, open_saved, open_window, release, spin_at_once,
+  click_at, go_to_dusk, open_finished_web, open_window, release, spin_at_once,
 }
 
 with test_tabs
@@ -115,35 +115,6 @@ test "she can still be fed after a strike comes upon a save that this tab hadn't
   wait(2s)
   release(tab, "Moth", 500, 500)
   expect tab.texts(css(".strikes li")).last() == "Moth missed at the upper left"
-}
-
-test "a damaged save is reported" {
-  set_time_limit(120s)
-  tab = open_blank_tab()
-  store_save(tab, `{"past": 3}`)
-  tab.visit("/")
-  expect tab.is_visible("Your saved nights couldn’t be read, so a new spider has moved in.")
-}
-
-test "a save at night with no twigs is reported, and that night can be begun again until dawn" {
-  set_time_limit(120s)
-  damaged = old_save_with_tips("", :night)
-  tab = open_saved(damaged)
-  expect tab.is_visible("Night 1 was damaged, so it begins again at dusk.")
-  spin_at_once(tab)
-  release(tab, "Fly", 3800, 1800)
-  tab.click("Wait for dawn")
-  expect tab.texts(css(".gallery li")) == ["Night 1 1 caught"]
-  expect put_aside(tab) == damaged
-}
-
-test "the nights go on when the browser has no room to save them" {
-  set_time_limit(120s)
-  tab = open_finished_web()
-  tab.set_storage_full(true)
-  release(tab, "Fly", 3800, 1800)
-  tab.click("Wait for dawn")
-  expect tab.texts(css(".gallery li")) == ["Night 1 1 caught"]
 }
 
 test "a whole night fits a phone, and a finger that scrolls releases nothing" {

@@ -1,10 +1,11 @@
 // These open saves that have been damaged.
-import test_tabs { BrowserTab, css, role, wait }
+import test_tabs { BrowserTab, css, open_blank_tab, role, wait }
 import ../rules/memory { Night }
 import ../testing/browser_storage { put_aside, saved, store_save }
 import ../testing/pictures { color_at, shows_web, thumbnail }
 import ../testing/saves {
-  sample_nights, sample_save, save_of_nights, spoil, with_night_11_spoiled, with_night_2_spoiled,
+  old_save_with_tips, sample_nights, sample_save, save_of_nights, spoil, with_night_11_spoiled,
+  with_night_2_spoiled,
 }
 import ../testing/visitor {
   click_at, go_to_dusk, open_finished_web, open_saved, open_window, release, spin_at_once,
@@ -162,4 +163,24 @@ test "if just the time of day is damaged, the night goes on" {
   expect tab.texts(role(:alert)) == ["Night 11 was damaged, but only lost its time of day."]
   expect tab.is_visible("Night 11: feed her") and tab.is_visible("4 left tonight.")
   expect tab.is_visible("10 dawns")
+}
+
+test "a damaged save is reported" {
+  set_time_limit(120s)
+  tab = open_blank_tab()
+  store_save(tab, `{"past": 3}`)
+  tab.visit("/")
+  expect tab.is_visible("Your saved nights couldn’t be read, so a new spider has moved in.")
+}
+
+test "a save at night with no twigs is reported, and that night can be begun again until dawn" {
+  set_time_limit(120s)
+  damaged = old_save_with_tips("", :night)
+  tab = open_saved(damaged)
+  expect tab.is_visible("Night 1 was damaged, so it begins again at dusk.")
+  spin_at_once(tab)
+  release(tab, "Fly", 3800, 1800)
+  tab.click("Wait for dawn")
+  expect tab.texts(css(".gallery li")) == ["Night 1 1 caught"]
+  expect put_aside(tab) == damaged
 }
