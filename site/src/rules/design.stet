@@ -78,11 +78,11 @@ pub fn silk_supply(memory: Memory) -> Size {
 
 // How much of that she keeps out of her first spinning, for mends.
 pub fn silk_reserve(memory: Memory, rules: Rules) -> Size {
-  spec tears = memory.lessons.filter(it => it.outcome == :tore).size
+  spec tears = memory.lessons.filter(it => it.trace.outcome == :tore).size
   claim result == if rules == :original { 0 } else if tears >= 5 { 20_000 } else { 4000 * tears }
 
   if rules == :original { return 0 }
-  min(memory.lessons.count(it => it.outcome == :tore) * reserve_for_a_tear, largest_reserve)
+  min(memory.lessons.count(it => it.trace.outcome == :tore) * reserve_for_a_tear, largest_reserve)
 }
 
 // Rises from 0 toward `most` as a feeling grows, and is halfway there at `halfway`.
@@ -97,15 +97,15 @@ fn ease(feeling: Int, most: Int, halfway: Int) -> Int {
 pub proof fn lessons_add_up(before: Memory, after: Memory, lesson: Lesson) {
   require after.lessons == before.lessons + [lesson]
 
-  spec was = design_of(before, lesson.sector)
-  spec now = design_of(after, lesson.sector)
+  spec was = design_of(before, lesson.trace.sector)
+  spec now = design_of(after, lesson.trace.sector)
   claim now.reach >= was.reach and now.gap <= was.gap and now.spokes >= was.spokes
 
   prove every outcome: Outcome {
-    after.felt(outcome, lesson.sector) >= before.felt(outcome, lesson.sector)
+    after.felt(outcome, lesson.trace.sector) >= before.felt(outcome, lesson.trace.sector)
   }
 
-  stronger_feelings_go_further(before, after, lesson.sector)
+  stronger_feelings_go_further(before, after, lesson.trace.sector)
 }
 
 proof fn stronger_feelings_go_further(before: Memory, after: Memory, sector: Sector) {

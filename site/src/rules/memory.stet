@@ -13,7 +13,7 @@ pub type Rules = original | mending
 
 pub const latest_rules = Rules.mending
 
-// All that she notices of a catch, an escape or a tear.
+// All that she notices of a catch, an escape or a tear. She never knows about a miss.
 pub data Trace { insect: Insect, sector: Sector, outcome: Outcome } where outcome != :missed
 
 // A damaged night only keeps its place in the diary, and she has nothing to remember of it. One
@@ -75,23 +75,21 @@ spec fn is_left_by(seen: Trace, strike: Strike) -> Bool {
 // How many nights have ended since something happened. It's 0 for last night.
 pub type Age = Int where 0 <= it < nights_remembered
 
-// A catch, an escape or a tear. She never knows about an insect that missed the web.
-pub data Lesson { insect: Insect, sector: Sector, outcome: Outcome, age: Age }
-  where outcome != :missed
+pub data Lesson { trace: Trace, age: Age }
 
 // A lesson fades with each night, and a large meal counts for more than a small one.
 pub fn Lesson.strength(self) -> Int {
   claim result > 0
   claim result == weight(self)
 
-  (nights_remembered - @age) * (if @outcome == :caught { @insect.meal } else { 1 })
+  (nights_remembered - @age) * (if @trace.outcome == :caught { @trace.insect.meal } else { 1 })
 }
 
 // A lesson counts once for each night that's left of its six, and a catch by its size as well.
 spec fn weight(lesson: Lesson) -> Int {
   nights_left = 6 - lesson.age
-  if lesson.outcome != :caught { return nights_left }
-  match lesson.insect {
+  if lesson.trace.outcome != :caught { return nights_left }
+  match lesson.trace.insect {
     :gnat => nights_left
     :fly => 2 * nights_left
     :moth => 3 * nights_left
@@ -100,14 +98,18 @@ spec fn weight(lesson: Lesson) -> Int {
 }
 
 pub proof fn larger_meals_count_for_more(small: Lesson, large: Lesson) {
-  require small.outcome == :caught and large.outcome == :caught and small.age == large.age
-  require small.insect.span < large.insect.span
+  require small.trace.outcome == :caught
+    and large.trace.outcome == :caught
+    and small.age == large.age
+  require small.trace.insect.span < large.trace.insect.span
 
   claim small.strength() < large.strength()
 }
 
 pub proof fn lessons_fade(fresh: Lesson, older: Lesson) {
-  require fresh.insect == older.insect and fresh.outcome == older.outcome and fresh.age < older.age
+  require fresh.trace.insect == older.trace.insect
+    and fresh.trace.outcome == older.trace.outcome
+    and fresh.age < older.age
 
   claim older.strength() < fresh.strength()
 }
@@ -116,19 +118,8 @@ pub data Memory { lessons: List<Lesson> = [] }
 
 // The nights are given oldest first.
 pub fn recall(nights: [Night]) -> Memory {
-  // All that she remembers really happened, on the night that she thinks it did.
-  claim every lesson in result.lessons { times_it_happened(lesson, nights) > 0 }
-
-  // She remembers each catch, escape and tear of the last six nights.
-  claim every age in 0..min(nights.size, 6) {
-    every strike in nights[nights.size - 1 - age].strikes {
-      strike.outcome == :missed or any lesson in result.lessons {
-        lesson.age == age and is_left_by(trace_of(lesson), strike)
-      }
-    }
-  }
-
-  // She remembers each thing just as many times as it happened.
+  // She remembers each catch, escape and tear of the last six nights just as many times as it
+  // happened, on the night that it did, and so nothing that didn't happen.
   claim every lesson: Lesson {
     result.lessons.count(it => it == lesson) == times_it_happened(lesson, nights)
   }
@@ -152,16 +143,10 @@ pub fn recall(nights: [Night]) -> Memory {
       invariant every lesson: Lesson {
         lessons.count(it => it == lesson)
           == newer.count(it => it == lesson)
-            + (if lesson.age == age { traces[..at].count(it => it == trace_of(lesson)) } else { 0 })
+            + (if lesson.age == age { traces[..at].count(it => it == lesson.trace) } else { 0 })
       }
 
-      lessons.push(Lesson { insect: seen.insect, sector: seen.sector, outcome: seen.outcome, age })
-    }
-  }
-
-  prove every age in 0..min(nights.size, 6) {
-    every strike in nights[nights.size - 1 - age].strikes {
-      strike.outcome == :missed or lessons.count(it => it == lesson_of(strike, age)) > 0
+      lessons.push(Lesson { trace: seen, age })
     }
   }
 
@@ -170,40 +155,33 @@ pub fn recall(nights: [Night]) -> Memory {
 
 spec fn lessons_of_last(count: Int, nights: [Night]) -> [Lesson] {
   if not 1 <= count <= min(nights.size, 6) { return [] }
-  lessons_of_last(count - 1, nights) + traces_in(nights[nights.size - count]).map(it => {
-    Lesson { insect: it.insect, sector: it.sector, outcome: it.outcome, age: count - 1 }
-  })
+  lessons_of_last(count - 1, nights)
+    + traces_in(nights[nights.size - count]).map(it => Lesson { trace: it, age: count - 1 })
 }
 
 spec fn times_it_happened(lesson: Lesson, nights: [Night]) -> Int {
   if lesson.age >= nights.size { return 0 }
-  times_in_night(trace_of(lesson), nights[nights.size - 1 - lesson.age])
-}
-
-spec fn lesson_of(strike: Strike, age: Age) -> Lesson {
-  require strike.outcome != :missed
-
-  Lesson { insect: strike.insect, sector: strike.sector, outcome: strike.outcome, age }
-}
-
-spec fn trace_of(lesson: Lesson) -> Trace {
-  Trace { insect: lesson.insect, sector: lesson.sector, outcome: lesson.outcome }
+  times_in_night(lesson.trace, nights[nights.size - 1 - lesson.age])
 }
 
 // How strongly she remembers this outcome in this sector.
 pub fn Memory.felt(self, outcome: Outcome, sector: Sector) -> Int {
   claim result >= 0
-  claim result == @lessons.filter(it => it.outcome == outcome and it.sector == sector).sum(weight)
-  claim (result > 0) == any it in @lessons { it.outcome == outcome and it.sector == sector }
+  claim result
+    == @lessons.filter(it => it.trace.outcome == outcome and it.trace.sector == sector).sum(weight)
+  claim (result > 0)
+    == any it in @lessons { it.trace.outcome == outcome and it.trace.sector == sector }
 
-  @lessons.sum(it => if it.outcome == outcome and it.sector == sector { it.strength() } else { 0 })
+  @lessons.sum(it => {
+    if it.trace.outcome == outcome and it.trace.sector == sector { it.strength() } else { 0 }
+  })
 }
 
 // How well fed she feels, from her catches in all sectors.
 pub fn Memory.meals(self) -> Int {
   claim result >= 0
-  claim result == @lessons.filter(it => it.outcome == :caught).sum(weight)
-  claim (result > 0) == any it in @lessons { it.outcome == :caught }
+  claim result == @lessons.filter(it => it.trace.outcome == :caught).sum(weight)
+  claim (result > 0) == any it in @lessons { it.trace.outcome == :caught }
 
-  @lessons.sum(it => if it.outcome == :caught { it.strength() } else { 0 })
+  @lessons.sum(it => if it.trace.outcome == :caught { it.strength() } else { 0 })
 }

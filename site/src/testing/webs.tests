@@ -6,7 +6,7 @@ import ../rules/diary { Keepsake, keepsakes }
 import ../rules/geometry { Point }
 import ../rules/hunt { Hunt }
 import ../rules/insects { Insect, Outcome }
-import ../rules/memory { Lesson, Memory, Night }
+import ../rules/memory { Lesson, Memory, Night, Trace }
 import ../rules/sector { Sector }
 import ../rules/twigs { first_twigs }
 import ../rules/weaver { Orb, spin }
@@ -52,7 +52,8 @@ pub const right = Point { x: 4032, y: 2555 }
 pub fn beetles(count: Size) -> List<(Insect, Point)> { List.filled(count, (Insect.beetle, right)) }
 
 pub fn taught(count: Size, insect: Insect, outcome: Outcome, sector: Sector) -> Memory {
-  Memory { lessons: List.filled(count, Lesson { insect, outcome, sector, age: 0 }) }
+  trace = Trace { insect, outcome, sector }
+  Memory { lessons: List.filled(count, Lesson { trace, age: 0 }) }
 }
 
 pub fn any_point(edit rng: random.Rng) -> Point {

@@ -176,7 +176,7 @@ test "a backup at dawn 12 restores the eleven old webs and the mended one" {
 
   nights = json.decode<Diary>(saved(tab)).kept()
   expect keepsakes(nights[..11]).map(fingerprint) == keepsakes(sample_nights()).map(fingerprint)
-  expect keepsakes(nights)[11].memory.lessons.count(it => it.outcome == :tore) == 6
+  expect keepsakes(nights)[11].memory.lessons.count(it => it.trace.outcome == :tore) == 6
   expect hunt_of(nights).holes.get(0) is some(hole) and hole.mended == hole.taken > 0
   expect shows_web(tab, thumbnail(12), nights)
 }
