@@ -1,6 +1,6 @@
 // These follow her from one night to the next.
 import test_tabs { css, role, wait }
-import ./rules/memory { Night }
+import ./rules/entries { Night }
 import ./testing/browser_storage { store_save }
 import ./testing/pictures { threads_across }
 import ./testing/saves { sample_nights, save_of_nights }

@@ -1,6 +1,7 @@
 // The web that she'd like to build. It's worked out from her memory, and from nothing else.
+import ./entries { Rules }
 import ./insects { Insect, Outcome }
-import ./memory { Lesson, Memory, Rules }
+import ./memory { Lesson, Memory }
 import ./sector { Sector }
 
 // How far the spiral reaches from the hub, the gap between its turns, and how many spokes carry it.

@@ -1,6 +1,7 @@
+import ./entries { Night }
 import ./geometry { Point }
 import ./insects { Insect, Outcome, Strike }
-import ./memory { Night, recall }
+import ./memory { recall }
 import ./twigs { Twigs, first_twigs }
 
 fn night_with(insect: Insect, outcome: Outcome) -> Night {

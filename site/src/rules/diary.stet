@@ -1,9 +1,8 @@
 // All that's saved: each night's twigs and strikes. Every web can be spun again from these.
 import json { Json }
+import ./entries { Night, damaged_night, insects_a_night, latest_rules, removed_night }
 import ./insects { Strike }
-import ./memory {
-  Memory, Night, damaged_night, insects_a_night, latest_rules, recall, removed_night,
-}
+import ./memory { Memory, recall }
 import ./twigs { Twigs, first_twigs }
 
 // Twigs are set at dusk, insects are released at night, and the web is kept at dawn.

@@ -1,8 +1,9 @@
 // What becomes of an insect. There's no luck in it: it depends on the threads where it strikes.
 import ./design { threads_to_hold }
+import ./entries { Rules }
 import ./geometry { Line, Point }
 import ./insects { Insect, Outcome, Strike }
-import ./memory { Memory, Rules }
+import ./memory { Memory }
 import ./mending { Hole, mend_hole, patch_for }
 import ./sector { Sector }
 import ./vector { Vector }

@@ -2,7 +2,7 @@ import random
 import ../testing/saves { sample_nights }
 import ../testing/webs { beetles, hunt_of, orb_of, play, right }
 import ./diary { keepsakes }
-import ./memory { Night }
+import ./entries { Night }
 
 const middle = Point { x: 3000, y: 3000 }
 

@@ -2,10 +2,11 @@ import random
 import ../testing/saves { sample_nights }
 import ../testing/webs { any_point, beetles, hunt_of, orb_of, play, right }
 import ./diary { keepsakes }
+import ./entries { Night, damaged_night }
 import ./geometry { Line }
 import ./hunt { Hunt }
 import ./insects { Insect, Outcome, Strike }
-import ./memory { Night, damaged_night, recall }
+import ./memory { recall }
 import ./twigs { Twigs }
 import ./vector { Vector }
 import ./weaver { Orb, spin }

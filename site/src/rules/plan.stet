@@ -1,8 +1,9 @@
 // Fits her design between the twigs, as a list of threads to lay. It's only a proposal, since a Web
 // decides whether each thread can be laid.
 import ./design { Design, design_of, silk_reserve, silk_supply }
+import ./entries { Rules }
 import ./geometry { Line, Point }
-import ./memory { Memory, Rules }
+import ./memory { Memory }
 import ./sector { Sector, sector_angle }
 import ./spiral { Band }
 import ./twigs { Twigs, sides }

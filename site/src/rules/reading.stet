@@ -1,7 +1,7 @@
 // Reads a diary from a text that may be damaged. Each night is read by itself.
 import json
 import ./diary { Diary, Phase, Reading, mend }
-import ./memory { Night, removed_night }
+import ./entries { Night, removed_night }
 import ./parts { parts_of }
 
 // It's none if the text isn't a diary, or its nights can't be told apart.

@@ -4,7 +4,8 @@ import ../testing/saves {
 }
 import ../testing/webs { fingerprint }
 import ./diary { Phase, keepsakes }
-import ./memory { Night, damaged_night, recall, removed_night }
+import ./entries { Night, damaged_night, removed_night }
+import ./memory { recall }
 import ./twigs { first_twigs }
 
 // Ways to damage a night. After the last four, the save is no longer JSON.

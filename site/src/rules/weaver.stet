@@ -1,8 +1,9 @@
 // Carries out a plan. For each thread she walks to one end, fastens it, carries it round to the
 // other over what's already there, and ties it.
 import ./design
+import ./entries { Rules }
 import ./geometry { Line, Point }
-import ./memory { Memory, Rules }
+import ./memory { Memory }
 import ./plan { Plan, plan_web }
 import ./trails { Trails }
 import ./twigs { Twigs }

@@ -1,8 +1,9 @@
 import random
 import ../testing/webs { any_point, taught }
+import ./entries { Night }
 import ./hunt
 import ./insects { Insect }
-import ./memory { Night, recall }
+import ./memory { recall }
 import ./sector { Sector }
 import ./twigs { first_twigs }
 

@@ -1,6 +1,6 @@
 // Adding, moving and removing twigs. Nothing is saved until a twig is let go.
+import ../rules/entries { latest_rules }
 import ../rules/geometry { Point, distance }
-import ../rules/memory { latest_rules }
 import ../rules/plan { plan_web }
 import ../rules/twigs { Twigs, nearest_tip }
 import ./nights

@@ -4,9 +4,9 @@ import ../motion/flight { Flight }
 import ../motion/hunter { Hunter }
 import ../motion/playback { Playback }
 import ../motion/pose { Pose }
+import ../rules/entries { insects_a_night }
 import ../rules/geometry { Point }
 import ../rules/insects { Insect, Strike }
-import ../rules/memory { insects_a_night }
 import ../rules/vector { Vector }
 import ./nights
 import ./spinning

@@ -1,8 +1,9 @@
 // Tonight's web and the collection, which follow from the diary, and the steps that change it.
 import ../rules/diary { Diary, keepsakes }
+import ../rules/entries { Night }
 import ../rules/hunt { Hunt }
 import ../rules/insects { Strike }
-import ../rules/memory { Night, recall }
+import ../rules/memory { recall }
 import ../rules/twigs { Twigs }
 import ../rules/weaver { spin }
 import ./aiming

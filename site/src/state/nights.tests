@@ -1,6 +1,6 @@
 import test_tabs { BrowserTab, css, wait }
 import ../rules/diary { Phase }
-import ../rules/memory { Night }
+import ../rules/entries { Night }
 import ../testing/browser_storage { saved, store_save }
 import ../testing/saves { sample_nights, save_of_nights }
 import ../testing/visitor { click_at, open_saved }

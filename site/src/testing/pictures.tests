@@ -2,7 +2,7 @@
 // units.
 import test_tabs { BrowserTab, TestColor, css }
 import ../paint/silk { hanging_point }
-import ../rules/memory { Night }
+import ../rules/entries { Night }
 import ../rules/vector { Vector }
 import ./png
 import ./webs { hunt_of }

@@ -1,7 +1,7 @@
 // The saves that tests open: a sample, ways to damage it, and ways to write others.
 import json
 import ../rules/diary { Diary, Phase, keepsakes }
-import ../rules/memory { Night }
+import ../rules/entries { Night }
 
 // A diary that was played on the first release. It has a catch of each insect, every outcome and
 // sector, three to nine twigs, a frame with only just enough room, and nights that are short of

@@ -3,10 +3,11 @@ import codec
 import random
 import sha256 { sha256 }
 import ../rules/diary { Keepsake, keepsakes }
+import ../rules/entries { Night, Trace }
 import ../rules/geometry { Point }
 import ../rules/hunt { Hunt }
 import ../rules/insects { Insect, Outcome }
-import ../rules/memory { Lesson, Memory, Night, Trace }
+import ../rules/memory { Lesson, Memory }
 import ../rules/sector { Sector }
 import ../rules/twigs { first_twigs }
 import ../rules/weaver { Orb, spin }

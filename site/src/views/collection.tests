@@ -1,9 +1,9 @@
 import json
 import test_tabs { BrowserTab, css }
 import ../rules/diary { Diary }
+import ../rules/entries { damaged_night }
 import ../rules/geometry { Point }
 import ../rules/insects { Strike }
-import ../rules/memory { damaged_night }
 import ../testing/pictures { color_at }
 import ../testing/saves { sample_nights, save_of_nights }
 import ../testing/visitor {

@@ -1,6 +1,6 @@
 // These open saves that have been damaged.
 import test_tabs { BrowserTab, css, open_blank_tab, role, wait }
-import ../rules/memory { Night }
+import ../rules/entries { Night }
 import ../testing/browser_storage { put_aside, saved, store_save }
 import ../testing/pictures { color_at, shows_web, thumbnail }
 import ../testing/saves {

@@ -1,8 +1,8 @@
 import random
 import test_tabs { BrowserTab, css, wait }
+import ../rules/entries { Night }
 import ../rules/geometry { Point }
 import ../rules/insects { Insect, Outcome, Strike }
-import ../rules/memory { Night }
 import ../rules/sector { Sector }
 import ../testing/browser_storage { store_save }
 import ../testing/pictures { color_at, threads_across }

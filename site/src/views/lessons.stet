@@ -1,7 +1,8 @@
 // Shows how her memory has changed her design, as a diagram and in words.
 import ../rules/design { Design, design_of, plain, silk_reserve }
+import ../rules/entries { latest_rules }
 import ../rules/insects { Outcome }
-import ../rules/memory { latest_rules, nights_remembered }
+import ../rules/memory { nights_remembered }
 import ../rules/sector { Sector, sector_angle }
 import ../rules/vector { Vector }
 import ../state/nights

@@ -1,9 +1,9 @@
 // These follow her mends through the page.
 import test_tabs { BrowserTab, TestColor, css, open_blank_tab, wait }
 import ../paint/silk { hanging_point }
+import ../rules/entries { Night, damaged_night }
 import ../rules/geometry { Point }
 import ../rules/insects { Insect }
-import ../rules/memory { Night, damaged_night }
 import ../rules/vector { Vector }
 import ../testing/browser_storage { saved }
 import ../testing/pictures { color_at, color_in_file, thumbnail }

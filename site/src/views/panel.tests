@@ -1,7 +1,7 @@
 import test_tabs { becomes_true, css, open_blank_tab, open_tab, wait }
+import ../rules/entries { Night }
 import ../rules/geometry { Point }
 import ../rules/insects { Insect }
-import ../rules/memory { Night }
 import ../testing/saves { save_of_nights }
 import ../testing/visitor { click_at, open_saved, release }
 import ../testing/webs { play }

@@ -1,8 +1,8 @@
 // These read a web's threads back from each place where it's shown.
 import test_tabs { wait }
+import ../rules/entries { Night }
 import ../rules/geometry { Point }
 import ../rules/insects { Strike }
-import ../rules/memory { Night }
 import ../rules/vector { Vector }
 import ../testing/browser_storage { store_save }
 import ../testing/pictures { color_at, color_in_file, file_shows_web, shows_web, thumbnail }

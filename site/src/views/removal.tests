@@ -2,7 +2,7 @@
 import json
 import test_tabs { BrowserTab, css, role, wait }
 import ../rules/diary { Diary, count_dawns }
-import ../rules/memory { Night }
+import ../rules/entries { Night }
 import ../testing/browser_storage { saved, storage_key, store_save }
 import ../testing/pictures { shows_web, thumbnail }
 import ../testing/saves {

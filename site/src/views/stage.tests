@@ -1,6 +1,6 @@
 import test_tabs { css }
 import ../rules/diary { Phase }
-import ../rules/memory { Night }
+import ../rules/entries { Night }
 import ../testing/saves { sample_nights, save_of_nights }
 import ../testing/visitor { open_finished_web, open_saved }
 

@@ -2,7 +2,7 @@
 import json
 import test_tabs { BrowserTab, css, wait }
 import ../rules/diary { Diary }
-import ../rules/memory { Night }
+import ../rules/entries { Night }
 import ../rules/twigs { first_twigs }
 import ../testing/browser_storage { saved }
 import ../testing/saves { sample_nights, sample_save, save_of_nights }
