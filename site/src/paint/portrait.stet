@@ -14,12 +14,15 @@ import ./wood { paint_twig }
 
 pub fn paint_portrait(brush: Brush, keepsake: Keepsake, is_small: Bool = false) {
   // It spins just one web, from that night's own twigs, memory and rules.
-  claim spin.calls.size == 1
+  claim if keepsake.entry is :whole(_) { spin.calls.size == 1 }
   claim before spin(twigs, memory, rules) {
-    twigs == keepsake.night.twigs and memory == keepsake.memory and rules == keepsake.night.rules
+    keepsake.entry is :whole(night)
+      and twigs == night.twigs
+      and memory == keepsake.memory
+      and rules == night.rules
   }
 
-  night = keepsake.night
+  night = keepsake.entry.night() else return
   light = dawn_light(keepsake.number)
   paint_garden(brush, light)
   for tip in night.twigs.tips { paint_twig(brush, tip) }

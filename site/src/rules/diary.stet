@@ -1,8 +1,9 @@
 // All that's saved: each night's twigs and strikes. Every web can be spun again from these.
 import json { Json }
-import ./entries { Night, damaged_night, insects_a_night, latest_rules, removed_night }
+import ./entries { Entry, Night, damaged_night, insects_a_night, latest_rules, removed_night }
 import ./insects { Strike }
 import ./memory { Memory, recall }
+import ./saved_night { SavedNight }
 import ./twigs { Twigs, first_twigs }
 
 // Twigs are set at dusk, insects are released at night, and the web is kept at dawn.
@@ -10,17 +11,35 @@ pub type Phase = dusk | night | dawn
 pub Phase is Json
 
 pub type Diary {
-  pub readonly past: List<Night>,
+  pub readonly past: List<Entry>,
   pub readonly tonight: Night,
   pub readonly phase: Phase,
-}
-  where not tonight.is_damaged
-    and not tonight.is_removed()
-    and (phase != :dusk or tonight.strikes.is_empty())
-  // A night that has begun has room for a web. A save that breaks this can't be read.
+} where phase != :dusk or tonight.strikes.is_empty()
+  // A night that has begun has room for a web.
   claim @phase == :dusk or @tonight.twigs.hub() is not none
 
-pub Diary is Json
+// How a diary is written in a save or a backup.
+pub data SavedDiary is Json { past: List<SavedNight>, tonight: SavedNight, phase: Phase }
+
+pub Diary is StandIn {
+  is_lossless = true
+
+  fn stand_in(self) -> SavedDiary {
+    tonight = SavedNight.of(:whole(@tonight))
+    SavedDiary { past: @past.map(SavedNight.of), tonight, phase: @phase }
+  }
+
+  // A save that breaks one of Diary's rules can't be read.
+  fn from_stand_in(take saved: SavedDiary) -> Diary? {
+    SavedDiary { past: saved_past, tonight: saved_tonight, phase } = take saved
+    :whole(tonight) = saved_tonight.entry() else return none
+    if phase == :dusk and not tonight.strikes.is_empty() { return none }
+    if phase != :dusk and tonight.twigs.hub() is none { return none }
+    var past = List<Entry>()
+    for night in take saved_past { past.push(night.entry()) }
+    Diary { past, tonight, phase }
+  }
+}
 
 // She has already begun when a visitor first arrives.
 pub fn Diary.new() -> Diary {
@@ -35,21 +54,19 @@ pub type Loss = nothing | time_of_day | everything
 pub data Reading { diary: Diary, loss: Loss = :nothing }
 
 // Makes a diary from the parts of a damaged one. Those that couldn't be read are none.
-pub fn mend(past: [Night?], tonight: Night?, phase: Phase?) -> Reading {
+pub fn mend(past: [Entry?], tonight: Night?, phase: Phase?) -> Reading {
   // Each earlier night is kept under its own number, whatever has happened to the others.
   claim result.diary.past.size == past.size
   claim every i, read in past {
     if read is some(night) {
       result.diary.past[i] == night
     } else {
-      result.diary.past[i].is_damaged
+      result.diary.past[i] is :damaged(_, _)
     }
   }
 
   // Tonight is kept too, if it can be read and has room for a web. Otherwise it may begin again.
-  claim if tonight is some(night) and not night.is_damaged and night.twigs.hub() is not none {
-    result.loss != :everything
-  }
+  claim if tonight is some(night) and night.twigs.hub() is not none { result.loss != :everything }
 
   claim if result.loss == :everything {
     result.diary.tonight == Night { twigs: first_twigs } and result.diary.phase == :dusk
@@ -58,7 +75,7 @@ pub fn mend(past: [Night?], tonight: Night?, phase: Phase?) -> Reading {
   }
 
   nights = past.map(night => night else damaged_night)
-  if tonight is some(night) and not night.is_damaged and not night.is_removed() {
+  if tonight is some(night) {
     // If the time of day is lost, it's the earliest that fits tonight's insects.
     earliest = if night.strikes.is_empty() { Phase.dusk } else { Phase.night }
     time = if phase is some(read) and read != :dusk { read } else { earliest }
@@ -73,23 +90,23 @@ pub fn mend(past: [Night?], tonight: Night?, phase: Phase?) -> Reading {
 }
 
 // The nights that have reached their dawn, oldest first. A removed one still has its place.
-pub fn Diary.kept(self) -> List<Night> {
-  if @phase == :dawn { @past + [@tonight] } else { @past }
+pub fn Diary.kept(self) -> List<Entry> {
+  if @phase == :dawn { @past + [Entry.whole(@tonight)] } else { @past }
 }
 
 // A night that's kept, with the memory that its web was spun from.
-pub data Keepsake { key number: Int, night: Night, memory: Memory }
+pub data Keepsake { key number: Int, entry: Entry, memory: Memory }
 
-pub fn keepsakes(nights: [Night]) -> List<Keepsake> {
+pub fn keepsakes(nights: [Entry]) -> List<Keepsake> {
   // Each night that hasn't been removed is there, in order and under its own number.
   claim result.size == count_dawns(nights)
   claim every i in 1..result.size { result[i - 1].number < result[i].number }
   claim every keepsake in result { is_kept_in(keepsake, nights) }
 
   var dawns = List<Keepsake>()
-  for i, night in nights {
-    if not night.is_removed() {
-      dawns.push(Keepsake { number: i + 1, night, memory: recall(nights[..i]) })
+  for i, entry in nights {
+    if not entry.is_removed() {
+      dawns.push(Keepsake { number: i + 1, entry, memory: recall(nights[..i]) })
     }
   }
 
@@ -97,14 +114,14 @@ pub fn keepsakes(nights: [Night]) -> List<Keepsake> {
 }
 
 // Only the nights before it go into a web, so no later one can change it.
-spec fn is_kept_in(keepsake: Keepsake, nights: [Night]) -> Bool {
+spec fn is_kept_in(keepsake: Keepsake, nights: [Entry]) -> Bool {
   1 <= keepsake.number <= nights.size
-    and keepsake.night == nights[keepsake.number - 1]
-    and keepsake.night.removed is none
+    and keepsake.entry == nights[keepsake.number - 1]
+    and keepsake.entry is not :removed(_, _)
     and keepsake.memory == recall(nights[..keepsake.number - 1])
 }
 
-pub fn count_dawns(nights: [Night]) -> Int { nights.count(night => not night.is_removed()) }
+pub fn count_dawns(nights: [Entry]) -> Int { nights.count(night => not night.is_removed()) }
 
 // It's false, and removes nothing, if that dawn is still in the window or is no longer here.
 pub fn Diary.remove(edit self, dawn: Keepsake) -> Bool {
@@ -112,18 +129,18 @@ pub fn Diary.remove(edit self, dawn: Keepsake) -> Bool {
   claim result == is_kept_in(dawn, before)
   claim identical(self, Diary { ..old self, past: @past }) and @past.size == before.size
 
-  // Just that dawn goes. Night's own rule leaves a removed one no twigs and no strikes.
+  // Just that dawn goes. A removed entry has no room for twigs or strikes.
   claim every i, night in @past {
-    if result and i + 1 == dawn.number { night.removed is not none } else { night == before[i] }
+    if result and i + 1 == dawn.number { night is :removed(_, _) } else { night == before[i] }
   }
 
   // Every other web is spun from the same memory as it was, and so is tonight's.
   claim every count in 0..=before.size { recall(@past[..count]) == recall(before[..count]) }
 
-  if not 1 <= dawn.number <= @past.size or dawn.night.is_removed() { return false }
+  if not 1 <= dawn.number <= @past.size or dawn.entry.is_removed() { return false }
   index = dawn.number - 1
-  if @past[index] != dawn.night or recall(@past[..index]) != dawn.memory { return false }
-  @past[index] = removed_night(dawn.night.traces())
+  if @past[index] != dawn.entry or recall(@past[..index]) != dawn.memory { return false }
+  @past[index] = removed_night(dawn.entry.traces())
   true
 }
 
@@ -168,7 +185,8 @@ pub fn Diary.record(edit self, strike: Strike) {
 }
 
 pub fn Diary.end_night(edit self) {
-  claim @kept() == if old @phase == :night { old @kept() + [old @tonight] } else { old @kept() }
+  claim @kept()
+    == if old @phase == :night { old @kept() + [Entry.whole(old @tonight)] } else { old @kept() }
   claim identical(self, Diary { ..old self, phase: @phase })
   claim @phase == if old @phase == :night { Phase.dawn } else { old @phase }
 
@@ -184,7 +202,7 @@ pub fn Diary.begin_evening(edit self) {
   }
 
   if @phase != :dawn { return }
-  @past.push(@tonight)
+  @past.push(:whole(@tonight))
   @tonight.strikes.clear()
   @phase = :dusk
 }

@@ -1,5 +1,6 @@
 import ../testing/saves {
-  SampleIndex, old_save_with_tips, sample_nights, sample_save, sample_without,
+  SampleIndex, entries_of, entry_text, nights_of, old_save_with_tips, sample_entries, sample_nights,
+  sample_save, sample_without,
 }
 import ../testing/webs { fingerprint }
 import ./geometry { Point }
@@ -17,7 +18,7 @@ test "a night takes five insects, is kept once, and leaves its twigs for the nex
   for _ in 0..2 { diary.end_night() }
   for _ in 0..2 { diary.begin_evening() }
   diary.record(meal)
-  expect diary.kept()
+  expect nights_of(diary.kept())
     == [Night { twigs: first_twigs, rules: :mending, strikes: List.filled(5, meal) }]
   expect diary.tonight == Night { twigs: first_twigs, rules: :mending } and diary.phase == :dusk
 }
@@ -44,7 +45,7 @@ test "a kept web is spun from what she knew before its own night" {
 // If this fails, the change redraws the collections that people have saved. Don't paste in the new
 // answers: keep spinning their nights the old way, and mark new nights in the save.
 test "a saved diary gives the very threads that it always has" {
-  expect keepsakes(sample_nights()).map(fingerprint) == [
+  expect keepsakes(sample_entries()).map(fingerprint) == [
     "472 strands, 14 torn, 166736, e4002ad3c2dfdb04",
     "519 strands, 20 torn, 173772, 5d740b6753330d28",
     "520 strands, 4 torn, 189574, 97f2570eca96bd78",
@@ -62,7 +63,7 @@ test "a saved diary gives the very threads that it always has" {
 // The same goes for these, which are the sample's twigs and strikes on nights of mending.
 test "a diary of mended nights gives the very threads that it always has" {
   nights = sample_nights().map(night => Night { ..night, rules: :mending })
-  expect keepsakes(nights).map(fingerprint) == [
+  expect keepsakes(entries_of(nights)).map(fingerprint) == [
     "486 strands, 14 torn, 170691, e2b32b983945db6b",
     "539 strands, 20 torn, 176298, ec96ee118ec912d4",
     "504 strands, 1 torn, 183950, 14161b498e2ed072",
@@ -85,7 +86,8 @@ test "a save from before she could mend keeps its rules until she next begins a 
   diary.end_night()
   diary.begin_evening()
   diary.begin_night()
-  expect (diary.past[0].rules == :mending) == (phase == :dusk) and diary.tonight.rules == :mending
+  expect (nights_of(diary.past)[0].rules == :mending) == (phase == :dusk)
+    and diary.tonight.rules == :mending
 }
 
 const roomy = `{"x":400,"y":300},{"x":5600,"y":300},{"x":5600,"y":3459}`
@@ -107,19 +109,19 @@ test "whichever dawns are removed, the rest keep their numbers, their webs and h
   chosen: List<SampleIndex>,
 ) {
   var diary = json.decode<Diary>(sample_save)
-  dawns = keepsakes(sample_nights())
+  dawns = keepsakes(sample_entries())
   for i, index in chosen {
     expect diary.remove(dawns[index]) == (index != 10 and not chosen[..i].has(index))
   }
 
   expect keepsakes(diary.kept())
     == dawns.filter(it => it.number == 11 or not chosen.has(it.number - 1))
-  expect recall(diary.kept()) == recall(sample_nights())
+  expect recall(diary.kept()) == recall(sample_entries())
 }
 
 // Night 5 had a catch, a tear and a miss.
 test "all that's saved of a removed night is what she remembers of it" {
-  expect json.encode(sample_without([5]).past[4])
+  expect entry_text(sample_without([5]).past[4])
     == `{"twigs":{"tips":[]},"is_damaged":false,"rules":"original","removed":[`
       + `{"insect":"fly","sector":"left","outcome":"caught"},`
       + `{"insect":"beetle","sector":"upper_right","outcome":"tore"}],"strikes":[]}`
@@ -127,15 +129,15 @@ test "all that's saved of a removed night is what she remembers of it" {
 
 test "another dawn under the same number isn't removed" {
   var diary = json.decode<Diary>(sample_save)
-  dawns = keepsakes(sample_nights())
+  dawns = keepsakes(sample_entries())
   other = each(
-    Keepsake { ..dawns[5], night: dawns[6].night },
+    Keepsake { ..dawns[5], entry: dawns[6].entry },
     Keepsake { ..dawns[5], memory: dawns[6].memory },
     Keepsake { ..dawns[5], number: 0 },
     Keepsake { ..dawns[5], number: 12 },
   )
 
-  expect not diary.remove(other) and diary.kept() == sample_nights()
+  expect not diary.remove(other) and diary.kept() == sample_entries()
 }
 
 type Step =

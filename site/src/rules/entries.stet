@@ -1,5 +1,4 @@
 // What the diary has for each night.
-import json { Json }
 import ./insects { Insect, Outcome, Strike }
 import ./sector { Sector }
 import ./twigs { Twigs }
@@ -15,37 +14,40 @@ pub const latest_rules = Rules.mending
 // All that she notices of a catch, an escape or a tear. She never knows about a miss.
 pub data Trace { insect: Insect, sector: Sector, outcome: Outcome } where outcome != :missed
 
-// A damaged night only keeps its place in the diary, and she has nothing to remember of it. One
-// that's been `removed` keeps its place and its traces, since later webs are spun from those.
-// parts.stet relies on `twigs` being the first field that's saved, and `strikes` the last.
-pub data Night {
-  twigs: Twigs,
-  is_damaged: Bool = false,
-  rules: Rules = :original,
-  removed: Traces? = none,
-  strikes: List<Strike> = [],
-}
-  where strikes.size <= insects_a_night
-    and (not is_damaged or strikes.is_empty())
-    and (removed is none or (not is_damaged and twigs.tips.is_empty() and strikes.is_empty()))
-
 pub type Traces = List<Trace> where it.size <= insects_a_night
 
-pub Night is Json
+// A night that's whole. Tonight always is.
+pub data Night { twigs: Twigs, rules: Rules = :original, strikes: List<Strike> = [] }
+  where strikes.size <= insects_a_night
 
-pub const damaged_night = Night { twigs: Twigs { tips: [] }, is_damaged: true }
+// A damaged night only keeps its place in the diary, and she has nothing to remember of it. One
+// that's been removed keeps its place and its traces, since later webs are spun from those. The
+// twigs and rules of these two are never used, and are just written back as they were read.
+pub type Entry = whole(Night) | damaged(Twigs, Rules) | removed(Traces, Rules)
 
-pub fn removed_night(traces: Traces) -> Night {
-  Night { twigs: Twigs { tips: [] }, removed: traces }
+pub const damaged_night = Entry.damaged(Twigs { tips: [] }, :original)
+
+pub fn removed_night(traces: Traces) -> Entry { :removed(traces, :original) }
+
+// It's none unless the night is whole.
+pub fn Entry.night(self) -> read Night? {
+  if self is :whole(night) { night } else { none }
 }
 
-pub fn Night.is_removed(self) -> Bool { @removed is not none }
+pub fn Entry.is_removed(self) -> Bool { self is :removed(_, _) }
 
-pub fn Night.traces(self) -> Traces {
+pub fn Entry.traces(self) -> Traces {
   claim every seen: Trace { result.count(it => it == seen) == times_in_night(seen, self) }
   claim result == traces_in(self)
 
-  if @removed is some(traces) { return traces }
+  match self {
+    :whole(night) => night.traces()
+    :damaged(_, _) => []
+    :removed(traces, _) => traces
+  }
+}
+
+fn Night.traces(self) -> Traces {
   var traces = List<Trace>()
   for strike in @strikes {
     if strike.outcome == :missed { continue }
@@ -55,16 +57,22 @@ pub fn Night.traces(self) -> Traces {
   traces
 }
 
-pub spec fn traces_in(night: Night) -> [Trace] {
-  if night.removed is some(traces) { return traces }
-  night.strikes.filter(it => it.outcome != :missed).map(it => {
-    Trace { insect: it.insect, sector: it.sector, outcome: it.outcome }
-  })
+pub spec fn traces_in(entry: Entry) -> [Trace] {
+  match entry {
+    :whole(night) => night.strikes.filter(it => it.outcome != :missed).map(it => {
+      Trace { insect: it.insect, sector: it.sector, outcome: it.outcome }
+    })
+    :damaged(_, _) => []
+    :removed(traces, _) => traces
+  }
 }
 
-pub spec fn times_in_night(seen: Trace, night: Night) -> Int {
-  traces = night.removed else return night.strikes.count(strike => is_left_by(seen, strike))
-  traces.count(it => it == seen)
+pub spec fn times_in_night(seen: Trace, entry: Entry) -> Int {
+  match entry {
+    :whole(night) => night.strikes.count(strike => is_left_by(seen, strike))
+    :damaged(_, _) => 0
+    :removed(traces, _) => traces.count(it => it == seen)
+  }
 }
 
 spec fn is_left_by(seen: Trace, strike: Strike) -> Bool {

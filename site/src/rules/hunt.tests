@@ -1,6 +1,6 @@
 import random
-import ../testing/saves { sample_nights }
-import ../testing/webs { beetles, hunt_of, orb_of, play, right }
+import ../testing/saves { sample_entries }
+import ../testing/webs { beetles, hunt_of, night_of, orb_of, play, right }
 import ./diary { keepsakes }
 import ./entries { Night }
 
@@ -91,15 +91,15 @@ test "a beetle that brushes one thread tears it" {
 test "only a tear makes a hole, and it takes the threads within 24 mm" {
   outcome = each(Outcome.all)
   hit = Strike { insect: :moth, point: Point { x: 4000, y: 3000 }, sector: :right, outcome }
-  web = Hunt(orb_of(keepsakes(sample_nights())[0]), [hit]).web
+  web = Hunt(orb_of(keepsakes(sample_entries())[0]), [hit]).web
   expect web.strands.any(it => not it.is_whole()) == (outcome == :tore)
   expect ladder(80)[3].is_taken_by(hit.point)
   expect not ladder(80)[3].is_taken_by(Point { x: 3999, y: 3000 })
 }
 
 test "the insects of a saved diary meet the same fates if they're released again" {
-  for keepsake in keepsakes(sample_nights()) {
-    (orb, strikes) = (orb_of(keepsake), keepsake.night.strikes)
+  for keepsake in keepsakes(sample_entries()) {
+    (orb, strikes) = (orb_of(keepsake), night_of(keepsake).strikes)
     for i, saved in strikes {
       expect Hunt(orb, strikes[..i]).meet(saved.insect, saved.point) == saved
     }
@@ -119,8 +119,8 @@ fn is_under(prey: Strike, hub: Point, thread: Strand) -> Bool {
 // Five insects strike close together, so that their holes and their threads overlap.
 test "a catch hangs for just as long as one of the threads that caught it is left" {
   set_time_limit(120s)
-  var keepsake = copy keepsakes(sample_nights())[each(0, 3, 9)]
-  keepsake.night.rules = each(Rules.all)
+  var keepsake = copy keepsakes(sample_entries())[each(0, 3, 9)]
+  keepsake.entry = :whole(Night { ..night_of(keepsake), rules: each(Rules.all) })
   orb = orb_of(keepsake)
   var rng = random.new(keepsake.number), fallen = 0, hanging_by_one = 0
   for _ in 0..150 {
@@ -151,7 +151,7 @@ test "a catch hangs for just as long as one of the threads that caught it is lef
 test "a recorded catch doesn't hang if its web has been spun again with no thread there" {
   fly = Strike { insect: :fly, point: Point { x: 4900, y: 2555 }, sector: :right, outcome: :caught }
   held = Strike { ..fly, point: Point { x: 4032, y: 2555 } }
-  hunt = Hunt(orb_of(keepsakes(sample_nights())[0]), [fly, held])
+  hunt = Hunt(orb_of(keepsakes(sample_entries())[0]), [fly, held])
   expect hunt.hanging().map(it => it.point) == [held.point]
 }
 

@@ -1,5 +1,5 @@
 // What she remembers of the nights that have gone by.
-import ./entries { Night, Trace, times_in_night, traces_in }
+import ./entries { Entry, Trace, times_in_night, traces_in }
 import ./insects { Outcome }
 import ./sector { Sector }
 
@@ -50,7 +50,7 @@ pub proof fn lessons_fade(fresh: Lesson, older: Lesson) {
 pub data Memory { lessons: List<Lesson> = [] }
 
 // The nights are given oldest first.
-pub fn recall(nights: [Night]) -> Memory {
+pub fn recall(nights: [Entry]) -> Memory {
   // She remembers each catch, escape and tear of the last six nights just as many times as it
   // happened, on the night that it did, and so nothing that didn't happen.
   claim every lesson: Lesson {
@@ -86,13 +86,13 @@ pub fn recall(nights: [Night]) -> Memory {
   Memory { lessons }
 }
 
-spec fn lessons_of_last(count: Int, nights: [Night]) -> [Lesson] {
+spec fn lessons_of_last(count: Int, nights: [Entry]) -> [Lesson] {
   if not 1 <= count <= min(nights.size, 6) { return [] }
   lessons_of_last(count - 1, nights)
     + traces_in(nights[nights.size - count]).map(it => Lesson { trace: it, age: count - 1 })
 }
 
-spec fn times_it_happened(lesson: Lesson, nights: [Night]) -> Int {
+spec fn times_it_happened(lesson: Lesson, nights: [Entry]) -> Int {
   if lesson.age >= nights.size { return 0 }
   times_in_night(lesson.trace, nights[nights.size - 1 - lesson.age])
 }

@@ -1,12 +1,13 @@
 import random
-import ../testing/saves { sample_nights }
-import ../testing/webs { any_point, beetles, hunt_of, orb_of, play, right }
+import ../testing/saves { entries_of, sample_nights }
+import ../testing/webs {
+  any_point, beetles, hunt_of, hunt_of_entries, memory_of, orb_of, play, right,
+}
 import ./diary { keepsakes }
 import ./entries { Night, damaged_night }
 import ./geometry { Line }
 import ./hunt { Hunt }
 import ./insects { Insect, Outcome, Strike }
-import ./memory { recall }
 import ./twigs { Twigs }
 import ./vector { Vector }
 import ./weaver { Orb, spin }
@@ -58,7 +59,7 @@ test "after a damaged night, mends are worked out afresh, and a tear may take no
   night = play([fed], [(Insect.beetle, Point { x: 5082, y: 2555 }), (Insect.beetle, right)])
   expect outcomes(night) == [Outcome.tore, :tore]
   expect tears(hunt_of([fed, night])).all(((taken, mended)) => taken == mended > 0)
-  expect tears(hunt_of([damaged_night, night])) == [(0, 0), (15, 15)]
+  expect tears(hunt_of_entries([damaged_night, :whole(night)])) == [(0, 0), (15, 15)]
 }
 
 // A plain model, from the ticket's words. It has a place for each thread of her first spinning.
@@ -125,7 +126,7 @@ fn expect_mends_as_modeled(orb: Orb, edit rng: random.Rng) -> List<Strike> {
 test "she mends as a plain model does, and goes from the hub and back" {
   set_time_limit(120s)
   nights = sample_nights().map(night => Night { ..night, rules: :mending })
-  orb = orb_of(keepsakes(nights)[each(0..11)])
+  orb = orb_of(keepsakes(entries_of(nights))[each(0..11)])
   var rng = random.new(orb.web.used)
   for _ in 0..12 { _ = expect_mends_as_modeled(orb, edit rng) }
 }
@@ -136,7 +137,7 @@ test "so she does through a summer of changing twigs, tears, catches and escapes
   while nights.size < 100 {
     var night = Night { twigs: Twigs { tips: [] }, rules: :mending }
     for _ in 0..3 + rng.below(7) { night.twigs.add(any_point(edit rng)) }
-    orb = spin(night.twigs, recall(nights), :mending) else continue
+    orb = spin(night.twigs, memory_of(nights), :mending) else continue
     for strike in expect_mends_as_modeled(orb, edit rng) {
       night.strikes.push(Strike { ..strike, outcome: Outcome.all[rng.below(4)] })
     }

@@ -1,8 +1,9 @@
 // Reads a diary from a text that may be damaged. Each night is read by itself.
 import json
 import ./diary { Diary, Phase, Reading, mend }
-import ./entries { Night, removed_night }
+import ./entries { Entry, removed_night }
 import ./parts { parts_of }
+import ./saved_night { read_entry }
 
 // It's none if the text isn't a diary, or its nights can't be told apart.
 pub fn read_diary(text: Str) -> Reading? {
@@ -16,18 +17,18 @@ pub fn read_diary(text: Str) -> Reading? {
 pub fn read_damaged(text: Str) -> Reading? {
   parts = try parts_of(text)
   past = parts.past.map(night => read_earlier_night(night))
-  tonight = json.try_decode<Night>(parts.tonight)
+  tonight = read_entry(parts.tonight)
   phase = json.try_decode<Phase>(parts.phase)
 
   // Some other file may happen to have a list with the same name.
   if past.all(night => night is none) and tonight is none and phase is none { return none }
-  mend(past, tonight, phase)
+  mend(past, tonight?.night(), phase)
 }
 
 // Damage doesn't bring back a night that still has its mark of removal. A text that has a place in
 // it has run into some other night, which has to be told as damaged.
-fn read_earlier_night(text: Str) -> Night? {
-  if json.try_decode<Night>(text) is some(night) { return night }
+fn read_earlier_night(text: Str) -> Entry? {
+  if read_entry(text) is some(night) { return night }
   if text.contains(`"removed"`) and not text.contains(`"x"`) { removed_night([]) } else { none }
 }
 
@@ -46,7 +47,7 @@ pub fn read_backup(file: [u8]) -> Reading? {
   claim if json.try_decode<Diary>(text) is not none { result is not none }
 
   reading = try read_diary(file.utf8_lossy())
-  has_lost_past = reading.diary.past.all(night => night.is_damaged or night.is_removed())
+  has_lost_past = reading.diary.past.all(entry => entry.night() is none)
   if has_lost_past and reading.loss == :everything { none } else { reading }
 }
 
@@ -57,6 +58,4 @@ spec fn has_readable_night(text: Str) -> Bool {
   is_readable(parts.tonight) or any part in parts.past { is_readable(part) }
 }
 
-spec fn is_readable(part: Str) -> Bool {
-  json.try_decode<Night>(part) is some(night) and not night.is_damaged and night.removed is none
-}
+spec fn is_readable(part: Str) -> Bool { read_entry(part) is some(:whole(_)) }

@@ -1,6 +1,6 @@
 import ../testing/saves {
-  SampleIndex, old_save_with_tips, sample_nights, sample_save, sample_without, save_of_texts, spoil,
-  with_night_2_spoiled,
+  SampleIndex, entries_of, entry_text, night_text, old_save_with_tips, sample_entries,
+  sample_nights, sample_save, sample_without, save_of_texts, spoil, with_night_2_spoiled,
 }
 import ../testing/webs { fingerprint }
 import ./diary { Phase, keepsakes }
@@ -26,9 +26,9 @@ type Damage =
   | extra_bracket
 
 fn damaged_text(night: Night, damage: Damage) -> Text {
-  text = json.encode(night)
+  text = night_text(night)
   strike = `{"insect":"fly","point":{"x":1,"y":1},"sector":"top","outcome":"missed"}`
-  with_strikes = spoil(json.encode(Night { twigs: night.twigs }), "[]", "[?]")
+  with_strikes = spoil(night_text(Night { twigs: night.twigs }), "[]", "[?]")
   match damage {
     :text_for_number => spoil(text, `[{`, `[{"x":"?","y":1},{`)
     :outside_the_window => spoil(text, `"y":`, `"y":99`)
@@ -56,9 +56,9 @@ fn expect_only_lost(save: Str, nights: [Night], lost: [Int]) {
   expect diary.past.size == last
   for i, night in diary.past {
     if lost.has(i) {
-      expect night.is_damaged and recall([night]).lessons.is_empty()
+      expect night is :damaged(_, _) and recall([night]).lessons.is_empty()
     } else {
-      expect night == nights[i]
+      expect night == :whole(nights[i])
     }
   }
 
@@ -79,7 +79,7 @@ test "whichever nights are damaged, and however, the others are kept under their
   var nights = List<Night>(), texts = List<Text>(), lost = List<Int>()
   for i, (index, damage) in earlier + [tonight] {
     nights.push(sample[index])
-    texts.push(damage.map(it => damaged_text(sample[index], it)) else json.encode(sample[index]))
+    texts.push(damage.map(it => damaged_text(sample[index], it)) else night_text(sample[index]))
     if damage is not none { lost.push(i) }
   }
 
@@ -90,26 +90,29 @@ test "only the six webs after a damaged night change, to what they'd be if it ha
   diary = read_diary(with_night_2_spoiled(sample_save))?.diary else panic("it's a diary")
   var unfed = sample_nights()
   unfed[1].strikes.clear()
-  (now, before, without) = (keepsakes(diary.kept()), keepsakes(sample_nights()), keepsakes(unfed))
+  (now, before, without) =
+    (keepsakes(diary.kept()), keepsakes(sample_entries()), keepsakes(entries_of(unfed)))
   for i in [0, 8, 9, 10] { expect fingerprint(now[i]) == fingerprint(before[i]) }
   for i in 2..8 {
-    expect fingerprint(now[i]) == fingerprint(without[i]) and now[i].night == before[i].night
+    expect fingerprint(now[i]) == fingerprint(without[i]) and now[i].entry == before[i].entry
     expect now[i].memory != before[i].memory
   }
 }
 
 // Some slips change nothing, or leave another night that can be read.
 fn expect_others_kept(nights: [Night], index: Int, spoiled: Str) {
-  var texts = nights.map(night => json.encode(night))
+  var texts = nights.map(night_text)
   texts[index] = spoiled
   diary = read_diary(save_of_texts(texts, "dawn"))?.diary else panic("no diary with {spoiled}")
   expect diary.past.size == nights.size - 1
-  for i, night in diary.past + [diary.tonight] { expect i == index or night == nights[i] }
+  read = diary.past + [Entry.whole(diary.tonight)]
+  for i, entry in read { expect i == index or entry == :whole(nights[i]) }
 
   // A night is never quietly read as less than it was.
-  if json.try_decode<Night>(spoiled) is none {
-    night = (diary.past + [diary.tonight])[index]
-    expect night == nights[index] or night.is_damaged or diary.phase == :dusk
+  if read_entry(spoiled) is none {
+    expect read[index] == :whole(nights[index])
+      or read[index] is :damaged(_, _)
+      or diary.phase == :dusk
   }
 }
 
@@ -122,7 +125,7 @@ fn four_nights() -> List<Night> {
 test "no slip of one character, anywhere in a night, costs another night" {
   set_time_limit(120s)
   (nights, index) = (four_nights(), each(0..4))
-  text = json.encode(nights[index])
+  text = night_text(nights[index])
   slip = each("", "?", ",", `"`, `{`, `}`, "[", "]")
   for at in 0..text.size {
     expect_others_kept(nights, index, text[..at] + slip + text[at + 1..])
@@ -140,7 +143,7 @@ test "nor does any stretch of a night that's lost or overwritten" (
   // Junk with a field's name or commas, such as `1,2`, can be the very text of two damaged nights.
   junk = text_drawn.upper_ascii().replace(",", ";")
   (nights, index) = (four_nights(), each(0..4))
-  text = json.encode(nights[index])
+  text = night_text(nights[index])
   start = from % text.size
   end = min(start + size, text.size)
   expect_others_kept(nights, index, "?" + junk)
@@ -150,7 +153,7 @@ test "nor does any stretch of a night that's lost or overwritten" (
 test "nor does a night that has lost its beginning or its end" {
   set_time_limit(120s)
   (nights, index) = (four_nights(), each(0..4))
-  text = json.encode(nights[index])
+  text = night_text(nights[index])
   for at in 0..text.size {
     for spoiled in [text[..at], text[at..]] { expect_others_kept(nights, index, spoiled) }
   }
@@ -158,13 +161,13 @@ test "nor does a night that has lost its beginning or its end" {
 
 test "a scrap of a night isn't counted as another, though it's JSON by itself" {
   nights = four_nights()
-  text = json.encode(nights[0])
+  text = night_text(nights[0])
   expect_others_kept(nights, 0, text[..5] + text[48..])
 }
 
 // The first and the third have been removed. She remembers two strikes of one, and none of the
 // other.
-fn four_nights_less_two() -> List<Night> {
+fn four_nights_less_two() -> List<Entry> {
   nights = sample_without([5, 6]).kept()
   [4, 7, 5, 10].map(i => nights[i])
 }
@@ -173,13 +176,13 @@ test "a slip in a removed night, or beside one, costs no other night and doesn't
   set_time_limit(120s)
   (nights, index) = (four_nights_less_two(), each(0..4))
   slip = each("", "?", ",", `"`, `{`, `}`, "[", "]")
-  var texts = nights.map(night => json.encode(night))
+  var texts = nights.map(entry_text)
   text = copy texts[index]
   for at in 0..text.size {
     texts[index] = text[..at] + slip + text[at + 1..]
     diary =
       read_diary(save_of_texts(texts, "dawn"))?.diary else panic("no diary with {texts[index]}")
-    read = diary.past + [diary.tonight]
+    read = diary.past + [Entry.whole(diary.tonight)]
     expect read.size == 4
     for i, night in read { expect i == index or night == nights[i] }
     expect read[index].is_removed() == nights[index].is_removed()
@@ -189,25 +192,25 @@ test "a slip in a removed night, or beside one, costs no other night and doesn't
 }
 
 test "a damaged night that has run into a removed one isn't taken for it" {
-  texts = four_nights_less_two().map(night => json.encode(night))
+  texts = four_nights_less_two().map(entry_text)
   save = save_of_texts([texts[1][..60], texts[2][5..], texts[3]], "dawn")
-  expect read_diary(save)?.diary.past[0].is_damaged == true
+  expect read_diary(save)?.diary.past[0] is some(:damaged(_, _))
 }
 
 test "if tonight is marked as removed, it begins again" {
-  reading = read_diary(save_of_texts([json.encode(removed_night([]))], each(Phase.all).name))
+  reading = read_diary(save_of_texts([entry_text(removed_night([]))], each(Phase.all).name))
   expect reading?.loss == :everything and reading?.diary.tonight == Night { twigs: first_twigs }
 }
 
 test "a save that's cut short keeps the nights before the cut" {
   set_time_limit(120s)
   nights = four_nights()
-  save = save_of_texts(nights.map(night => json.encode(night)), "dawn")
+  save = save_of_texts(nights.map(night_text), "dawn")
   for size in 0..save.size {
-    whole = nights.filter(night => save[..size].contains(json.encode(night)))
+    whole = nights.filter(night => save[..size].contains(night_text(night)))
     diary = read_diary(save[..size])?.diary
-    read = diary.map(it => it.past + [it.tonight]) else []
-    expect read.size >= whole.size and read[..whole.size] == whole
+    read = diary.map(it => it.past + [Entry.whole(it.tonight)]) else []
+    expect read.size >= whole.size and read[..whole.size] == entries_of(whole)
   }
 }
 
@@ -224,13 +227,13 @@ test "if just the time of day is wrong, tonight keeps its twigs and its insects"
   (index, wrong, phase) =
     each((10, "noon", Phase.night), (10, "dusk", Phase.night), (5, "", Phase.dusk))
   night = sample_nights()[index]
-  reading = read_diary(save_of_texts([json.encode(night)], wrong)) else panic("there's a night")
+  reading = read_diary(save_of_texts([night_text(night)], wrong)) else panic("there's a night")
   expect reading.diary.tonight == night and reading.diary.phase == phase
   expect reading.loss == :time_of_day
 }
 
 test "a text with no nights to tell apart isn't a diary" {
-  night = json.encode(sample_nights()[0])
+  night = night_text(sample_nights()[0])
   expect read_diary(
     each(
       "",
@@ -247,7 +250,7 @@ test "a text with no nights to tell apart isn't a diary" {
 }
 
 test "a backup reads back as the diary that it was made from" (
-  past: List<Night?>,
+  past: List<Entry?>,
   tonight: Night?,
 ) {
   diary = mend(past, tonight, each(Phase.all)).diary
@@ -255,25 +258,30 @@ test "a backup reads back as the diary that it was made from" (
 }
 
 // What a file may have where a night belongs.
-type Entry = whole(SampleIndex) | spoiled(SampleIndex, Damage) | removed | spoiled_removed | marked
+type Filling =
+  | whole(SampleIndex)
+  | spoiled(SampleIndex, Damage)
+  | removed
+  | spoiled_removed
+  | marked
 
-fn text_of(entry: Entry) -> Text {
-  match entry {
-    :whole(index) => json.encode(sample_nights()[index])
+fn text_of(filling: Filling) -> Text {
+  match filling {
+    :whole(index) => night_text(sample_nights()[index])
     :spoiled(index, damage) => damaged_text(sample_nights()[index], damage)
-    :removed => json.encode(removed_night([]))
+    :removed => entry_text(removed_night([]))
     :spoiled_removed => `{"removed":["milk"]}`
-    :marked => json.encode(damaged_night)
+    :marked => entry_text(damaged_night)
   }
 }
 
-type Entries = List<Entry> where 1 <= it.size <= 4
+type Fillings = List<Filling> where 1 <= it.size <= 4
 
 test "a file is a backup just if one of its nights is whole, and is then read as a save is" (
-  entries: Entries,
+  fillings: Fillings,
 ) {
-  file = save_of_texts(entries.map(text_of), each("dusk", "night", "dawn", "noon"))
-  if entries.any(entry => entry is :whole(_)) {
+  file = save_of_texts(fillings.map(text_of), each("dusk", "night", "dawn", "noon"))
+  if fillings.any(it => it is :whole(_)) {
     expect read_backup(file) is not none and read_backup(file) == read_diary(file)
   } else {
     expect read_backup(file) is none

@@ -1,9 +1,8 @@
 import random
-import ../testing/webs { any_point, taught }
+import ../testing/webs { any_point, memory_of, taught }
 import ./entries { Night }
 import ./hunt
 import ./insects { Insect }
-import ./memory { recall }
 import ./sector { Sector }
 import ./twigs { first_twigs }
 
@@ -72,8 +71,11 @@ test "she finishes every web of a long, changeable summer" {
   while nights.size < 200 {
     var night = Night { twigs: Twigs { tips: [] } }
     for _ in 0..3 + rng.below(7) { night.twigs.add(any_point(edit rng)) }
-    wanted = plan_web(night.twigs, recall(nights), :mending) else continue
-    for rules in Rules.all { expect_whole_web(night.twigs, recall(nights), rules: rules) }
+    wanted = plan_web(night.twigs, memory_of(nights), :mending) else continue
+    for rules in Rules.all {
+      expect_whole_web(night.twigs, memory_of(nights), rules: rules)
+    }
+
     while night.strikes.size < 5 {
       insect = Insect.all[rng.below(4)]
       strike = hunt.strike(insect, any_point(edit rng), wanted.hub, wanted.threads, insect.grip)

@@ -1,6 +1,6 @@
 // Tonight's web and the collection, which follow from the diary, and the steps that change it.
 import ../rules/diary { Diary, keepsakes }
-import ../rules/entries { Night }
+import ../rules/entries { Entry }
 import ../rules/hunt { Hunt }
 import ../rules/insects { Strike }
 import ../rules/memory { recall }
@@ -16,14 +16,14 @@ pub live number = saving.current.past.size + 1
 pub live twigs = saving.current.tonight.twigs
 pub live rules = saving.current.tonight.rules
 pub live strikes = saving.current.tonight.strikes
-pub live last_strikes = saving.current.past.last()?.strikes else []
+pub live last_strikes = saving.current.past.last()?.night()?.strikes else []
 
 pub live kept = saving.current.kept()
 pub live collection = keepsakes(@kept)
 
 // What she remembered as this evening began, and what she will as the next one does.
 pub live memory = recall(saving.current.past)
-pub live next_memory = recall(saving.current.past + [saving.current.tonight])
+pub live next_memory = recall(saving.current.past + [Entry.whole(saving.current.tonight)])
 
 pub live orb = if @phase == :dusk { none } else { spin(@twigs, @memory, @rules) }
 pub live hunt = @orb.map(it => Hunt(it, @strikes))
@@ -50,7 +50,7 @@ pub fn start_over() {
 }
 
 // It's false, and replaces nothing, unless the dawns are still those that the yes was given for.
-pub fn restore(backup: Diary, replaced: [Night]) -> Bool {
+pub fn restore(backup: Diary, replaced: [Entry]) -> Bool {
   if @kept != replaced { return false }
   interrupt()
   change(diary => diary = backup) != :dropped

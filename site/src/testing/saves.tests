@@ -1,20 +1,29 @@
 // The saves that tests open: a sample, ways to damage it, and ways to write others.
 import json
 import ../rules/diary { Diary, Phase, keepsakes }
-import ../rules/entries { Night }
+import ../rules/entries { Entry, Night }
+import ../rules/saved_night { SavedNight }
 
 // A diary that was played on the first release. It has a catch of each insect, every outcome and
 // sector, three to nine twigs, a frame with only just enough room, and nights that are short of
 // silk.
 pub const sample_save: Str = embed "../rules/samples/eleven_nights.json"
 
-pub fn sample_nights() -> List<Night> { json.decode<Diary>(sample_save).kept() }
+pub fn sample_entries() -> List<Entry> { json.decode<Diary>(sample_save).kept() }
+
+pub fn sample_nights() -> List<Night> { nights_of(sample_entries()) }
+
+pub fn entries_of(nights: [Night]) -> List<Entry> { nights.map(night => Entry.whole(night)) }
+
+pub fn nights_of(kept: [Entry]) -> List<Night> {
+  kept.map(entry => entry.night() else panic("the night is whole"))
+}
 
 pub type SampleIndex = Int where 0 <= it < 11
 
 pub fn sample_without(numbers: [Int]) -> Diary {
   var diary = json.decode<Diary>(sample_save)
-  for number in numbers { expect diary.remove(keepsakes(sample_nights())[number - 1]) }
+  for number in numbers { expect diary.remove(keepsakes(sample_entries())[number - 1]) }
   diary
 }
 
@@ -30,9 +39,17 @@ pub fn with_night_11_spoiled(save: Str) -> Text {
   spoil(save, `"beetle","point":{"x":3026`, `"wasp","point":{"x":3026`)
 }
 
+pub fn entry_text(entry: Entry) -> Text { json.encode(SavedNight.of(entry)) }
+pub fn night_text(night: Night) -> Text { entry_text(:whole(night)) }
+
 // What the page saves during the last of these nights.
 pub fn save_of_nights(nights: [Night], phase: Phase) -> Text {
-  save = save_of_texts(nights.map(night => json.encode(night)), phase.name)
+  save_of_entries(entries_of(nights), phase)
+}
+
+// The same, where an earlier night may be marked as damaged or removed.
+pub fn save_of_entries(kept: [Entry], phase: Phase) -> Text {
+  save = save_of_texts(kept.map(entry_text), phase.name)
   expect json.try_decode<Diary>(save) is not none
   save
 }

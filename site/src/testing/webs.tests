@@ -3,30 +3,39 @@ import codec
 import random
 import sha256 { sha256 }
 import ../rules/diary { Keepsake, keepsakes }
-import ../rules/entries { Night, Trace }
+import ../rules/entries { Entry, Night, Trace }
 import ../rules/geometry { Point }
 import ../rules/hunt { Hunt }
 import ../rules/insects { Insect, Outcome }
-import ../rules/memory { Lesson, Memory }
+import ../rules/memory { Lesson, Memory, recall }
 import ../rules/sector { Sector }
 import ../rules/twigs { first_twigs }
 import ../rules/weaver { Orb, spin }
+import ./saves { entries_of }
+
+pub fn night_of(keepsake: Keepsake) -> Night {
+  keepsake.entry.night() else panic("the night is whole")
+}
+
+pub fn memory_of(nights: [Night]) -> Memory { recall(entries_of(nights)) }
 
 pub fn orb_of(keepsake: Keepsake) -> Orb {
-  spin(keepsake.night.twigs, keepsake.memory, keepsake.night.rules)
-    else panic("the night had room for a web")
+  night = night_of(keepsake)
+  spin(night.twigs, keepsake.memory, night.rules) else panic("the night had room for a web")
 }
 
 // The web of the last of these nights, after all its strikes.
-pub fn hunt_of(nights: [Night]) -> Hunt {
-  keepsake = keepsakes(nights).last() else panic("there's a night")
-  Hunt(orb_of(keepsake), keepsake.night.strikes)
+pub fn hunt_of(nights: [Night]) -> Hunt { hunt_of_entries(entries_of(nights)) }
+
+pub fn hunt_of_entries(kept: [Entry]) -> Hunt {
+  keepsake = keepsakes(kept).last() else panic("there's a night")
+  Hunt(orb_of(keepsake), night_of(keepsake).strikes)
 }
 
 // How many strands a web has, how many are torn, its silk, and a hash of just where each one lies.
 // Her route is left out, since no picture shows it.
 pub fn fingerprint(keepsake: Keepsake) -> Text {
-  web = Hunt(orb_of(keepsake), keepsake.night.strikes).web
+  web = Hunt(orb_of(keepsake), night_of(keepsake).strikes).web
   strands = web.strands
   rows = strands.map(it => {
     (from, to) = (it.line.from, it.line.to)

@@ -4,7 +4,8 @@ import ../rules/diary { Diary, keepsakes }
 import ../testing/browser_storage { put_aside, saved, store_save }
 import ../testing/pictures { shows_web, thumbnail }
 import ../testing/saves {
-  sample_nights, sample_save, save_of_nights, with_night_11_spoiled, with_night_2_spoiled,
+  nights_of, sample_entries, sample_nights, sample_save, save_of_nights, with_night_11_spoiled,
+  with_night_2_spoiled,
 }
 import ../testing/visitor {
   choose_backup, click_at, download_picture, latest_download, open_finished_web, open_saved,
@@ -21,7 +22,7 @@ test "a backup has every night, tonight and the time of day" {
   tab.click("Save a backup")
   expect tab.downloads().map(file => file.name) == ["window-spider-backup-night-12.json"]
   backup = json.decode<Diary>(latest_download(tab))
-  expect backup.past == sample_nights() and backup.phase == :dusk
+  expect backup.past == sample_entries() and backup.phase == :dusk
   expect backup.tonight.twigs == sample_nights()[10].twigs
 }
 
@@ -174,9 +175,10 @@ test "a backup at dawn 12 restores the eleven old webs and the mended one" {
   tab.click("Restore")
   expect saved(tab) == before and tab.texts(css(".mends, .silk")) == told
 
-  nights = json.decode<Diary>(saved(tab)).kept()
-  expect keepsakes(nights[..11]).map(fingerprint) == keepsakes(sample_nights()).map(fingerprint)
-  expect keepsakes(nights)[11].memory.lessons.count(it => it.trace.outcome == :tore) == 6
+  kept = json.decode<Diary>(saved(tab)).kept()
+  nights = nights_of(kept)
+  expect keepsakes(kept[..11]).map(fingerprint) == keepsakes(sample_entries()).map(fingerprint)
+  expect keepsakes(kept)[11].memory.lessons.count(it => it.trace.outcome == :tore) == 6
   expect hunt_of(nights).holes.get(0) is some(hole) and hole.mended == hole.taken > 0
   expect shows_web(tab, thumbnail(12), nights)
 }

@@ -41,26 +41,30 @@ pub view Collection() {
     }
     <ol class="gallery">
       for keepsake in nights.collection[@first..] {
-        <li>
-          <button
-            class="plain"
-            aria-label="Open night {keepsake.number}"
-            aria-description={if keepsake.night.is_damaged { "Couldn’t be read" } else { none }}
-            on.click={@opened = keepsake.number}
-          >
-            <Portrait keepsake={keepsake} width={468} is_small={true}/>
-          </button>
-          <div>"Night {keepsake.number}"</div>
-          if not keepsake.night.is_damaged {
-            <small class="muted">{tally(keepsake.night.strikes)}</small>
-          }
-        </li>
+        <Thumbnail keepsake={keepsake} on.open={@opened = keepsake.number}/>
       }
     </ol>
     if @opened is some(number) {
       <Viewer number={number} on.turn={@opened = value} on.close={@opened = none}/>
     }
   </section>
+}
+
+view Thumbnail(keepsake: Keepsake, on.open) {
+  summary = keepsake.entry.night().map(night => tally(night.strikes))
+
+  <li>
+    <button
+      class="plain"
+      aria-label="Open night {keepsake.number}"
+      aria-description={if summary is none { "Couldn’t be read" } else { none }}
+      on.click={on.open()}
+    >
+      <Portrait keepsake={keepsake} width={468} is_small={true}/>
+    </button>
+    <div>"Night {keepsake.number}"</div>
+    if summary is some(told) { <small class="muted">{told}</small> }
+  </li>
 }
 
 fn ask_to_start_over() {
@@ -90,12 +94,13 @@ view Viewer(number: Int, on.turn: Int, on.close) {
 
   index = @place else return
   keepsake = nights.collection[index]
+  night = keepsake.entry.night()
   count = nights.collection.size
 
   <dialog.Dialog class="viewer" aria-label="Night {keepsake.number}" on.close={on.close()}>
     <div class="row">
       <h2>"Night {keepsake.number}"</h2>
-      if not keepsake.night.is_damaged {
+      if night is not none {
         <button on.click={await save_picture(keepsake)}>"Save picture"</button>
       }
       <button on.click={on.close()}>"Close"</button>
@@ -116,11 +121,7 @@ view Viewer(number: Int, on.turn: Int, on.close) {
       />
     }
     <p class="muted">
-      if keepsake.night.is_damaged {
-        "She remembers nothing of this night."
-      } else {
-        {tally(keepsake.night.strikes)}
-      }
+      {night.map(it => tally(it.strikes)) else "She remembers nothing of this night."}
     </p>
     <p class="mends">
       if silk_on_mends(keepsake) is some(silk) { {tell_mends(silk)} }
@@ -137,7 +138,7 @@ fn place_in_collection(number: Int) -> Size? {
 
 // It's none if nothing tore a hole. Only a night of mending has to be spun again to find out.
 fn silk_on_mends(keepsake: Keepsake) -> Int? {
-  night = keepsake.night
+  night = try keepsake.entry.night()
   if night.strikes.all(strike => strike.outcome != :tore) { return none }
   if night.rules == :original { return 0 }
   Hunt(try spin(night.twigs, keepsake.memory, night.rules), night.strikes).web.mending_silk()

@@ -5,7 +5,7 @@ import ../rules/entries { damaged_night }
 import ../rules/geometry { Point }
 import ../rules/insects { Strike }
 import ../testing/pictures { color_at }
-import ../testing/saves { sample_nights, save_of_nights }
+import ../testing/saves { sample_entries, save_of_entries }
 import ../testing/visitor {
   download_picture, open_finished_web, open_old_night, open_saved, release,
 }
@@ -78,8 +78,8 @@ test "a portrait shows the night's catch and its open hole" {
 
 test "a damaged night keeps its place, and has no picture to show or save" {
   set_time_limit(120s)
-  nights = sample_nights()
-  tab = open_saved(save_of_nights([nights[5], damaged_night, nights[10]], :dawn))
+  kept = sample_entries()
+  tab = open_saved(save_of_entries([kept[5], damaged_night, kept[10]], :dawn))
   expect tab.texts(css(".gallery li"))
     == ["Night 1 No insects", "Couldn’t be read Night 2", "Night 3 1 tore a hole"]
   expect tab.is_visible("3 dawns") and tab.count(css(".gallery canvas")) == 2

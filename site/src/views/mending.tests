@@ -8,7 +8,7 @@ import ../rules/vector { Vector }
 import ../testing/browser_storage { saved }
 import ../testing/pictures { color_at, color_in_file, thumbnail }
 import ../testing/png
-import ../testing/saves { save_of_nights }
+import ../testing/saves { save_of_entries, save_of_nights }
 import ../testing/visitor {
   click_at, download_picture, go_to_dusk, open_finished_web, open_old_night, open_saved, release,
   spin_at_once,
@@ -124,7 +124,7 @@ test "a tear where the web no longer reaches is told with no hole" {
   set_time_limit(120s)
   fed = play([], List.filled(5, (Insect.fly, right)))
   night = play([fed], [(Insect.beetle, Point { x: 5082, y: 2555 })])
-  tab = open_saved(save_of_nights([damaged_night, night], :night))
+  tab = open_saved(save_of_entries([damaged_night, :whole(night)], :night))
   expect tab.texts(css(".strikes li")) == ["Beetle tore a hole at the right"]
 }
 

@@ -6,7 +6,7 @@ import ../rules/diary { Keepsake }
 // A canvas keeps to one picture, so another night gets a new one. Its number won't do as the key,
 // since another tab may have started over.
 pub view Portrait(keepsake: Keepsake, width: Int, is_small: Bool = false) {
-  if keepsake.night.is_damaged {
+  if keepsake.entry is :damaged(_, _) {
     <svg class="portrait damaged" width={width} height={width * 12 / 13} viewBox="0 0 260 240">
       <text x="130" y="125">"Couldn’t be read"</text>
     </svg>

@@ -5,7 +5,7 @@ import ../rules/diary { Diary }
 import ../rules/entries { Night }
 import ../rules/twigs { first_twigs }
 import ../testing/browser_storage { saved }
-import ../testing/saves { sample_nights, sample_save, save_of_nights }
+import ../testing/saves { nights_of, sample_nights, sample_save, save_of_nights }
 import ../testing/visitor {
   choose_backup, click_at, latest_download, open_finished_web, open_saved, release,
   warns_of_unsaved,
@@ -31,7 +31,8 @@ test "a failed save advises a backup, which has what wasn't saved" {
   tab.click("Wait for dawn")
   expect warns_of_unsaved(tab)
   tab.click("Back up now")
-  expect json.decode<Diary>(latest_download(tab)).kept().map(night => night.strikes.size) == [1]
+  expect nights_of(json.decode<Diary>(latest_download(tab)).kept()).map(it => it.strikes.size)
+    == [1]
 }
 
 test "the notice of a failed save goes once a save works" {

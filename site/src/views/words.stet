@@ -58,8 +58,8 @@ pub fn tally(strikes: [Strike]) -> Text {
 // It's none if no night was damaged.
 pub fn tell_damage(reading: Reading) -> Text? {
   var numbers = List<Text>(), sentences = List<Text>()
-  for i, night in reading.diary.past {
-    if night.is_damaged { numbers.push("{i + 1}") }
+  for i, entry in reading.diary.past {
+    if entry is :damaged(_, _) { numbers.push("{i + 1}") }
   }
 
   if not numbers.is_empty() {
