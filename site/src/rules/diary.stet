@@ -2,7 +2,7 @@
 import json { Json }
 import ./entries { Entry, Night, damaged_night, insects_a_night, latest_rules, removed_night }
 import ./insects { Strike }
-import ./memory { Memory, recall }
+import ./memory { Memory, nights_remembered, recall }
 import ./saved_night { SavedNight }
 import ./twigs { Twigs, first_twigs }
 
@@ -94,23 +94,36 @@ pub fn Diary.kept(self) -> List<Entry> {
   if @phase == :dawn { @past + [Entry.whole(@tonight)] } else { @past }
 }
 
+// What she'll remember as the next evening begins. It doesn't copy the nights that she'll forget.
+pub fn Diary.next_memory(self) -> Memory {
+  recall(@past[max(@past.size - nights_remembered, 0)..] + [Entry.whole(@tonight)])
+}
+
 // A night that's kept, with the memory that its web was spun from.
 pub data Keepsake { key number: Int, entry: Entry, memory: Memory }
 
-pub fn keepsakes(nights: [Entry]) -> List<Keepsake> {
+pub fn dawn_numbers(nights: [Entry]) -> List<Int> {
   // Each night that hasn't been removed is there, in order and under its own number.
   claim result.size == count_dawns(nights)
-  claim every i in 1..result.size { result[i - 1].number < result[i].number }
-  claim every keepsake in result { is_kept_in(keepsake, nights) }
-
-  var dawns = List<Keepsake>()
-  for i, entry in nights {
-    if not entry.is_removed() {
-      dawns.push(Keepsake { number: i + 1, entry, memory: recall(nights[..i]) })
-    }
+  claim every i in 1..result.size { result[i - 1] < result[i] }
+  claim every number in result {
+    1 <= number <= nights.size and nights[number - 1] is not :removed(_, _)
   }
 
-  dawns
+  var numbers = List<Int>()
+  for i, entry in nights {
+    if not entry.is_removed() { numbers.push(i + 1) }
+  }
+
+  numbers
+}
+
+// Recalling takes a while in a long collection, so the page only asks for the dawns that it shows.
+pub fn keepsake_of(nights: [Entry], number: Int) -> Keepsake {
+  require 1 <= number <= nights.size and not nights[number - 1].is_removed()
+  claim result.number == number and is_kept_in(result, nights)
+
+  Keepsake { number, entry: nights[number - 1], memory: recall(nights[..number - 1]) }
 }
 
 // Only the nights before it go into a web, so no later one can change it.

@@ -1,8 +1,8 @@
 import ../testing/saves {
   SampleIndex, entries_of, entry_text, nights_of, old_save_with_tips, sample_entries, sample_nights,
-  sample_save, sample_without,
+  sample_save, sample_without, save_of_entries,
 }
-import ../testing/webs { fingerprint }
+import ../testing/webs { fingerprint, keepsakes }
 import ./geometry { Point }
 
 const meal = Strike {
@@ -117,6 +117,11 @@ test "whichever dawns are removed, the rest keep their numbers, their webs and h
   expect keepsakes(diary.kept())
     == dawns.filter(it => it.number == 11 or not chosen.has(it.number - 1))
   expect recall(diary.kept()) == recall(sample_entries())
+}
+
+test "what she'll remember tomorrow is what she'd recall from all the nights" {
+  kept = sample_entries()[..each(1..=11)]
+  expect json.decode<Diary>(save_of_entries(kept, :night)).next_memory() == recall(kept)
 }
 
 // Night 5 had a catch, a tear and a miss.

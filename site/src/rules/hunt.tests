@@ -1,7 +1,6 @@
 import random
 import ../testing/saves { sample_entries }
-import ../testing/webs { beetles, hunt_of, night_of, orb_of, play, right }
-import ./diary { keepsakes }
+import ../testing/webs { beetles, hunt_of, keepsakes, night_of, orb_of, play, right }
 import ./entries { Night }
 
 const middle = Point { x: 3000, y: 3000 }

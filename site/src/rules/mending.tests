@@ -1,9 +1,8 @@
 import random
 import ../testing/saves { entries_of, sample_nights }
 import ../testing/webs {
-  any_point, beetles, hunt_of, hunt_of_entries, memory_of, orb_of, play, right,
+  any_point, beetles, hunt_of, hunt_of_entries, keepsakes, memory_of, orb_of, play, right,
 }
-import ./diary { keepsakes }
 import ./entries { Night, damaged_night }
 import ./geometry { Line }
 import ./hunt { Hunt }

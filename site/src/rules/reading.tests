@@ -2,8 +2,8 @@ import ../testing/saves {
   SampleIndex, entries_of, entry_text, night_text, old_save_with_tips, sample_entries,
   sample_nights, sample_save, sample_without, save_of_texts, spoil, with_night_2_spoiled,
 }
-import ../testing/webs { fingerprint }
-import ./diary { Phase, keepsakes }
+import ../testing/webs { fingerprint, keepsakes }
+import ./diary { Phase }
 import ./entries { Night, damaged_night, removed_night }
 import ./memory { recall }
 import ./twigs { first_twigs }

@@ -1,5 +1,5 @@
 // Tonight's web and the collection, which follow from the diary, and the steps that change it.
-import ../rules/diary { Diary, keepsakes }
+import ../rules/diary { Diary, Keepsake, dawn_numbers, keepsake_of }
 import ../rules/entries { Entry }
 import ../rules/hunt { Hunt }
 import ../rules/insects { Strike }
@@ -19,11 +19,13 @@ pub live strikes = saving.current.tonight.strikes
 pub live last_strikes = saving.current.past.last()?.night()?.strikes else []
 
 pub live kept = saving.current.kept()
-pub live collection = keepsakes(@kept)
+pub live dawns = dawn_numbers(@kept)
+
+pub fn keepsake(dawn: Int) -> Keepsake { keepsake_of(@kept, dawn) }
 
 // What she remembered as this evening began, and what she will as the next one does.
 pub live memory = recall(saving.current.past)
-pub live next_memory = recall(saving.current.past + [Entry.whole(saving.current.tonight)])
+pub live next_memory = saving.current.next_memory()
 
 pub live orb = if @phase == :dusk { none } else { spin(@twigs, @memory, @rules) }
 pub live hunt = @orb.map(it => Hunt(it, @strikes))

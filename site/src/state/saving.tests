@@ -2,13 +2,14 @@
 import json
 import random
 import test_tabs { BrowserTab, css, wait }
-import ../rules/diary { Diary, count_dawns, keepsakes }
+import ../rules/diary { Diary, count_dawns }
 import ../rules/reading { read_diary }
 import ../testing/browser_storage { saved, store_save }
 import ../testing/saves { sample_nights, save_of_nights, spoil, with_night_2_spoiled }
 import ../testing/visitor {
   choose_backup, latest_download, open_saved, remove_dawn, spin_at_once, warns_of_unsaved,
 }
+import ../testing/webs { keepsakes }
 
 with test_tabs
 

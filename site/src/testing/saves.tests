@@ -1,6 +1,6 @@
 // The saves that tests open: a sample, ways to damage it, and ways to write others.
 import json
-import ../rules/diary { Diary, Phase, keepsakes }
+import ../rules/diary { Diary, Phase, keepsake_of }
 import ../rules/entries { Entry, Night }
 import ../rules/saved_night { SavedNight }
 
@@ -23,7 +23,7 @@ pub type SampleIndex = Int where 0 <= it < 11
 
 pub fn sample_without(numbers: [Int]) -> Diary {
   var diary = json.decode<Diary>(sample_save)
-  for number in numbers { expect diary.remove(keepsakes(sample_entries())[number - 1]) }
+  for number in numbers { expect diary.remove(keepsake_of(sample_entries(), number)) }
   diary
 }
 

@@ -2,7 +2,7 @@
 import codec
 import random
 import sha256 { sha256 }
-import ../rules/diary { Keepsake, keepsakes }
+import ../rules/diary { Keepsake, dawn_numbers, keepsake_of }
 import ../rules/entries { Entry, Night, Trace }
 import ../rules/geometry { Point }
 import ../rules/hunt { Hunt }
@@ -12,6 +12,10 @@ import ../rules/sector { Sector }
 import ../rules/twigs { first_twigs }
 import ../rules/weaver { Orb, spin }
 import ./saves { entries_of }
+
+pub fn keepsakes(kept: [Entry]) -> List<Keepsake> {
+  dawn_numbers(kept).map(number => keepsake_of(kept, number))
+}
 
 pub fn night_of(keepsake: Keepsake) -> Night {
   keepsake.entry.night() else panic("the night is whole")

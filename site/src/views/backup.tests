@@ -1,6 +1,6 @@
 import json
 import test_tabs { css, open_tab, wait }
-import ../rules/diary { Diary, keepsakes }
+import ../rules/diary { Diary }
 import ../testing/browser_storage { put_aside, saved, store_save }
 import ../testing/pictures { shows_web, thumbnail }
 import ../testing/saves {
@@ -11,7 +11,7 @@ import ../testing/visitor {
   choose_backup, click_at, download_picture, latest_download, open_finished_web, open_saved,
   open_window, question, release, spin_at_once,
 }
-import ../testing/webs { fingerprint, hunt_of }
+import ../testing/webs { fingerprint, hunt_of, keepsakes }
 
 with test_tabs
 

@@ -17,12 +17,13 @@ const batch = 10
 pub view Collection() {
   var shown = batch
   var opened: Int? = none
-  live first = max(nights.collection.size - @shown, 0)
+  live first = max(nights.dawns.size - @shown, 0)
+  live gallery = nights.dawns[@first..].map(number => nights.keepsake(number))
 
   <section id="collection" class="stack" tabindex="-1">
     <header class="row">
       <h2>"The collection"</h2>
-      <span class="muted count">{nights.collection.size.with_noun("dawn")}</span>
+      <span class="muted count">{nights.dawns.size.with_noun("dawn")}</span>
 
       // The warning may be far up the page when a backup is restored.
       if saving.has_unsaved { <span class="badge danger">"Changes not saved"</span> }
@@ -34,13 +35,13 @@ pub view Collection() {
         <button class="ghost" on.click={await ask_to_start_over()}>"Start over"</button>
       </div>
     </header>
-    if nights.collection.is_empty() {
+    if nights.dawns.is_empty() {
       <p class="empty">
         "Each dawn’s web is kept here. Feed her the same way for a few nights, and watch them change."
       </p>
     }
     <ol class="gallery">
-      for keepsake in nights.collection[@first..] {
+      for keepsake in @gallery {
         <Thumbnail keepsake={keepsake} on.open={@opened = keepsake.number}/>
       }
     </ol>
@@ -82,20 +83,21 @@ fn ask_to_start_over() {
 // left, or else to the one before.
 view Viewer(number: Int, on.turn: Int, on.close) {
   live place = place_in_collection(number)
-  live shown_number = @place.map(index => nights.collection[index].number)
+  live shown_number = @place.map(index => nights.dawns[index])
+  live shown = @shown_number.map(dawn => nights.keepsake(dawn))
 
   task follow {
     restart on @shown_number
 
-    if @shown_number is some(shown) { on.turn(shown) } else { on.close() }
+    if @shown_number is some(dawn) { on.turn(dawn) } else { on.close() }
   }
 
-  fn turn_to(index: Size) { on.turn(nights.collection.get(index)?.number else return) }
+  fn turn_to(index: Size) { on.turn(nights.dawns.get(index) else return) }
 
   index = @place else return
-  keepsake = nights.collection[index]
+  keepsake = @shown else return
   night = keepsake.entry.night()
-  count = nights.collection.size
+  count = nights.dawns.size
 
   <dialog.Dialog class="viewer" aria-label="Night {keepsake.number}" on.close={on.close()}>
     <div class="row">
@@ -133,7 +135,7 @@ view Viewer(number: Int, on.turn: Int, on.close) {
 fn place_in_collection(number: Int) -> Size? {
   // Another tab may start over while the viewer is open.
   if number > nights.kept.size { return none }
-  nights.collection.find_where(it => it.number >= number) else Size.of(nights.collection.size - 1)
+  nights.dawns.find_where(it => it >= number) else Size.of(nights.dawns.size - 1)
 }
 
 // It's none if nothing tore a hole. Only a night of mending has to be spun again to find out.

@@ -10,6 +10,8 @@ import ./scene
 const keys = "Aim with the arrow keys, holding Shift for small steps, and press Enter."
 
 pub view Stage() {
+  live in_window = if nights.phase == :dawn { some(nights.keepsake(nights.number)) } else { none }
+
   <div class="stage at-{nights.phase.name}">
     <Garden light={:moon}/>
     <Garden light={:dusk}/>
@@ -31,7 +33,7 @@ pub view Stage() {
       on.mount={await scene.animate(element)}
     ></canvas>
     <p class="keys" aria-hidden="true">{keys}</p>
-    if nights.phase == :dawn and nights.collection.last() is some(keepsake) {
+    if @in_window is some(keepsake) {
       <Portrait keepsake={keepsake} width={1560}/>
     }
   </div>
