@@ -23,7 +23,7 @@ const night_start = `{"twigs"`
 // One stray quote or bracket would mislead a parser for the rest of the text. So this goes by the
 // names of the fields, in the order that the page writes them.
 fn parts_by_names(save: Str) -> Parts? {
-  text = save.split('{').list().map(piece => piece.trim()).join(`{`)
+  text = without_spaces_at_braces(save)
   (earlier, later) = text.cut_text(`"tonight"`)
   if later is none and not earlier.contains(`"past"`) { return none }
   list = without_ending(without_ending(try earlier.cut('[').1, ","), "]")
@@ -36,25 +36,34 @@ fn parts_by_names(save: Str) -> Parts? {
   }
 }
 
+// An editor may have indented the file, and `night_start` wouldn't be found with a space in it.
+fn without_spaces_at_braces(text: Str) -> Text {
+  text.split('{').list().map(it => it.trim()).join(`{`)
+}
+
+expect without_spaces_at_braces(`[ { "twigs": 1 }, { "twigs": 2 } ]`)
+  == `[{"twigs": 1 },{"twigs": 2 } ]`
+
 fn without_ending(text: Str, ending: Str) -> Str { text.trim().strip_suffix(ending) else text }
 
+// The list is cut at each night's start. A *piece* runs from there to the next start, so it has the
+// rest of one night, and then a *gap*. That's usually just a comma. But a night whose start is
+// damaged falls into the gap before it, and what's left of it there is a *scrap*:
+//
+//     {"twigs":…,"strikes":[…]},{"twi?s":…,"strikes":[…]},{"twigs":…
+//             |---------------- one piece ---------------|
+//                             |-------- its gap ---------|
 fn nights_in(list: Str) -> List<Text> {
+  // With a comma at each end, the first gap and the last are like those between two nights.
   pieces = ",{list},".split_text(night_start).list()
-  var nights = lost_in(pieces[0], count_by_names(pieces[0]), true)
+  var nights = Gap.before_first_night(pieces[0]).lost_nights()
   for piece in pieces[1..] {
     night = night_at(piece)
     nights.push(night)
-    others = max(count_by_names(piece) - 1, 0)
-    nights.append(lost_in(after_strikes(piece), others, is_json(night)))
+    nights.append(Gap.after(night, piece).lost_nights())
   }
 
   nights
-}
-
-// If a gap has several nights, there's no telling whose its scraps are.
-fn lost_in(gap: Str, named: Int, follows_whole_night: Bool) -> List<Text> {
-  count = count_lost(gap, named, follows_whole_night)
-  if count == 1 { [gap] } else { List.filled(count, "") }
 }
 
 // A night ends with the brace that follows its list of strikes.
@@ -65,14 +74,44 @@ fn night_at(piece: Str) -> Text {
 
 fn after_strikes(piece: Str) -> Str { piece.cut_text(`"strikes"`).1?.cut(']').1 else "" }
 
-// How many nights have lost their start in a gap, of which `named` still have a field's name. Junk
-// between two commas is one too, unless it may be the end of a broken night before it.
-fn count_lost(gap: Str, named: Int, follows_whole_night: Bool) -> Int {
-  items = gap.split(',').list()
-  if items.size < 3 { return named }
+data Gap {
+  // It starts just after the last strike of the night before, so it has that night's last brace.
+  text: Str,
 
-  // A value such as null has taken a night's place, unless the rest of a night comes after it.
-  var count = named, is_between_nights = true
+  // How many nights have lost their start here, but still have the name of a field.
+  named_nights: Int,
+  night_before: Str?,
+}
+
+fn Gap.before_first_night(text: Str) -> Gap {
+  Gap { text, named_nights: count_by_names(text), night_before: none }
+}
+
+// The names are counted in the whole piece, less its own night's, since damage to that night's end
+// can hide where the gap starts.
+fn Gap.after(night: Str, piece: Str) -> Gap {
+  Gap {
+    text: after_strikes(piece),
+    named_nights: max(count_by_names(piece) - 1, 0),
+    night_before: night,
+  }
+}
+
+// One lost night gets the gap as its scraps. With several, there's no telling whose they are.
+fn Gap.lost_nights(self) -> List<Text> {
+  count = @count_lost()
+  if count == 1 { [@text] } else { List.filled(count, "") }
+}
+
+fn Gap.count_lost(self) -> Int {
+  // What's before the first comma or after the last belongs to a neighbor. So a night with no name
+  // left can only be between two commas, which make at least three items.
+  items = @text.split(',').list()
+  if items.size < 3 { return @named_nights }
+
+  // A value such as null has taken a night's place, unless the rest of a night comes after it. So
+  // this goes backward, and is inside a night from its last scrap to the one that has its tips.
+  var count = @named_nights, is_between_nights = true
   for item in reverse items[1..items.size - 1] {
     if is_between_nights and is_json(item) {
       count += 1
@@ -81,9 +120,11 @@ fn count_lost(gap: Str, named: Int, follows_whole_night: Bool) -> Int {
     }
   }
 
-  if follows_whole_night { max(count, 1) } else { count }
+  // Any other junk between two commas was a night too, unless it may be the end of a broken one.
+  if @night_before is some(night) and not is_json(night) { count } else { max(count, 1) }
 }
 
+// Each night has both of these names once, and may have lost either.
 fn count_by_names(text: Str) -> Int {
   max(text.split_text(`"tips"`).list().size, text.split_text(`"strikes"`).list().size) - 1
 }

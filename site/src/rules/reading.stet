@@ -29,8 +29,14 @@ pub fn read_damaged(text: Str) -> Reading? {
 // it has run into some other night, which has to be told as damaged.
 fn read_earlier_night(text: Str) -> Entry? {
   if read_entry(text) is some(night) { return night }
-  if text.contains(`"removed"`) and not text.contains(`"x"`) { removed_night([]) } else { none }
+  if has_removal_mark(text) and not has_place(text) { removed_night([]) } else { none }
 }
+
+fn has_removal_mark(text: Str) -> Bool { text.contains(`"removed"`) }
+
+// A twig's tip and a strike's spot are saved as `{"x":1500,"y":520}`. A removed night has neither,
+// and no other field has that name.
+fn has_place(text: Str) -> Bool { text.contains(`"x"`) }
 
 pub fn backup_of(diary: Diary) -> Text {
   // It reads back as just the same nights, and so gives the same webs and the same memory.
