@@ -11,6 +11,13 @@ pub const border = 250.0
 pub const sill = 100.0
 pub const picture = Vector { x: pane.x + 2.0 * border, y: pane.y + 2.0 * border + sill }
 
+// How many whole pixels high a picture is, if it's this many wide.
+pub fn height_for(width: Int) -> Int {
+  (F64(width) * picture.y / picture.x).floor().to_int_clamped()
+}
+
+expect 2601.all_below(width => height_for(width) == width * 12 / 13)
+
 pub const guide_color = "#f0c274"
 
 // Colors are written as "#rrggbb".

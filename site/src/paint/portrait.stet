@@ -1,14 +1,14 @@
 // A night's web, as it was at dawn.
 import ../motion/pose { Pose }
 import ../rules/diary { Keepsake }
-import ../rules/hunt { Hunt }
+import ../rules/kept_web { replay }
 import ../rules/vector { Vector }
 import ../rules/weaver { spin }
 import ./brush { Brush }
 import ./dew { paint_dew }
 import ./garden { dawn_light, paint_garden }
 import ./prey { paint_bundle }
-import ./silk { paint_scars, paint_tatters, paint_threads, scar_width }
+import ./silk { bold_scar_width, no_breeze, paint_scars, paint_tatters, paint_threads, scar_width }
 import ./spider { paint_spider }
 import ./wood { paint_twig }
 
@@ -27,15 +27,15 @@ pub fn paint_portrait(brush: Brush, keepsake: Keepsake, is_small: Bool = false) 
   paint_garden(brush, light)
   for tip in night.twigs.tips { paint_twig(brush, tip) }
 
-  orb = spin(night.twigs, keepsake.memory, night.rules) else return
-  hunt = Hunt(orb, night.strikes)
-  paint_threads(brush, hunt.web.strands, _ => Vector {})
+  hunt = replay(keepsake) else return
+  paint_threads(brush, hunt.web.strands, no_breeze)
   paint_tatters(brush, hunt.web.strands)
-  paint_scars(brush, hunt.web.strands, scar_width, _ => Vector {})
+  paint_scars(brush, hunt.web.strands, scar_width, no_breeze)
   paint_dew(brush, hunt.web.whole(), light)
+  if is_small {
+    paint_scars(brush, hunt.web.strands, bold_scar_width, no_breeze)
+  }
 
-  // In a small picture, a fine scar would be lost under its dew.
-  if is_small { paint_scars(brush, hunt.web.strands, 24.0, _ => Vector {}) }
   for prey in hunt.hanging() { paint_bundle(brush, prey.insect, Vector.of(prey.point)) }
-  paint_spider(brush, Pose { place: Vector.of(orb.plan.hub) })
+  paint_spider(brush, Pose { place: Vector.of(hunt.hub) })
 }

@@ -17,6 +17,12 @@ pub const scar_width = 12.0
 
 expect scar_width <= 2.0 * weight(:sticky).0
 
+// In a small picture, a fine scar would be lost under its dew. So it's painted again on top.
+pub const bold_scar_width = 24.0
+
+// The `quiver` of a web that hangs still.
+pub fn no_breeze(_: Vector) -> Vector { Vector {} }
+
 // This leaves out the scars. `quiver` says how far the slack threads near a place are shaken aside.
 pub fn paint_threads(brush: Brush, strands: [Strand], quiver: fn(Vector) -> Vector) {
   for material in [Material.frame, Material.spoke, Material.hub, Material.sticky] {

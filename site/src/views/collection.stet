@@ -2,8 +2,7 @@
 import extra/zoomable { Zoomable }
 import widgets/dialog
 import ../rules/diary { Keepsake }
-import ../rules/hunt { Hunt }
-import ../rules/weaver { spin }
+import ../rules/kept_web { silk_on_mends }
 import ../state/nights
 import ../state/saving
 import ./backup { Backup, UnsavedWarning }
@@ -136,12 +135,4 @@ fn place_in_collection(number: Int) -> Size? {
   // Another tab may start over while the viewer is open.
   if number > nights.kept.size { return none }
   nights.dawns.find_where(it => it >= number) else Size.of(nights.dawns.size - 1)
-}
-
-// It's none if nothing tore a hole. Only a night of mending has to be spun again to find out.
-fn silk_on_mends(keepsake: Keepsake) -> Int? {
-  night = try keepsake.entry.night()
-  if night.strikes.all(strike => strike.outcome != :tore) { return none }
-  if night.rules == :original { return 0 }
-  Hunt(try spin(night.twigs, keepsake.memory, night.rules), night.strikes).web.mending_silk()
 }

@@ -2,9 +2,11 @@
 import browser
 import ../motion/flight { Flight }
 import ../motion/playback { Playback }
-import ../paint/brush { Brush, at, guide_color }
+import ../paint/brush { Brush, at, guide_color, height_for }
 import ../paint/prey { paint_bundle, paint_insect }
-import ../paint/silk { paint_scars, paint_tatters, paint_threads, scar_width, silk_color }
+import ../paint/silk {
+  no_breeze, paint_scars, paint_tatters, paint_threads, scar_width, silk_color,
+}
 import ../paint/spider { paint_spider }
 import ../paint/wood { paint_twig }
 import ../rules/geometry { Point }
@@ -44,7 +46,7 @@ fn fit_to_screen(canvas: HTMLCanvasElement) {
   width = (F64(canvas.client_width) * density).to_int_clamped(325, 1950)
   if canvas.width == width { return }
   canvas.width = width
-  canvas.height = width * 12 / 13
+  canvas.height = height_for(width)
 }
 
 // `clock` is in seconds, and drives the breeze and the wingbeats.
@@ -60,7 +62,7 @@ fn paint(brush: Brush, clock: F64) {
 }
 
 fn paint_spinning(brush: Brush, playback: Playback) {
-  paint_threads(brush, playback.laid(), _ => Vector {})
+  paint_threads(brush, playback.laid(), no_breeze)
   paint_dragline(brush, playback)
   paint_spider(brush, playback.pose)
 }
