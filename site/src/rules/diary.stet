@@ -1,4 +1,6 @@
-// All that's saved: each night's twigs and strikes. Every web can be spun again from these.
+// All that's saved: the time of day, and each night's twigs, rules and strikes, from which every
+// web can be spun again. A damaged night only has its mark, and a removed one what she remembers of
+// it.
 import json { Json }
 import ./entries { Entry, Night, damaged_night, insects_a_night, latest_rules, removed_night }
 import ./insects { Strike }
@@ -54,7 +56,7 @@ pub type Loss = nothing | time_of_day | everything
 pub data Reading { diary: Diary, loss: Loss = :nothing }
 
 // Makes a diary from the parts of a damaged one. Those that couldn't be read are none.
-pub fn mend(past: [Entry?], tonight: Night?, phase: Phase?) -> Reading {
+pub fn repair(past: [Entry?], tonight: Night?, phase: Phase?) -> Reading {
   // Each earlier night is kept under its own number, whatever has happened to the others.
   claim result.diary.past.size == past.size
   claim every i, read in past {

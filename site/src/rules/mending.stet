@@ -1,4 +1,4 @@
-// Tears a hole, and lays its threads again. She does it through Web, just as when she builds.
+// Lays again the threads that a tear took. She does it through Web, just as when she builds.
 import ./geometry { Point }
 import ./trails { Trails }
 import ./weaver { go, is_as_planned, lay }

@@ -61,7 +61,7 @@ test "after a damaged night, mends are worked out afresh, and a tear may take no
   expect tears(hunt_of_entries([damaged_night, :whole(night)])) == [(0, 0), (15, 15)]
 }
 
-// A plain model, from the ticket's words. It has a place for each thread of her first spinning.
+// A plain model, from README.md's rules. It has a place for each thread of her first spinning.
 data Model { threads: List<Line>, is_there: List<Bool>, silk_left: Int }
 
 // Returns the threads that she lays.

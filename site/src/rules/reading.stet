@@ -1,6 +1,6 @@
 // Reads a diary from a text that may be damaged. Each night is read by itself.
 import json
-import ./diary { Diary, Phase, Reading, mend }
+import ./diary { Diary, Phase, Reading, repair }
 import ./entries { Entry, removed_night }
 import ./parts { parts_of }
 import ./saved_night { read_entry }
@@ -22,7 +22,7 @@ pub fn read_damaged(text: Str) -> Reading? {
 
   // Some other file may happen to have a list with the same name.
   if past.all(night => night is none) and tonight is none and phase is none { return none }
-  mend(past, tonight?.night(), phase)
+  repair(past, tonight?.night(), phase)
 }
 
 // Damage doesn't bring back a night that still has its mark of removal. A text that has a place in

@@ -253,7 +253,7 @@ test "a backup reads back as the diary that it was made from" (
   past: List<Entry?>,
   tonight: Night?,
 ) {
-  diary = mend(past, tonight, each(Phase.all)).diary
+  diary = repair(past, tonight, each(Phase.all)).diary
   expect read_backup(backup_of(diary)) == Reading { diary }
 }
 

@@ -31,10 +31,10 @@ pub fn save(diary: Diary) -> Bool {
   if stored_text() != @known.text { return false }
   write(diary)
 
-  // Over a damaged save the slot holds a stand-in, such as the new diary that "Start over" writes,
-  // and it skips a value that it already holds. That shows as a save that's still damaged, though
-  // no write has failed. Writing what could be read of it gives the slot another value to hold,
-  // and loses no night, so the diary isn't skipped a second time.
+  // The slot skips a value that it already holds, even over a damaged save, where it holds the last
+  // whole diary or else a new one. So a restore or "Start over" can leave the save damaged, though
+  // no write has failed. Writing what could be read of that save loses no night, and gives the slot
+  // another value to hold, so the diary isn't skipped again.
   if @slot.is_unreadable and not @slot.has_failed {
     write(@known.reading.diary)
     write(diary)

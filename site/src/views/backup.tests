@@ -183,7 +183,7 @@ test "a backup at dawn 12 restores the eleven old webs and the mended one" {
   expect shows_web(tab, thumbnail(12), nights)
 }
 
-test "a backup mends a save that was damaged while the tab was open" {
+test "a backup replaces a save that was damaged while the tab was open" {
   set_time_limit(120s)
   whole = save_of_nights(sample_nights()[..3], :dawn)
   tab = open_saved(whole)

@@ -7,7 +7,7 @@ import ../state/nights
 import ../state/saving
 import ./backup { Backup, UnsavedWarning }
 import ./portrait { Portrait, save_picture }
-import ./removal { Removal }
+import ./removal { RemoveButton }
 import ./words { tally, tell_mends }
 
 // Each picture is spun afresh, so a long collection is shown a batch at a time.
@@ -127,7 +127,7 @@ view Viewer(number: Int, on.turn: Int, on.close) {
     <p class="mends">
       if silk_on_mends(keepsake) is some(silk) { {tell_mends(silk)} }
     </p>
-    <Removal dawn={keepsake}/>
+    <RemoveButton dawn={keepsake}/>
   </dialog.Dialog>
 }
 

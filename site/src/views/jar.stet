@@ -3,7 +3,7 @@ import browser
 import ../paint/brush { Brush, keep_painted, pane }
 import ../paint/prey { paint_insect }
 import ../rules/design { threads_to_hold }
-import ../rules/insects { Insect, Strike }
+import ../rules/insects { Insect }
 import ../rules/sector { Sector }
 import ../state/feeding
 import ../state/nights
@@ -79,7 +79,7 @@ pub view Jar() {
       "Wait for dawn"
     </button>
   </div>
-  <Strikes strikes={nights.strikes}/>
+  <TonightsStrikes/>
 }
 
 fn paint_icon(brush: Brush, insect: Insect) {
@@ -87,12 +87,12 @@ fn paint_icon(brush: Brush, insect: Insect) {
   brush.place(pane / 2.0, (-90.0).to_radians(), size, () => paint_insect(brush, insect, 0.0))
 }
 
-pub view Strikes(strikes: [Strike]) {
+view TonightsStrikes() {
   hunt = nights.hunt else return
 
   <ul class="notes strikes" aria-live="polite">
-    for i, strike in strikes key i {
-      is_under_way = feeding.mend is not none and i == strikes.size - 1
+    for i, strike in nights.strikes key i {
+      is_under_way = feeding.mend is not none and i == nights.strikes.size - 1
       <li class={strike.outcome.name}>
         {words.tell_strike(strike, hunt.hub, hunt.holes.get(i), is_under_way)}
       </li>

@@ -5,7 +5,7 @@ import ../rules/diary { Keepsake }
 import ../state/nights
 import ../state/saving
 
-pub view Removal(dawn: Keepsake) {
+pub view RemoveButton(dawn: Keepsake) {
   var asked_about: Keepsake? = none
   live is_in_window = dawn.number == nights.number
 
