@@ -3,7 +3,7 @@ import json
 import ./diary { Diary, Phase, Reading, repair }
 import ./entries { Entry, removed_night }
 import ./parts { parts_of }
-import ./saved_night { read_entry }
+import ./saved_night { SavedNight, read_entry }
 
 // It's none if the text isn't a diary, or its nights can't be told apart.
 pub fn read_diary(text: Str) -> Reading? {
@@ -64,4 +64,8 @@ spec fn has_readable_night(text: Str) -> Bool {
   is_readable(parts.tonight) or any part in parts.past { is_readable(part) }
 }
 
-spec fn is_readable(part: Str) -> Bool { read_entry(part) is some(:whole(_)) }
+spec fn is_readable(part: Str) -> Bool {
+  json.try_decode<SavedNight>(part) is some(night)
+    and not night.is_damaged
+    and night.removed is none
+}
