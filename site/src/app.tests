@@ -10,6 +10,23 @@ import ./testing/visitor {
 
 with test_tabs
 
+// Her first spiral reaches about 16 cm from the hub, and a visitor only aims roughly halfway.
+test "a first night goes as README.md says" {
+  set_time_limit(120s)
+  tab = open_finished_web()
+  expect tab.is_visible("Night 1: feed her") and tab.has_text(css(".silk"), "16.7 m of 18.0 m")
+  (x, y) = each((2230, 2555), (2000, 2400), (2400, 2650))
+  click_at(tab, x, y)
+  wait(2s)
+  expect tab.is_visible("Fly caught at the left") and tab.is_visible("Tomorrow’s design")
+  expect tab.is_visible("left +2.9 cm")
+  tab.click("Wait for dawn")
+  expect tab.texts(css(".gallery li")) == ["Night 1 1 caught"]
+  tab.click("Next evening")
+  spin_at_once(tab)
+  expect tab.has_text(css(".silk"), "of 18.9 m") and threads_across(tab, 1050, 1370, 2555) > 0
+}
+
 test "dawn brings a portrait and a tally, which outlast a reload" {
   set_time_limit(120s)
   tab = open_finished_web()
