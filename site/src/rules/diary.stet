@@ -5,7 +5,7 @@ import json { Json }
 import ./entries { Entry, Night, damaged_night, insects_a_night, latest_rules, removed_night }
 import ./insects { Strike }
 import ./memory { Memory, nights_remembered, recall }
-import ./saved_night { SavedNight }
+import ./saved_night { SavedNight, entries_from }
 import ./twigs { Twigs, first_twigs }
 
 // Twigs are set at dusk, insects are released at night, and the web is kept at dawn.
@@ -37,9 +37,7 @@ pub Diary is StandIn {
     :whole(tonight) = saved_tonight.entry() else return none
     if phase == :dusk and not tonight.strikes.is_empty() { return none }
     if phase != :dusk and tonight.twigs.hub() is none { return none }
-    var past = List<Entry>()
-    for night in take saved_past { past.push(night.entry()) }
-    Diary { past, tonight, phase }
+    Diary { past: entries_from(saved_past), tonight, phase }
   }
 }
 

@@ -33,4 +33,13 @@ pub fn SavedNight.entry(take self) -> Entry {
   if is_damaged { :damaged(twigs, rules) } else { :whole(Night { twigs, rules, strikes }) }
 }
 
+// It moves each night's twigs and strikes, where `map` would copy them.
+pub fn entries_from(take saved: List<SavedNight>) -> List<Entry> {
+  claim result == saved.map(night => (copy night).entry())
+
+  var past = List<Entry>()
+  for night in take saved { past.push(night.entry()) }
+  past
+}
+
 pub fn read_entry(text: Str) -> Entry? { json.try_decode<SavedNight>(text)?.entry() }
