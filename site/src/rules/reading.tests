@@ -147,7 +147,39 @@ test "nor does any stretch of a night that's lost or overwritten" (
   start = from % text.size
   end = min(start + size, text.size)
   expect_others_kept(nights, index, "?" + junk)
-  expect_others_kept(nights, index, text[..start] + junk + text[end..])
+  expect_stretch_read(nights, index, text[..start] + junk + text[end..])
+}
+
+// Junk with a `]` can close a night early. That leaves the very text of a shorter night and then
+// one that has lost its beginning, so it's read as those two, or as the first if little is left
+// over.
+fn expect_stretch_read(nights: [Night], index: Int, spoiled: Str) {
+  after_list = spoiled.cut_text(`"strikes"`).1?.cut(']').1 else ""
+  left_over = after_list.cut('}').1 else ""
+  closed = spoiled[..spoiled.size - left_over.size]
+  if left_over.is_empty() or json.try_decode<json.RawJson>(closed) is none {
+    return expect_others_kept(nights, index, spoiled)
+  }
+
+  var texts = nights.map(night_text), expected = entries_of(nights)
+  texts[index] = spoiled
+  expected[index] = read_entry(closed) else damaged_night
+  if index < nights.size - 1 {
+    if after_list.contains(",") { expected.insert(index + 1, damaged_night) }
+  } else if read_entry(closed) is none {
+    // Tonight begins again, and so isn't kept.
+    expected.pop()
+  }
+
+  expect read_diary(save_of_texts(texts, "dawn"))?.diary.kept() == expected
+}
+
+test "a night that junk has closed early can't be told from two nights" {
+  nights = four_nights()
+  text = night_text(nights[2])
+  spoiled = text[..125] + "]" + text[249..]
+  expect spoiled == "{night_text(Night { ..nights[2], strikes: [] })},{text[251..]}"
+  expect_stretch_read(nights, 2, spoiled)
 }
 
 test "nor does a night that has lost its beginning or its end" {
